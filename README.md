@@ -1,0 +1,3 @@
+# Bowling Pin Machine
+
+A simulated pinsetter, for a trainee mechanic who needs to see what happens behind a bowling lane.
