@@ -1,0 +1,106 @@
+// The way back from the pit: the wheel lifts pins to the distributor, whose belt feeds the bin.
+import ./spots { Spot, Spots }
+
+pub const stock = 21
+pub const wheel_pockets = 8
+pub const belt_places = 6
+
+const ticks_per_pocket = 4
+const ticks_per_place = 2
+
+const top_pocket: u8 = 1 << (wheel_pockets - 1)
+const belt_tail: u8 = 1 << (belt_places - 1)
+
+// The order in which the distributor's arm visits the bin's slots.
+const feed_order: [Spot; 10] = [1, 3, 2, 4, 7, 8, 5, 6, 10, 9]
+
+// Bit 0 is the head of the belt, next to the bin.
+type Belt = u8 where it < 1 << belt_places
+
+pub type Conveyors {
+  // The pit is a heap, so its pins have no positions.
+  pub readonly pit: Size,
+  // The pockets on the rising side. Bit 0 is in the pit.
+  pub readonly wheel: u8,
+  pub readonly belt: Belt,
+  pub readonly bin: Spots,
+  // One motor drives the wheel and the belt. This counts ticks since the wheel last moved.
+  phase: Int,
+} where 0 <= phase < ticks_per_pocket
+
+// Holds all but the ten pins on the deck: a full bin, and a spare at the head of the belt.
+pub fn Conveyors.new() -> Conveyors {
+  Conveyors { pit: 0, wheel: 0, belt: 1, bin: spots.all, phase: 0 }
+}
+
+pub fn Conveyors.pin_count(self) -> Int {
+  @pit + @wheel.count_ones() + @belt.count_ones() + @bin.count_ones()
+}
+
+pub fn Conveyors.is_bin_full(self) -> Bool { @bin == spots.all }
+
+pub fn Conveyors.receive(edit self, pins: Spots) {
+  claim @pin_count() == (old self).pin_count() + pins.count_ones()
+
+  @pit += pins.count_ones()
+}
+
+pub fn Conveyors.empty_bin(edit self) -> Spots {
+  claim result == old @bin
+  claim @pin_count() == (old self).pin_count() - result.count_ones()
+
+  replace(edit @bin, 0)
+}
+
+pub fn Conveyors.tick(edit self) {
+  claim @pin_count() == (old self).pin_count()
+
+  @phase = (@phase + 1) % ticks_per_pocket
+  if @phase % ticks_per_place == 0 { @run_belt() }
+  if @phase == 0 { @turn_wheel() }
+}
+
+fn Conveyors.run_belt(edit self) {
+  claim @pin_count() == (old self).pin_count()
+
+  if @belt & 1 != 0 and not @is_bin_full() {
+    @belt &= ~1
+    @bin |= next_slot(@bin)
+  }
+
+  @belt = close_up(@belt)
+}
+
+fn Conveyors.turn_wheel(edit self) {
+  claim @pin_count() == (old self).pin_count()
+
+  if @wheel & top_pocket != 0 {
+    // If the belt is backed up, the pin rides over the top and drops into the pit again.
+    if @belt & belt_tail == 0 { @belt |= belt_tail } else { @pit += 1 }
+  }
+
+  @wheel = (@wheel & ~top_pocket) << 1
+  if @pit > 0 {
+    @pit -= 1
+    @wheel |= 1
+  }
+}
+
+// Moves each pin one place along, apart from those that are queued at the head.
+fn close_up(belt: Belt) -> Belt {
+  claim result.count_ones() == belt.count_ones()
+
+  queued = belt & ~(belt + 1)
+  queued | ((belt & ~queued) >> 1)
+}
+
+fn next_slot(bin: Spots) -> Spots {
+  require bin != spots.all
+  claim result.count_ones() == 1 and result & bin == 0
+
+  for spot in feed_order {
+    if not spots.has(bin, spot) { return spots.only(spot) }
+  }
+
+  panic("the arm visits every slot")
+}
