@@ -1,0 +1,66 @@
+// The scoreboard for one game of ten-pin bowling.
+
+pub const frame_count = 10
+
+pub type Count = Int where 0 <= it <= 10
+type FrameIndex = Int where 0 <= it <= frame_count
+
+// A frame is scored by its first two balls, or by three if it's a strike or a spare. Those balls
+// can belong to later frames.
+pub type Frame { pub readonly counts: [Count; 3] = [0; 3], pub readonly size: Size = 0 }
+  where size <= 3
+
+fn Frame.is_scored(self) -> Bool { @size == 3 or (@size == 2 and @counts[0] + @counts[1] < 10) }
+
+fn Frame.points(self) -> Int { @counts[0] + @counts[1] + @counts[2] }
+
+fn Frame.add(edit self, count: Count) {
+  if @is_scored() { return }
+  @counts[@size] = count
+  @size += 1
+}
+
+pub type Game {
+  pub readonly frames: [Frame; frame_count] = [Frame {}; frame_count],
+  // The index of the frame that the next ball belongs to, or 10 when the game is over.
+  pub readonly current: FrameIndex = 0,
+  // How many pins the next ball is bowled at.
+  pub readonly standing: Count = 10,
+  is_second_at_rack: Bool = false,
+}
+
+pub fn Game.new() -> Game { Game {} }
+
+pub fn Game.is_over(self) -> Bool { @current == frame_count }
+
+// Scores a ball. Returns true if no other ball may be bowled at this rack, whatever it left.
+pub fn Game.roll(edit self, count: Count) -> Bool {
+  require not @is_over(), count <= @standing
+
+  // Only the two frames before this one can still be waiting for a bonus.
+  for at in max(@current - 2, 0)..=@current { @frames[at].add(count) }
+
+  is_tenth = @current == frame_count - 1
+  is_last_ball = @is_second_at_rack or @frames[@current].size == 3
+  is_rack_done = is_last_ball or count == @standing
+  is_frame_done = if is_tenth { @frames[@current].is_scored() } else { is_rack_done }
+
+  @standing = if is_rack_done { 10 } else { @standing - count }
+  @is_second_at_rack = not is_rack_done
+  if is_frame_done { @current += 1 }
+  is_last_ball
+}
+
+// Returns the running total under each frame, as far as the first that can't be scored yet.
+pub fn Game.totals(self) -> List<Int> {
+  var totals = List<Int>(), total = 0
+  for frame in @frames {
+    if not frame.is_scored() { break }
+    total += frame.points()
+    totals.push(total)
+  }
+
+  totals
+}
+
+pub fn Game.score(self) -> Int { @totals().last() else 0 }
