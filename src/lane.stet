@@ -1,0 +1,31 @@
+// A machine and its scoreboard, which play one game after another.
+import ./ball { Ball }
+import ./game { Game }
+import ./machine { Machine }
+import ./spots { Spots }
+
+pub type Lane {
+  pub readonly machine: Machine,
+  pub readonly game: Game,
+  pub readonly finished_games: Int = 0,
+  pub readonly balls: Int = 0,
+  pub readonly ticks: Int = 0,
+}
+
+pub fn Lane.new() -> Lane { Lane { machine: Machine.new(), game: Game.new() } }
+
+pub fn Lane.standing(self) -> Spots { @machine.deck.standing }
+
+// Plays a ball, and calls `watch` after each tick. Returns the game if this ball finished it.
+pub fn Lane.play(edit self, ball: Ball, watch: fn(Machine)) -> Game? {
+  is_last_ball = @game.roll(ball.knocked.count_ones())
+  @machine.cycle(ball.knocked, is_last_ball, now => {
+    @ticks += 1
+    watch(now)
+  })
+
+  @balls += 1
+  if not @game.is_over() { return none }
+  @finished_games += 1
+  replace(edit @game, Game.new())
+}
