@@ -31,6 +31,8 @@ pub type Game {
 
 pub fn Game.new() -> Game { Game {} }
 
+pub fn Game.is_started(self) -> Bool { @frames[0].size > 0 }
+
 pub fn Game.is_over(self) -> Bool { @current == frame_count }
 
 // Scores a ball. Returns true if no other ball may be bowled at this rack, whatever it left.

@@ -1,0 +1,40 @@
+// These tests run the real main on a simulated machine.
+import server/scenarios { CommandResult, run_command }
+
+fn with_tool(scene: fn()) {
+  files: [(Str, [u8])] = [("perfect", "X\n".repeat(12))]
+  scenarios.run(main, autostart: false, files: files, scene)
+}
+
+test "score prints each game, and the one in progress" with scenarios {
+  with_tool(() => {
+    result = run_command("score", input: "X\n".repeat(12) + "# game two\n1 2 3\n\n4\r\n")
+    expect result.exit_code == 0
+    expect result.stdout.lines().filter(line => not line.starts_with("|")) == [
+      "Game 1: 300",
+      "",
+      "Game 2: 4 so far",
+      "",
+      "1 game, 11 frames, 14 balls. The machine ran for 0:03:17.",
+    ]
+  })
+}
+
+test "score --quiet prints only the summary" with scenarios {
+  with_tool(() => {
+    expect run_command("score -q perfect")
+      == CommandResult { stdout: "1 game, 10 frames, 12 balls. The machine ran for 0:02:52.\n" }
+    expect run_command("score -").stdout
+      == "0 games, 0 frames, 0 balls. The machine ran for 0:00:00.\n"
+  })
+}
+
+test "a bad ball exits with 1, and a bad command line or file with 2" with scenarios {
+  with_tool(() => {
+    expect run_command("score", input: "1 2\n\n2\n")
+      == CommandResult { exit_code: 1, stderr: "pinsetter: line 3: pin 2 is already down\n" }
+    expect run_command("score none")
+      == CommandResult { exit_code: 2, stderr: "pinsetter: \"none\": no such file or folder\n" }
+    expect run_command("score --loud").exit_code == 2
+  })
+}
