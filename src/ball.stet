@@ -1,7 +1,23 @@
 // One line of input, which says what one ball did.
 import ./spots { Spot, Spots }
 
-pub data Ball { knocked: Spots = 0 }
+pub data Ball {
+  knocked: Spots = 0,
+  // These pins slide a little, and stay in a gripper's reach.
+  nudged: Spots = 0,
+  // These slide out of reach.
+  off_spot: Spots = 0,
+  // These pins' grippers will let go as the table lifts them.
+  slip: Spots = 0,
+}
+
+// Says whether the ball could have done all this to the `standing` pins.
+pub fn Ball.is_possible(self, standing: Spots) -> Bool {
+  left = standing & ~@knocked
+  @knocked & ~standing == 0
+    and (@nudged | @off_spot | @slip) & ~left == 0
+    and @nudged & @off_spot == 0
+}
 
 pub type Problem =
   | unknown_word(Text)

@@ -1,49 +1,83 @@
 // The pins at the front of the machine: standing on the deck, lying on it, or held by the table.
+import ./ball { Ball }
 import ./spots { Spots }
 
-pub type Deck {
-  pub readonly standing: Spots,
-  // Fallen pins, by the spot that each fell from.
-  pub readonly deadwood: Spots,
-  pub readonly held: Spots,
+// Upright pins. Those that are `nudged` are a little off their spots, but in a gripper's reach.
+pub data Rack { pins: Spots = 0, nudged: Spots = 0 }
+
+pub fn Rack.without(self, gone: Spots) -> Rack {
+  Rack { pins: @pins & ~gone, nudged: @nudged & ~gone }
 }
 
-pub fn Deck.new() -> Deck { Deck { standing: spots.all, deadwood: 0, held: 0 } }
+pub type Deck {
+  pub readonly standing: Rack = Rack { pins: spots.all },
+  // The standing pins that are too far from their spots for a gripper.
+  pub readonly off_spot: Spots = 0,
+  // Fallen pins, by the spot that each fell from.
+  pub readonly deadwood: Spots = 0,
+  pub readonly held: Rack = Rack {},
+}
+
+pub fn Deck.new() -> Deck { Deck {} }
 
 pub fn Deck.pin_count(self) -> Int {
-  @standing.count_ones() + @deadwood.count_ones() + @held.count_ones()
+  @standing.pins.count_ones() + @deadwood.count_ones() + @held.pins.count_ones()
 }
 
-pub fn Deck.knock_over(edit self, pins: Spots) {
-  require pins & ~@standing == 0, pins & @deadwood == 0
+pub fn Deck.hit(edit self, ball: Ball) {
+  require ball.is_possible(@standing.pins), @deadwood == 0
   claim @pin_count() == (old self).pin_count()
 
-  @standing &= ~pins
-  @deadwood |= pins
+  @standing = @standing.without(ball.knocked)
+  @standing.nudged |= ball.nudged
+  @off_spot = ball.off_spot
+  @deadwood = ball.knocked
 }
 
 pub fn Deck.grip(edit self) {
-  require @held == 0
+  require @held.pins == 0
 
-  @held = replace(edit @standing, 0)
+  @held = replace(edit @standing, Rack {})
+}
+
+// Opens these grippers. Any pins in them fall over.
+pub fn Deck.drop(edit self, grippers: Spots) {
+  require @held.pins & @deadwood == 0
+  claim @pin_count() == (old self).pin_count()
+
+  @deadwood |= @held.pins & grippers
+  @held = @held.without(grippers)
 }
 
 // The sweep takes whatever is on the deck, whether it's standing or not.
 pub fn Deck.sweep(edit self) -> Spots {
-  require @standing & @deadwood == 0
+  require @standing.pins & @deadwood == 0
   claim @pin_count() == (old self).pin_count() - result.count_ones()
 
-  replace(edit @standing, 0) | replace(edit @deadwood, 0)
+  @off_spot = 0
+  replace(edit @standing, Rack {}).pins | replace(edit @deadwood, 0)
 }
 
 pub fn Deck.load_table(edit self, pins: Spots) {
-  require @held == 0
+  require @held.pins == 0
 
-  @held = pins
+  @held = Rack { pins }
 }
 
 pub fn Deck.release(edit self) {
-  require @standing == 0
+  require @standing.pins == 0
 
-  @standing = replace(edit @held, 0)
+  @standing = replace(edit @held, Rack {})
+}
+
+// The mechanic stands each pin that's out of reach on its spot.
+pub fn Deck.straighten(edit self) { @off_spot = 0 }
+
+// The mechanic picks up the pins that fell from this rack, and hangs them as they were.
+pub fn Deck.rehang(edit self, rack: Rack) {
+  require @held.pins & ~rack.pins == 0, rack.pins & @deadwood == rack.pins & ~@held.pins
+  claim @pin_count() == (old self).pin_count()
+
+  @deadwood &= ~rack.pins
+  @held = rack
 }

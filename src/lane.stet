@@ -9,22 +9,24 @@ pub type Lane {
   pub readonly game: Game,
   pub readonly finished_games: Int = 0,
   pub readonly balls: Int = 0,
+  pub readonly calls_for_help: Int = 0,
   pub readonly ticks: Int = 0,
 }
 
 pub fn Lane.new() -> Lane { Lane { machine: Machine.new(), game: Game.new() } }
 
-pub fn Lane.standing(self) -> Spots { @machine.deck.standing }
+pub fn Lane.standing(self) -> Spots { @machine.deck.standing.pins }
 
 // Plays a ball, and calls `watch` after each tick. Returns the game if this ball finished it.
 pub fn Lane.play(edit self, ball: Ball, watch: fn(Machine)) -> Game? {
   is_last_ball = @game.roll(ball.knocked.count_ones())
-  @machine.cycle(ball.knocked, is_last_ball, now => {
+  calls = @machine.cycle(ball, is_last_ball, now => {
     @ticks += 1
     watch(now)
   })
 
   @balls += 1
+  @calls_for_help += calls
   if not @game.is_over() { return none }
   @finished_games += 1
   replace(edit @game, Game.new())

@@ -1,7 +1,7 @@
 // Runs one cycle, and returns each step that it went through, with the ticks that it spent there.
 fn timeline(edit machine: Machine, knocked: Spots, is_last_ball: Bool) -> Text {
   var steps = List<Step>()
-  machine.cycle(knocked, is_last_ball, now => steps.push(now.step))
+  _ = machine.cycle(Ball { knocked }, is_last_ball, now => steps.push(now.step))
   steps.chunks_by(step => step).map(run => "{run[0].name} {run.size}").join(", ")
 }
 
@@ -9,14 +9,14 @@ test "a first ball's cycle lifts the standing pins, rakes and sets them down" {
   var machine = Machine.new()
   expect timeline(edit machine, spots.of([1, 2, 3, 4, 5, 6, 8, 9]), false)
     == "guard 4, settle 10, reach 12, lift 6, rake 7, back 7, set 12, rise 6, park 6, ready 1"
-  expect machine.deck.standing == spots.of([7, 10])
+  expect machine.deck.standing.pins == spots.of([7, 10])
 }
 
 test "a last ball's cycle rakes everything away and sets ten" {
   var machine = Machine.new()
   expect timeline(edit machine, spots.of([7]), true)
     == "guard 4, settle 10, rake 7, back 7, load 1, set 12, rise 6, park 6, ready 1"
-  expect machine.deck.standing == spots.all
+  expect machine.deck.standing.pins == spots.all
 }
 
 test "the table waits for the bin when racks are used faster than pins come back" {
@@ -27,14 +27,70 @@ test "the table waits for the bin when racks are used faster than pins come back
   expect timeline(edit machine, spots.all, true).contains("load 17,")
 }
 
-test "the rules hold at every tick of any run of balls" (balls: List<(Spots, Bool)>) {
+const split = spots.of([7, 10])
+const leaves_split = spots.all & ~split
+
+// Runs one cycle, and returns each jam with the step that it came in.
+fn jams_of(edit machine: Machine, ball: Ball, is_last_ball: Bool = false) -> List<(Jam, Step)> {
+  var jams = List<(Jam, Step)>()
+  calls = machine.cycle(
+    ball,
+    is_last_ball,
+    now => for jam in Jam.all {
+      if now.has(jam) { jams.push((jam, now.step)) }
+    },
+  )
+
+  expect calls == jams.size
+  jams
+}
+
+test "a nudged pin is put back where it stood, and not on its spot" {
   var machine = Machine.new()
-  for (aim, is_last_ball) in balls {
-    left = machine.deck.standing & ~aim
-    machine.cycle(machine.deck.standing & aim, is_last_ball, now => {
+  expect jams_of(edit machine, Ball { knocked: leaves_split, nudged: spots.of([7]) }) == []
+  expect machine.deck.standing == Rack { pins: split, nudged: spots.of([7]) }
+}
+
+test "a pin that's out of reach stops the table on its way down" {
+  var machine = Machine.new()
+  expect jams_of(edit machine, Ball { knocked: leaves_split, off_spot: spots.of([7]) })
+    == [(:off_spot, :reach)]
+  expect machine.deck.standing == Rack { pins: split }
+}
+
+test "a dropped pin stops the machine before the sweep can take it" {
+  var machine = Machine.new()
+  ball = Ball { knocked: leaves_split, nudged: split, slip: each(split, spots.of([10])) }
+  expect jams_of(edit machine, ball) == [(:dropped_pin, :lift)]
+  expect machine.deck.standing == Rack { pins: split, nudged: split }
+}
+
+test "after a last ball the standing pins are swept away, so their faults don't matter" {
+  var machine = Machine.new()
+  expect jams_of(edit machine, Ball { off_spot: split, slip: split }, true) == []
+  expect machine.deck == Deck.new()
+}
+
+// Drops the parts of a generated ball that the parser would refuse.
+fn fitted(ball: Ball, standing: Spots) -> Ball {
+  left = standing & ~ball.knocked
+  Ball {
+    knocked: ball.knocked & standing,
+    nudged: ball.nudged & left,
+    off_spot: ball.off_spot & left & ~ball.nudged,
+    slip: ball.slip & left,
+  }
+}
+
+test "the rules hold at every tick of any run of balls" (balls: List<(Ball, Bool)>) {
+  var machine = Machine.new()
+  for (generated, is_last_ball) in balls {
+    ball = fitted(generated, machine.deck.standing.pins)
+    left = machine.deck.standing.pins & ~ball.knocked
+    _ = machine.cycle(ball, is_last_ball, now => {
       expect now.pin_count() == 21 and not now.shafts.collide()
     })
 
-    expect machine.deck.standing == if is_last_ball or left == 0 { spots.all } else { left }
+    expect machine.deck.standing.pins == if is_last_ball or left == 0 { spots.all } else { left }
   }
 }
