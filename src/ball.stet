@@ -9,6 +9,10 @@ pub data Ball {
   off_spot: Spots = 0,
   // These pins' grippers will let go as the table lifts them.
   slip: Spots = 0,
+  // These fallen pins will go into the wheel the wrong way up.
+  upside_down: Spots = 0,
+  // The table_clear cam closes too soon, for this ball's cycle.
+  early_cam: Bool = false,
 }
 
 // Says whether the ball could have done all this to the `standing` pins.
@@ -17,6 +21,7 @@ pub fn Ball.is_possible(self, standing: Spots) -> Bool {
   @knocked & ~standing == 0
     and (@nudged | @off_spot | @slip) & ~left == 0
     and @nudged & @off_spot == 0
+    and @upside_down & ~@knocked == 0
 }
 
 pub type Problem =

@@ -24,6 +24,9 @@ pub type Conveyors {
   pub readonly wheel: u8,
   pub readonly belt: Belt,
   pub readonly bin: Spots,
+  // How many of the pit's pins are upside down, and which of the wheel's.
+  pub readonly inverted_in_pit: Size = 0,
+  pub readonly inverted_in_wheel: u8 = 0,
   // One motor drives the wheel and the belt. This counts ticks since the wheel last moved.
   phase: Int,
 } where 0 <= phase < ticks_per_pocket
@@ -39,10 +42,20 @@ pub fn Conveyors.pin_count(self) -> Int {
 
 pub fn Conveyors.is_bin_full(self) -> Bool { @bin == spots.all }
 
-pub fn Conveyors.receive(edit self, pins: Spots) {
+pub fn Conveyors.has_inverted_pin(self) -> Bool { @inverted_in_pit > 0 or @inverted_in_wheel != 0 }
+
+// A pin that's upside down can't get through the chute at the top of the wheel.
+pub fn Conveyors.is_wedged(self) -> Bool { @inverted_in_wheel & top_pocket != 0 }
+
+// The mechanic turns the pin in the top pocket the right way up.
+pub fn Conveyors.unwedge(edit self) { @inverted_in_wheel &= ~top_pocket }
+
+pub fn Conveyors.receive(edit self, pins: Spots, inverted: Spots = 0) {
+  require inverted & ~pins == 0
   claim @pin_count() == (old self).pin_count() + pins.count_ones()
 
   @pit += pins.count_ones()
+  @inverted_in_pit += inverted.count_ones()
 }
 
 pub fn Conveyors.empty_bin(edit self) -> Spots {
@@ -53,6 +66,7 @@ pub fn Conveyors.empty_bin(edit self) -> Spots {
 }
 
 pub fn Conveyors.tick(edit self) {
+  require not @is_wedged()
   claim @pin_count() == (old self).pin_count()
 
   @phase = (@phase + 1) % ticks_per_pocket
@@ -72,6 +86,7 @@ fn Conveyors.run_belt(edit self) {
 }
 
 fn Conveyors.turn_wheel(edit self) {
+  require not @is_wedged()
   claim @pin_count() == (old self).pin_count()
 
   if @wheel & top_pocket != 0 {
@@ -80,9 +95,14 @@ fn Conveyors.turn_wheel(edit self) {
   }
 
   @wheel = (@wheel & ~top_pocket) << 1
-  if @pit > 0 {
-    @pit -= 1
-    @wheel |= 1
+  @inverted_in_wheel <<= 1
+  if @pit == 0 { return }
+
+  @pit -= 1
+  @wheel |= 1
+  if @inverted_in_pit > 0 {
+    @inverted_in_pit -= 1
+    @inverted_in_wheel |= 1
   }
 }
 

@@ -22,6 +22,16 @@ test "with the bin and the belt full, the other pins go round in the wheel" {
   expect conveyors.belt == 0b111111 and conveyors.pit + conveyors.wheel.count_ones() == 5
 }
 
+test "an upside-down pin wedges in the top pocket, and goes on once it's turned over" {
+  var conveyors = Conveyors.new()
+  conveyors.receive(spots.of([1, 2]), spots.of([2]))
+  for _ in 0..32 { conveyors.tick() }
+  expect conveyors.is_wedged() and conveyors.wheel == 0b1100_0000
+  conveyors.unwedge()
+  for _ in 0..40 { conveyors.tick() }
+  expect conveyors.belt == 0b111 and not conveyors.has_inverted_pin()
+}
+
 // The plain version paints a number on each pin, and moves them one at a time.
 type Plain {
   pit: List<Int> = [],

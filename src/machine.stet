@@ -4,7 +4,6 @@ import ./conveyors { Conveyors }
 import ./deck { Deck, Rack }
 import ./sequence { Action, Signal, Step }
 import ./shafts { Shafts }
-import ./spots { Spots }
 
 pub const ticks_per_second = 5
 const settle_ticks = 2 * ticks_per_second
@@ -15,7 +14,7 @@ const head_notch = 9
 const weight_notch = 13
 
 // The reasons why the machine stops and calls for help.
-pub type Jam = off_spot | dropped_pin
+pub type Jam = off_spot | dropped_pin | interlock | upside_down
 
 pub type Machine {
   pub readonly step: Step = :ready,
@@ -24,7 +23,8 @@ pub type Machine {
   pub readonly conveyors: Conveyors,
   // The controller's memory of the pins that the grippers closed on.
   pub readonly gripped: Rack = Rack {},
-  weak_grippers: Spots = 0,
+  // The ball that started this cycle, with the faults that came with it.
+  pub readonly ball: Ball = Ball {},
   // The ticks that are left before the pins count as settled.
   timer: Size = 0,
   is_ball_in_pit: Bool = false,
@@ -41,7 +41,8 @@ pub fn Machine.cycle(edit self, ball: Ball, is_last_ball: Bool, watch: fn(Machin
   require @step == :ready, ball.is_possible(@deck.standing.pins)
 
   @deck.hit(ball)
-  @weak_grippers = ball.slip
+  @ball = ball
+  @shafts.is_cam_early = ball.early_cam
   @is_ball_in_pit = true
   @is_last_ball = is_last_ball
 
@@ -55,7 +56,9 @@ pub fn Machine.cycle(edit self, ball: Ball, is_last_ball: Bool, watch: fn(Machin
       calls += 1
     }
 
-    if @step == :ready { return calls }
+    // The next bowler waits for any upside-down pin, so that a jam comes with the ball that caused
+    // it.
+    if @step == :ready and not @conveyors.has_inverted_pin() { return calls }
   }
 }
 
@@ -64,7 +67,7 @@ fn Machine.tick(edit self) {
   @conveyors.tick()
   @shafts.turn(step.sweep, step.table)
   if step == :settle { @timer -= 1 }
-  if step == :lift and @shafts.table == weight_notch { @deck.drop(@weak_grippers) }
+  if step == :lift and @shafts.table == weight_notch { @deck.drop(@ball.slip) }
   if not @is_on(step.until) { return }
 
   @perform(step.action)
@@ -95,7 +98,7 @@ fn Machine.perform(edit self, action: Action) {
       @deck.grip()
       @gripped = @deck.held
     }
-    :clear_deck => @conveyors.receive(@deck.sweep())
+    :clear_deck => @conveyors.receive(@deck.sweep(), @ball.upside_down)
     :load_table => @deck.load_table(@conveyors.empty_bin())
     :release => @deck.release()
   }
@@ -105,6 +108,8 @@ pub fn Machine.has(self, jam: Jam) -> Bool {
   match jam {
     :off_spot => @step == :reach and @shafts.table == head_notch and @deck.off_spot != 0
     :dropped_pin => @step == :lift and @deck.held.pins != @gripped.pins
+    :interlock => @shafts.is_interlocked()
+    :upside_down => @conveyors.is_wedged()
   }
 }
 
@@ -113,5 +118,7 @@ fn Machine.repair(edit self, jam: Jam) {
   match jam {
     :off_spot => @deck.straighten()
     :dropped_pin => @deck.rehang(@gripped)
+    :interlock => @shafts = Shafts { sweep: @shafts.sweep, table: 0, is_cam_early: false }
+    :upside_down => @conveyors.unwedge()
   }
 }

@@ -1,5 +1,7 @@
+import ./spots
+
 // Runs one cycle, and returns each step that it went through, with the ticks that it spent there.
-fn timeline(edit machine: Machine, knocked: Spots, is_last_ball: Bool) -> Text {
+fn timeline(edit machine: Machine, knocked: spots.Spots, is_last_ball: Bool) -> Text {
   var steps = List<Step>()
   _ = machine.cycle(Ball { knocked }, is_last_ball, now => steps.push(now.step))
   steps.chunks_by(step => step).map(run => "{run[0].name} {run.size}").join(", ")
@@ -71,14 +73,37 @@ test "after a last ball the standing pins are swept away, so their faults don't 
   expect machine.deck == Deck.new()
 }
 
+test "an early cam starts the sweep under a low table, and the interlock stops both" {
+  var machine = Machine.new()
+  expect jams_of(edit machine, Ball { knocked: leaves_split, early_cam: true })
+    == [(:interlock, :rake)]
+  expect machine.deck.standing == Rack { pins: split }
+}
+
+test "an early cam does no harm when the table makes only one trip" {
+  var machine = Machine.new()
+  expect jams_of(edit machine, Ball { early_cam: true }, true) == []
+  expect machine.shafts.sweep == 0 and machine.shafts.table == 0
+}
+
+test "each upside-down pin stops the machine once, before the next ball" {
+  var machine = Machine.new()
+  jams =
+    jams_of(edit machine, Ball { knocked: spots.all, upside_down: spots.all }, each(true, false))
+  expect jams.size == 10 and jams.all(((jam, _)) => jam == :upside_down)
+  expect jams_of(edit machine, Ball {}) == []
+}
+
 // Drops the parts of a generated ball that the parser would refuse.
-fn fitted(ball: Ball, standing: Spots) -> Ball {
+fn fitted(ball: Ball, standing: spots.Spots) -> Ball {
   left = standing & ~ball.knocked
   Ball {
     knocked: ball.knocked & standing,
     nudged: ball.nudged & left,
     off_spot: ball.off_spot & left & ~ball.nudged,
     slip: ball.slip & left,
+    upside_down: ball.upside_down & ball.knocked & standing,
+    early_cam: ball.early_cam,
   }
 }
 

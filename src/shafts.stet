@@ -29,7 +29,10 @@ fn lobe(first: Notch, last: Notch) -> u32 {
 // A motor that runs `to_home` stops by itself when its shaft gets there.
 pub type Drive = off | run | to_home
 
-pub data Shafts { sweep: Notch = 0, table: Notch = 0 }
+// How far ahead of its place the table_clear cam is when it has slipped on its shaft.
+pub const early_notches = 4
+
+pub data Shafts { sweep: Notch = 0, table: Notch = 0, is_cam_early: Bool = false }
 
 pub fn Shafts.turn(edit self, sweep: Drive, table: Drive) {
   @sweep = turned(@sweep, sweep)
@@ -47,7 +50,8 @@ pub fn Shafts.is_closed(self, cam: Cam) -> Bool {
     :table => @table
   }
 
-  (cam.lobes >> notch) & 1 == 1
+  lobes = if cam == :table_clear and @is_cam_early { cam.lobes >> early_notches } else { cam.lobes }
+  (lobes >> notch) & 1 == 1
 }
 
 // Both motors lose power while both zone switches are closed. Each zone's lobe starts a notch
