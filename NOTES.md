@@ -17,3 +17,16 @@
 4. After a strike or a second ball, I get ten pins, each on its spot.
 5. The machine never calls for help when nothing is wrong, and never hangs.
 6. The scoreboard shows the score that the rules of ten-pin bowling give.
+
+## Other rules
+- The next ball is bowled as soon as the machine is ready, and repairs take no time, so the running
+  time is the machine's own.
+- The bowler also waits for any upside-down pin to reach the top of the wheel, so every jam comes
+  during the ball whose line has the fault.
+- Only an upside-down pin can jam the last ball at a rack. Other faults are accepted there and do no
+  harm, since the table doesn't pick anything up.
+- A slipped cam is back in its place for the next ball, even if it caused no jam.
+- The mechanic stands an off-spot pin on its own spot. A dropped pin goes back where it stood.
+- `X`, `x` and `/` all mean "every pin that's standing", on either ball. The scoreboard decides
+  whether that's a strike or a spare.
+- A bad line ends the run. What was printed for the lines before it stays printed.

@@ -30,44 +30,86 @@ pub type Problem =
   | already_down(Spot)
   | repeated(Spot)
   | mixed
+  | only_faults
+  | not_left_standing(Spot)
+  | not_knocked_over(Spot)
+  | in_two_places(Spot)
 
 pub Problem is Shown {
   fn text(self) -> LogLine {
     match self {
-      :unknown_word(word) => "{word} isn't a pin, X, / or -"
+      :unknown_word(word) => "{word} isn't a pin, X, /, - or a fault such as off-spot:7"
       :no_such_pin(word) => "there's no pin {word}: they go from 1 to 10"
       :already_down(spot) => "pin {spot} is already down"
       :repeated(spot) => "pin {spot} is named twice"
       :mixed => "X, / and - can't be mixed with each other or with pin numbers"
+      :only_faults => "say which pins fell, or write - for a miss"
+      :not_left_standing(spot) => "pin {spot} has to be left standing to have that fault"
+      :not_knocked_over(spot) => "pin {spot} has to fall on this ball to arrive upside down"
+      :in_two_places(spot) => "pin {spot} can't be both nudged and off-spot"
     }
   }
 }
 
 // Reads a ball that's bowled at the `standing` pins. Returns none for a blank line or a comment.
 pub fn Ball.parse(line: [u8], standing: Spots) -> Ball? {
-  (content, _) = line.cut('#')
-  var ball = Ball {}, pin_words = 0, has_symbol = false
-  for word in content.words() {
-    pin_words += 1
-    if word == "X" or word == "x" or word == "/" or word == "-" {
-      has_symbol = true
-      if word != "-" { ball.knocked = standing }
-    } else if not word.all(byte => byte.is_digit()) {
-      fail Problem.unknown_word(word.utf8_lossy())
-    } else if not has_symbol {
-      add_pin(edit ball.knocked, word, standing)
-    }
+  claim if succeeds and result is some(ball) { ball.is_possible(standing) }
 
-    if has_symbol and pin_words > 1 { fail Problem.mixed }
+  (content, _) = line.cut('#')
+  var ball = Ball {}, has_words = false, has_numbers = false, has_symbol = false
+  for word in content.words() {
+    has_words = true
+    if word == "X" or word == "x" or word == "/" or word == "-" {
+      if has_symbol or has_numbers { fail Problem.mixed }
+      if word != "-" { ball.knocked = standing }
+      has_symbol = true
+    } else if word.all(byte => byte.is_digit()) {
+      if has_symbol { fail Problem.mixed }
+      add_pin(edit ball.knocked, word)
+      has_numbers = true
+    } else {
+      ball.add_fault(word)
+    }
   }
 
-  if pin_words == 0 { none } else { ball }
+  if not has_words { return none }
+  if not has_symbol and not has_numbers { fail Problem.only_faults }
+  ball.check(standing)
+  ball
 }
 
-fn add_pin(edit pins: Spots, word: [u8], standing: Spots) {
+fn Ball.add_fault(edit self, word: [u8]) {
+  match word.cut(':') {
+    ("nudged", some(list)) => add_pins(edit @nudged, list)
+    ("off-spot", some(list)) => add_pins(edit @off_spot, list)
+    ("slip", some(list)) => add_pins(edit @slip, list)
+    ("upside-down", some(list)) => add_pins(edit @upside_down, list)
+    ("early-cam", none) => @early_cam = true
+    else => fail Problem.unknown_word(word.utf8_lossy())
+  }
+}
+
+fn add_pins(edit pins: Spots, list: [u8]) {
+  for word in list.split(',') { add_pin(edit pins, word) }
+}
+
+fn add_pin(edit pins: Spots, word: [u8]) {
   number = word.parse_digits(10) else fail Problem.no_such_pin(word.utf8_lossy())
   spot = Spot.of(number) else fail Problem.no_such_pin(word.utf8_lossy())
-  if not spots.has(standing, spot) { fail Problem.already_down(spot) }
   if spots.has(pins, spot) { fail Problem.repeated(spot) }
   pins |= spots.only(spot)
+}
+
+// Fails with the reason if the ball isn't possible.
+fn Ball.check(self, standing: Spots) {
+  claim succeeds == @is_possible(standing)
+
+  left = standing & ~@knocked
+  if spots.first(@knocked & ~standing) is some(spot) { fail Problem.already_down(spot) }
+  if spots.first((@nudged | @off_spot | @slip) & ~left) is some(spot) {
+    fail Problem.not_left_standing(spot)
+  }
+
+  if spots.first(@nudged & @off_spot) is some(spot) { fail Problem.in_two_places(spot) }
+  if spots.first(@upside_down & ~@knocked) is some(spot) { fail Problem.not_knocked_over(spot) }
 }

@@ -14,3 +14,30 @@ test "a ball that can't have happened is refused" {
   expect Ball.parse(each("7 X", "X 7", "- -", "7 -"), split) fails :mixed
   expect Ball.parse("7,10", split) fails :unknown_word("7,10")
 }
+
+test "faults can go anywhere on the line" {
+  expect Ball.parse("early-cam 1 slip:7,10 2 nudged:7 off-spot:10 upside-down:2 slip:3", spots.all)
+    == Ball {
+      knocked: spots.of([1, 2]),
+      nudged: spots.of([7]),
+      off_spot: spots.of([10]),
+      slip: spots.of([3, 7, 10]),
+      upside_down: spots.of([2]),
+      early_cam: true,
+    }
+}
+
+test "a fault that can't have happened is refused" {
+  expect Ball.parse(
+    "7 {each("nudged", "off-spot", "slip")}:{each(7, 8)}",
+    split,
+  ) fails :not_left_standing(_)
+  expect Ball.parse("7 upside-down:10", split) fails :not_knocked_over(10)
+  expect Ball.parse("- nudged:7 off-spot:7", split) fails :in_two_places(7)
+  expect Ball.parse("slip:7", split) fails :only_faults
+}
+
+test "a fault that's misspelled is refused" {
+  expect Ball.parse(each("- slip", "- early-cam:7", "- wobble:7"), split) fails :unknown_word(_)
+  expect Ball.parse(each("- slip:", "- slip:7,", "- slip:x"), split) fails :no_such_pin(_)
+}

@@ -43,7 +43,8 @@ pub fn summary(lane: Lane) -> Text {
   games = lane.finished_games.with_noun("game", "games")
   frames = (lane.finished_games * frame_count + lane.game.current).with_noun("frame", "frames")
   balls = lane.balls.with_noun("ball", "balls")
-  "{games}, {frames}, {balls}. The machine ran for {running_time(lane.ticks)}.\n"
+  calls = lane.calls_for_help.with_noun("call", "calls")
+  "{games}, {frames}, {balls}, {calls} for help. The machine ran for {running_time(lane.ticks)}.\n"
 }
 
 fn running_time(ticks: Int) -> Text {

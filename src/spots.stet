@@ -16,3 +16,7 @@ pub fn of(numbers: [Spot]) -> Spots {
 }
 
 pub fn has(spots: Spots, spot: Spot) -> Bool { spots & only(spot) != 0 }
+
+pub fn first(spots: Spots) -> Spot? {
+  if spots == 0 { none } else { spots.trailing_zeros() + 1 }
+}
