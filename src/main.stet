@@ -4,6 +4,8 @@
 import cli
 import io
 import ./ball { Ball, Problem }
+import ./chart
+import ./film { Film }
 import ./lane { Lane }
 import ./sheet
 
@@ -12,15 +14,24 @@ data Options { command: Command }
 
 type Command =
   | score(file: cli.FileOrDash?, ScoreOptions)  // print each game's score sheet
+  | chart(file: cli.FileOrDash?, Choice)        // print each ball's timing chart
 
 data ScoreOptions {
   quiet: Bool,  // print only the summary
 }
 
+data Choice {
+  ball: BallNumber?,  // show only this ball, counting from 1
+}
+
+type BallNumber = Int where it >= 1
+
 Options is cli.Cli { command as "COMMAND" }
 ScoreOptions is cli.Cli { quiet as "-q --quiet" }
+Choice is cli.Cli { ball as "-b --ball N" }
 
 type BadLine { number: Int, problem: Problem }
+type NoSuchBall { wanted: Int, balls: Int }
 
 // Hands each ball of the input to `play`, which has to play it on the lane. Returns that lane.
 fn each_ball(file: cli.FileOrDash?, play: fn(edit Lane, Ball) fails io.Error) -> Lane {
@@ -49,13 +60,34 @@ fn print_scores(file: cli.FileOrDash?, options: ScoreOptions, print: fn([u8]) fa
   print(sheet.summary(end))
 }
 
+// Plays the whole input, and shows the film of each ball that was asked for.
+fn each_film(file: cli.FileOrDash?, choice: Choice, show: fn(Film) fails io.Error) {
+  end = each_ball(file, (edit lane, ball) => {
+    if choice.ball is some(wanted) and wanted != lane.balls + 1 {
+      _ = lane.play(ball, _ => {})
+    } else {
+      show(film.record(edit lane, ball))
+    }
+  })
+
+  if choice.ball is some(wanted) and wanted > end.balls {
+    fail NoSuchBall { wanted, balls: end.balls }
+  }
+}
+
 fn main() -> u8 {
   options = cli.read<Options>("pinsetter") catch e { return cli.report(e) }
   io.with_stdout(print => match options.command {
     :score(file, score) => print_scores(file, score, print)
+    :chart(file, choice) => {
+      each_film(file, choice, cycle => print(chart.draw(cycle)))
+      print(chart.key)
+    }
   }) catch e {
     return match e {
       BadLine(bad) => io.report(1, "pinsetter: line {bad.number}: {bad.problem}")
+      NoSuchBall(no) =>
+        io.report(2, "pinsetter: there's no ball {no.wanted}: the input has {no.balls}")
       io.Error(cause) => io.report(2, "pinsetter: {cause}")
     }
   }

@@ -47,3 +47,16 @@ test "a bad ball exits with 1, and a bad command line or file with 2" with scena
     expect run_command("score --loud").exit_code == 2
   })
 }
+
+test "chart draws every ball, or the one that's asked for" with scenarios {
+  with_tool(() => {
+    expect run_command("chart perfect").stdout.count("Ball ") == 12
+
+    last = run_command("chart perfect --ball 12").stdout
+    expect last.starts_with("Ball 12 (game 1, frame 10) knocks over all ten pins\n")
+    expect last.count("Ball ") == 1
+    expect run_command("chart perfect --ball 13")
+      == CommandResult { exit_code: 2, stderr: "pinsetter: there's no ball 13: the input has 12\n" }
+    expect run_command("chart perfect --ball 0").exit_code == 2
+  })
+}

@@ -39,8 +39,13 @@ pub fn Shafts.turn(edit self, sweep: Drive, table: Drive) {
   @table = turned(@table, table)
 }
 
+// Says whether a shaft at this notch moves in the next tick.
+pub fn turns(notch: Notch, drive: Drive) -> Bool {
+  drive == :run or (drive == :to_home and notch != 0)
+}
+
 fn turned(notch: Notch, drive: Drive) -> Notch {
-  if drive is :off or (drive is :to_home and notch == 0) { return notch }
+  if not turns(notch, drive) { return notch }
   if notch == notches - 1 { 0 } else { notch + 1 }
 }
 

@@ -20,3 +20,15 @@ pub fn has(spots: Spots, spot: Spot) -> Bool { spots & only(spot) != 0 }
 pub fn first(spots: Spots) -> Spot? {
   if spots == 0 { none } else { spots.trailing_zeros() + 1 }
 }
+
+pub fn describe(spots: Spots) -> Text {
+  if spots == 0 { return "no pins" }
+  if spots == all { return "all ten pins" }
+
+  var text = if spots.count_ones() == 1 { "pin" } else { "pins" }
+  for spot in 1..=10 {
+    if has(spots, spot) { text.add(" {spot}") }
+  }
+
+  text
+}
