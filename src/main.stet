@@ -7,7 +7,9 @@ import ./ball { Ball, Problem }
 import ./chart
 import ./film { Film }
 import ./lane { Lane }
+import ./picture
 import ./sheet
+import ./story
 
 // Simulates a bowling pinsetter. FILE, or standard input, has a line for each ball.
 data Options { command: Command }
@@ -15,6 +17,7 @@ data Options { command: Command }
 type Command =
   | score(file: cli.FileOrDash?, ScoreOptions)  // print each game's score sheet
   | chart(file: cli.FileOrDash?, Choice)        // print each ball's timing chart
+  | watch(file: cli.FileOrDash?, Choice)        // draw the machine at each step of each ball
 
 data ScoreOptions {
   quiet: Bool,  // print only the summary
@@ -82,6 +85,10 @@ fn main() -> u8 {
     :chart(file, choice) => {
       each_film(file, choice, cycle => print(chart.draw(cycle)))
       print(chart.key)
+    }
+    :watch(file, choice) => {
+      each_film(file, choice, cycle => print(story.tell(cycle)))
+      print(picture.key)
     }
   }) catch e {
     return match e {

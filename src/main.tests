@@ -60,3 +60,13 @@ test "chart draws every ball, or the one that's asked for" with scenarios {
     expect run_command("chart perfect --ball 0").exit_code == 2
   })
 }
+
+test "watch draws each step of a cycle" with scenarios {
+  with_tool(() => {
+    lines = run_command("watch perfect -b 2").stdout.lines().map(line => "{line}")
+    expect lines[0] == "Ball 2 (game 1, frame 2) knocks over all ten pins"
+    expect lines.filter(line => line.contains(" s, ")).map(line => "{line.cut(':').0}").join("; ")
+      == "0.0 s, guard; 0.8 s, settle; 2.8 s, reach; 5.2 s, lift; 6.4 s, rake; 7.8 s, back; "
+        + "9.2 s, load; 9.4 s, set; 11.8 s, rise; 13.0 s, park; 14.2 s, ready"
+  })
+}

@@ -1,0 +1,29 @@
+// A cycle told in words and pictures.
+import ./film { Film }
+import ./picture
+import ./sequence { Step }
+
+table purpose(step: Step) -> Str {
+  :ready  => "the lane is ready for the next ball"
+  :guard  => "the sweep drops, to guard the machine from another ball"
+  :settle => "the machine waits for rocking pins to fall"
+  :reach  => "the table comes down to feel for standing pins"
+  :lift   => "the grippers have closed, and the table lifts what they found"
+  :rake   => "the sweep rakes the deck into the pit"
+  :back   => "the deck is clear, and the sweep comes back"
+  :load   => "the table is empty, and waits for ten pins from the bin"
+  :set    => "the table takes its pins down"
+  :rise   => "the table has let go, and rises"
+  :park   => "the sweep and the table go home"
+}
+
+// Shows the machine as each step of the cycle begins.
+pub fn tell(cycle: Film) -> Text {
+  var out = "{cycle.title}\n\n"
+  for tick, now in cycle.shots {
+    if tick > 0 and cycle.shots[tick - 1].step == now.step { continue }
+    out.add("{film.time(tick)}, {now.step.name}: {purpose(now.step)}.\n{picture.draw(now)}\n")
+  }
+
+  out
+}
