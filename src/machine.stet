@@ -113,6 +113,8 @@ pub fn Machine.has(self, jam: Jam) -> Bool {
   }
 }
 
+pub fn Machine.is_jammed(self) -> Bool { Jam.all.any(jam => @has(jam)) }
+
 // What the mechanic does when called.
 fn Machine.repair(edit self, jam: Jam) {
   match jam {

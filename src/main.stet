@@ -5,6 +5,7 @@ import cli
 import io
 import ./ball { Ball, Problem }
 import ./chart
+import ./explanation
 import ./film { Film }
 import ./lane { Lane }
 import ./picture
@@ -18,6 +19,7 @@ type Command =
   | score(file: cli.FileOrDash?, ScoreOptions)  // print each game's score sheet
   | chart(file: cli.FileOrDash?, Choice)        // print each ball's timing chart
   | watch(file: cli.FileOrDash?, Choice)        // draw the machine at each step of each ball
+  | jams(file: cli.FileOrDash?)                 // explain each call for help
 
 data ScoreOptions {
   quiet: Bool,  // print only the summary
@@ -78,6 +80,20 @@ fn each_film(file: cli.FileOrDash?, choice: Choice, show: fn(Film) fails io.Erro
   }
 }
 
+fn print_jams(file: cli.FileOrDash?, print: fn([u8]) fails io.Error) {
+  end = each_ball(file, (edit lane, ball) => {
+    // Filming is slower than playing and most balls don't jam, so only those that do are replayed.
+    var replay = copy lane
+    _ = lane.play(ball, _ => {})
+    if lane.calls_for_help > replay.calls_for_help {
+      print(explanation.of_cycle(film.record(edit replay, ball)))
+    }
+  })
+
+  if end.calls_for_help > 0 { print("{picture.key}\n") }
+  print(sheet.summary(end))
+}
+
 fn main() -> u8 {
   options = cli.read<Options>("pinsetter") catch e { return cli.report(e) }
   io.with_stdout(print => match options.command {
@@ -90,6 +106,7 @@ fn main() -> u8 {
       each_film(file, choice, cycle => print(story.tell(cycle)))
       print(picture.key)
     }
+    :jams(file) => print_jams(file, print)
   }) catch e {
     return match e {
       BadLine(bad) => io.report(1, "pinsetter: line {bad.number}: {bad.problem}")

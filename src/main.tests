@@ -70,3 +70,14 @@ test "watch draws each step of a cycle" with scenarios {
         + "9.2 s, load; 9.4 s, set; 11.8 s, rise; 13.0 s, park; 14.2 s, ready"
   })
 }
+
+test "jams explains only the balls that jammed, and watch shows the stop too" with scenarios {
+  with_tool(() => {
+    input = "X\n1 2 off-spot:7\n3 slip:7\n"
+    output = run_command("jams", input: input).stdout
+    expect output.starts_with("Ball 2 (game 1, frame 2) knocks over pins 1 2\n\n4.6 s, STOPPED")
+    expect output.count("Ball ") == 1 and output.contains("3 balls, 1 call for help")
+    expect run_command("watch", input: input).stdout.count("STOPPED") == 1
+    expect run_command("jams perfect") == run_command("score -q perfect")
+  })
+}

@@ -1,4 +1,5 @@
 // A cycle told in words and pictures.
+import ./explanation
 import ./film { Film }
 import ./picture
 import ./sequence { Step }
@@ -17,12 +18,15 @@ table purpose(step: Step) -> Str {
   :park   => "the sweep and the table go home"
 }
 
-// Shows the machine as each step of the cycle begins.
+// Shows the machine as each step of the cycle begins, and whenever it stops.
 pub fn tell(cycle: Film) -> Text {
   var out = "{cycle.title}\n\n"
   for tick, now in cycle.shots {
-    if tick > 0 and cycle.shots[tick - 1].step == now.step { continue }
-    out.add("{film.time(tick)}, {now.step.name}: {purpose(now.step)}.\n{picture.draw(now)}\n")
+    if tick == 0 or cycle.shots[tick - 1].step != now.step {
+      out.add("{film.time(tick)}, {now.step.name}: {purpose(now.step)}.\n{picture.draw(now)}\n")
+    }
+
+    if now.is_jammed() { out.add(explanation.of_stop(tick, now)) }
   }
 
   out
