@@ -113,3 +113,19 @@ fn Ball.check(self, standing: Spots) {
   if spots.first(@nudged & @off_spot) is some(spot) { fail Problem.in_two_places(spot) }
   if spots.first(@upside_down & ~@knocked) is some(spot) { fail Problem.not_knocked_over(spot) }
 }
+
+// Writes the ball as a line of input.
+pub fn Ball.line(self) -> Text {
+  var line = match @knocked {
+    0 => "-"
+    spots.all => "X"
+    else => spots.join(@knocked, " ")
+  }
+
+  if @nudged != 0 { line.add(" nudged:{spots.join(@nudged, ",")}") }
+  if @off_spot != 0 { line.add(" off-spot:{spots.join(@off_spot, ",")}") }
+  if @slip != 0 { line.add(" slip:{spots.join(@slip, ",")}") }
+  if @upside_down != 0 { line.add(" upside-down:{spots.join(@upside_down, ",")}") }
+  if @early_cam { line.add(" early-cam") }
+  line
+}

@@ -41,3 +41,11 @@ test "a fault that's misspelled is refused" {
   expect Ball.parse(each("- slip", "- early-cam:7", "- wobble:7"), split) fails :unknown_word(_)
   expect Ball.parse(each("- slip:", "- slip:7,", "- slip:x"), split) fails :no_such_pin(_)
 }
+
+test "a ball's line reads back as that ball, or is refused if it's impossible" (ball: Ball) {
+  if ball.is_possible(spots.all) {
+    expect Ball.parse(ball.line(), spots.all) == ball
+  } else {
+    expect Ball.parse(ball.line(), spots.all) fails _
+  }
+}

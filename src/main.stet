@@ -4,6 +4,7 @@
 import cli
 import io
 import ./ball { Ball, Problem }
+import ./bowler { Bowler, Percent }
 import ./chart
 import ./explanation
 import ./film { Film }
@@ -20,6 +21,7 @@ type Command =
   | chart(file: cli.FileOrDash?, Choice)        // print each ball's timing chart
   | watch(file: cli.FileOrDash?, Choice)        // draw the machine at each step of each ball
   | jams(file: cli.FileOrDash?)                 // explain each call for help
+  | bowl(BowlOptions)                           // make up games, as input for the other commands
 
 data ScoreOptions {
   quiet: Bool,  // print only the summary
@@ -29,11 +31,18 @@ data Choice {
   ball: BallNumber?,  // show only this ball, counting from 1
 }
 
+data BowlOptions {
+  games: Size = 1,      // how many games
+  faults: Percent = 2,  // the percentage of balls that have a fault
+  seed: Int = 1,        // the same seed gives the same games
+}
+
 type BallNumber = Int where it >= 1
 
 Options is cli.Cli { command as "COMMAND" }
 ScoreOptions is cli.Cli { quiet as "-q --quiet" }
 Choice is cli.Cli { ball as "-b --ball N" }
+BowlOptions is cli.Cli
 
 type BadLine { number: Int, problem: Problem }
 type NoSuchBall { wanted: Int, balls: Int }
@@ -94,6 +103,11 @@ fn print_jams(file: cli.FileOrDash?, print: fn([u8]) fails io.Error) {
   print(sheet.summary(end))
 }
 
+fn print_games(options: BowlOptions, print: fn([u8]) fails io.Error) {
+  var player = Bowler.new(options.seed, options.faults)
+  for number in 1..=options.games { print("# game {number}\n{player.bowl_game()}") }
+}
+
 fn main() -> u8 {
   options = cli.read<Options>("pinsetter") catch e { return cli.report(e) }
   io.with_stdout(print => match options.command {
@@ -107,6 +121,7 @@ fn main() -> u8 {
       print(picture.key)
     }
     :jams(file) => print_jams(file, print)
+    :bowl(bowl) => print_games(bowl, print)
   }) catch e {
     return match e {
       BadLine(bad) => io.report(1, "pinsetter: line {bad.number}: {bad.problem}")

@@ -21,14 +21,24 @@ pub fn first(spots: Spots) -> Spot? {
   if spots == 0 { none } else { spots.trailing_zeros() + 1 }
 }
 
-pub fn describe(spots: Spots) -> Text {
-  if spots == 0 { return "no pins" }
-  if spots == all { return "all ten pins" }
-
-  var text = if spots.count_ones() == 1 { "pin" } else { "pins" }
+pub fn numbers(spots: Spots) -> List<Spot> {
+  var list = List<Spot>()
   for spot in 1..=10 {
-    if has(spots, spot) { text.add(" {spot}") }
+    if has(spots, spot) { list.push(spot) }
   }
 
-  text
+  list
+}
+
+pub fn join(spots: Spots, separator: Str) -> Text {
+  numbers(spots).map(spot => "{spot}").join(separator)
+}
+
+pub fn describe(spots: Spots) -> Text {
+  match spots.count_ones() {
+    0 => "no pins"
+    1 => "pin {join(spots, " ")}"
+    10 => "all ten pins"
+    else => "pins {join(spots, " ")}"
+  }
 }
