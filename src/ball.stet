@@ -24,6 +24,9 @@ pub fn Ball.is_possible(self, standing: Spots) -> Bool {
     and @upside_down & ~@knocked == 0
 }
 
+// A nudged pin isn't a fault, since the machine has to cope with it.
+pub fn Ball.has_fault(self) -> Bool { @off_spot | @slip | @upside_down != 0 or @early_cam }
+
 pub type Problem =
   | unknown_word(Text)
   | no_such_pin(Text)

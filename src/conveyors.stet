@@ -30,6 +30,7 @@ pub type Conveyors {
   // One motor drives the wheel and the belt. This counts ticks since the wheel last moved.
   phase: Int,
 } where 0 <= phase < ticks_per_pocket
+  claim @inverted_in_pit <= @pit and @inverted_in_wheel & ~@wheel == 0
 
 // Holds all but the ten pins on the deck: a full bin, and a spare at the head of the belt.
 pub fn Conveyors.new() -> Conveyors {
@@ -48,7 +49,13 @@ pub fn Conveyors.has_inverted_pin(self) -> Bool { @inverted_in_pit > 0 or @inver
 pub fn Conveyors.is_wedged(self) -> Bool { @inverted_in_wheel & top_pocket != 0 }
 
 // The mechanic turns the pin in the top pocket the right way up.
-pub fn Conveyors.unwedge(edit self) { @inverted_in_wheel &= ~top_pocket }
+pub fn Conveyors.unwedge(edit self) {
+  require @is_wedged()
+  claim @work_to_clear_inverted() <= (old self).work_to_clear_inverted()
+  claim @work_to_fill_bin() == (old self).work_to_fill_bin()
+
+  @inverted_in_wheel &= ~top_pocket
+}
 
 pub fn Conveyors.receive(edit self, pins: Spots, inverted: Spots = 0) {
   require inverted & ~pins == 0
@@ -68,6 +75,14 @@ pub fn Conveyors.empty_bin(edit self) -> Spots {
 pub fn Conveyors.tick(edit self) {
   require not @is_wedged()
   claim @pin_count() == (old self).pin_count()
+  claim @has_inverted_pin() == (old self).has_inverted_pin()
+  claim if @pin_count() >= 10 and not @is_bin_full() {
+    @work_to_fill_bin() < (old self).work_to_fill_bin()
+  }
+
+  claim if @has_inverted_pin() {
+    @work_to_clear_inverted() < (old self).work_to_clear_inverted()
+  }
 
   @phase = (@phase + 1) % ticks_per_pocket
   if @phase % ticks_per_place == 0 { @run_belt() }
@@ -76,6 +91,11 @@ pub fn Conveyors.tick(edit self) {
 
 fn Conveyors.run_belt(edit self) {
   claim @pin_count() == (old self).pin_count()
+  claim if (old @belt) == 0 { self == old self }
+  claim if (old self).is_bin_full() { @is_bin_full() }
+  claim if (old @belt) != 0 and not @is_bin_full() {
+    @moves_to_fill_bin() < (old self).moves_to_fill_bin()
+  }
 
   if @belt & 1 != 0 and not @is_bin_full() {
     @belt &= ~1
@@ -88,6 +108,15 @@ fn Conveyors.run_belt(edit self) {
 fn Conveyors.turn_wheel(edit self) {
   require not @is_wedged()
   claim @pin_count() == (old self).pin_count()
+  claim @has_inverted_pin() == (old self).has_inverted_pin()
+  claim if @has_inverted_pin() {
+    @moves_to_clear_inverted() < (old self).moves_to_clear_inverted()
+  }
+
+  claim @moves_to_fill_bin() <= (old self).moves_to_fill_bin()
+  claim if (old @belt) == 0 and @pin_count() > @bin.count_ones() {
+    @moves_to_fill_bin() < (old self).moves_to_fill_bin()
+  }
 
   if @wheel & top_pocket != 0 {
     // If the belt is backed up, the pin rides over the top and drops into the pit again.
@@ -109,6 +138,7 @@ fn Conveyors.turn_wheel(edit self) {
 // Moves each pin one place along, apart from those that are queued at the head.
 fn close_up(belt: Belt) -> Belt {
   claim result.count_ones() == belt.count_ones()
+  claim if belt != 0 and belt & 1 == 0 { result.trailing_zeros() == belt.trailing_zeros() - 1 }
 
   queued = belt & ~(belt + 1)
   queued | ((belt & ~queued) >> 1)
@@ -123,4 +153,32 @@ fn next_slot(bin: Spots) -> Spots {
   }
 
   panic("the arm visits every slot")
+}
+
+// These two go down with each tick, so the machine can't wait for the conveyors forever. Each adds
+// up the pins that are still to come, how far the first has to go, and the wait for its next move.
+
+pub spec fn Conveyors.work_to_fill_bin(self) -> Int {
+  opaque
+
+  claim 0 <= result < 2000
+
+  ticks_per_pocket * (@moves_to_fill_bin() + 1) - @phase
+}
+
+pub spec fn Conveyors.work_to_clear_inverted(self) -> Int {
+  opaque
+
+  claim 0 <= result and (result < 2000 or @pin_count() > stock)
+
+  ticks_per_pocket * (@moves_to_clear_inverted() + 1) - @phase
+}
+
+spec fn Conveyors.moves_to_fill_bin(self) -> Int {
+  distance = if @belt != 0 { @belt.trailing_zeros() } else { belt_places + @wheel.leading_zeros() }
+  16 * (10 - @bin.count_ones()) + distance
+}
+
+spec fn Conveyors.moves_to_clear_inverted(self) -> Int {
+  16 * (@inverted_in_pit + @inverted_in_wheel.count_ones()) + @inverted_in_wheel.leading_zeros()
 }

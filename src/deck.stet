@@ -3,7 +3,7 @@ import ./ball { Ball }
 import ./spots { Spots }
 
 // Upright pins. Those that are `nudged` are a little off their spots, but in a gripper's reach.
-pub data Rack { pins: Spots = 0, nudged: Spots = 0 }
+pub data Rack { pins: Spots = 0, nudged: Spots = 0 } where nudged & ~pins == 0
 
 pub fn Rack.without(self, gone: Spots) -> Rack {
   Rack { pins: @pins & ~gone, nudged: @nudged & ~gone }
@@ -43,6 +43,12 @@ pub fn Deck.grip(edit self) {
 // Opens these grippers. Any pins in them fall over.
 pub fn Deck.drop(edit self, grippers: Spots) {
   require @held.pins & @deadwood == 0
+  claim if (old @held.pins) & grippers == 0 {
+    self == old self
+  } else {
+    @held.pins != old @held.pins
+  }
+
   claim @pin_count() == (old self).pin_count()
 
   @deadwood |= @held.pins & grippers

@@ -35,7 +35,7 @@ fn explain(jam: Jam, now: Machine) -> Explanation {
   sweep_angle = now.shafts.sweep * degrees_per_notch
   table_angle = now.shafts.table * degrees_per_notch
   slip_angle = shafts.early_notches * degrees_per_notch
-  gripped = now.gripped.pins
+  gripped = now.left.pins
   held = now.deck.held.pins
   match jam {
     :off_spot => Explanation {

@@ -38,14 +38,17 @@ pub fn Game.is_over(self) -> Bool { @current == frame_count }
 // Scores a ball. Returns true if no other ball may be bowled at this rack, whatever it left.
 pub fn Game.roll(edit self, count: Count) -> Bool {
   require not @is_over(), count <= @standing
+  claim @standing == if result or count == old @standing { 10 } else { (old @standing) - count }
+  claim if @is_over() { @standing == 10 }
 
   // Only the two frames before this one can still be waiting for a bonus.
   for at in max(@current - 2, 0)..=@current { @frames[at].add(count) }
 
   is_tenth = @current == frame_count - 1
-  is_last_ball = @is_second_at_rack or @frames[@current].size == 3
+  ends_game = is_tenth and @frames[@current].is_scored()
+  is_last_ball = @is_second_at_rack or ends_game
   is_rack_done = is_last_ball or count == @standing
-  is_frame_done = if is_tenth { @frames[@current].is_scored() } else { is_rack_done }
+  is_frame_done = if is_tenth { ends_game } else { is_rack_done }
 
   @standing = if is_rack_done { 10 } else { @standing - count }
   @is_second_at_rack = not is_rack_done

@@ -12,6 +12,9 @@ pub type Lane {
   pub readonly calls_for_help: Int = 0,
   pub readonly ticks: Int = 0,
 }
+  claim @machine.is_at_rest() and not @game.is_over()
+  // The scoreboard and the deck agree on how many pins are standing.
+  claim @game.standing == @machine.deck.standing.pins.count_ones()
 
 pub fn Lane.new() -> Lane { Lane { machine: Machine.new(), game: Game.new() } }
 
@@ -19,6 +22,9 @@ pub fn Lane.standing(self) -> Spots { @machine.deck.standing.pins }
 
 // Plays a ball, and calls `watch` after each tick. Returns the game if this ball finished it.
 pub fn Lane.play(edit self, ball: Ball, watch: fn(Machine)) -> Game? {
+  require ball.is_possible(@standing())
+
+  proof spots.removing_lowers_count(@standing(), ball.knocked)
   is_last_ball = @game.roll(ball.knocked.count_ones())
   calls = @machine.cycle(ball, is_last_ball, now => {
     @ticks += 1

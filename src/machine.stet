@@ -1,9 +1,12 @@
 // The whole pinsetter. Its shafts, conveyors and controller all advance together, a tick at a time.
+part proofs/machine
+
 import ./ball { Ball }
 import ./conveyors { Conveyors }
 import ./deck { Deck, Rack }
 import ./sequence { Action, Signal, Step }
 import ./shafts { Shafts }
+import ./spots
 
 pub const ticks_per_second = 5
 const settle_ticks = 2 * ticks_per_second
@@ -21,8 +24,8 @@ pub type Machine {
   pub readonly shafts: Shafts = Shafts {},
   pub readonly deck: Deck,
   pub readonly conveyors: Conveyors,
-  // The controller's memory of the pins that the grippers closed on.
-  pub readonly gripped: Rack = Rack {},
+  // The controller's memory of the pins that the ball left standing.
+  pub readonly left: Rack = Rack {},
   // The ball that started this cycle, with the faults that came with it.
   pub readonly ball: Ball = Ball {},
   // The ticks that are left before the pins count as settled.
@@ -30,39 +33,108 @@ pub type Machine {
   is_ball_in_pit: Bool = false,
   is_last_ball: Bool = false,
 }
+  // No pin is ever lost, or in two places.
+  claim @deck.pin_count() + @conveyors.pin_count() == conveyors.stock
+  // The sweep and the table never enter the same space.
+  claim not @shafts.collide()
 
-pub fn Machine.new() -> Machine { Machine { deck: Deck.new(), conveyors: Conveyors.new() } }
+pub fn Machine.new() -> Machine {
+  claim result.is_at_rest()
 
-pub fn Machine.pin_count(self) -> Int { @deck.pin_count() + @conveyors.pin_count() }
+  Machine { deck: Deck.new(), conveyors: Conveyors.new() }
+}
+
+// Says whether the lane is ready for a ball. The bowler also waits for any upside-down pin, so that
+// a jam comes with the ball that caused it.
+pub fn Machine.is_idle(self) -> Bool {
+  @step == :ready and not @is_ball_in_pit and not @conveyors.has_inverted_pin()
+}
+
+// How the machine stands between balls.
+pub spec fn Machine.is_at_rest(self) -> Bool {
+  @is_idle()
+    and @shafts.sweep == 0
+    and @shafts.table == 0
+    and @deck.deadwood == 0
+    and @deck.off_spot == 0
+    and @deck.held == Rack {}
+}
+
+// What a bowler should find on the deck after a ball that left these pins.
+pub spec fn rack_after(left: Rack, is_last_ball: Bool) -> Rack {
+  if is_last_ball or left.pins == 0 { Rack { pins: spots.all } } else { left }
+}
 
 // Takes a ball, and runs until the lane is ready for another. It calls `watch` after each tick,
 // before any repair. Returns how many times it had to call for help.
 pub fn Machine.cycle(edit self, ball: Ball, is_last_ball: Bool, watch: fn(Machine)) -> Int {
-  require @step == :ready, ball.is_possible(@deck.standing.pins)
+  require ball.is_possible(@deck.standing.pins)
+  proved require @is_at_rest()
+  claim @is_at_rest()
+  claim terminates
+
+  // The pins that the ball left go back where they stood, or else ten are set on their spots.
+  claim @deck.standing == rack_after(
+    Rack {
+      pins: (old @deck.standing.pins) & ~ball.knocked,
+      nudged: ((old @deck.standing.nudged) & ~ball.knocked) | ball.nudged,
+    },
+    is_last_ball,
+  )
+
+  // It calls for help if it can't put a pin back by itself, and never if nothing is wrong.
+  claim if not is_last_ball and (ball.off_spot != 0 or ball.slip != 0) { result > 0 }
+  claim if not ball.has_fault() { result == 0 }
+
+  @start(ball, is_last_ball)
+  spec left = @left
+  prove @left.pins & ball.slip == ball.slip by bits
+  var calls = 0
+  while not @is_idle() {
+    invariant @is_on_course() and not @is_jammed()
+    invariant @left == left and @ball == ball and @is_last_ball == is_last_ball
+    invariant calls >= 0 and (ball.has_fault() or calls == 0)
+    invariant if not is_last_ball and (ball.off_spot != 0 or ball.slip != 0) {
+      calls > 0 or @is_heading_for_trouble()
+    }
+
+    decreases @work_left()
+
+    @tick()
+    watch(self)
+    if @is_jammed() { calls += @call_for_help() }
+  }
+
+  calls
+}
+
+fn Machine.start(edit self, ball: Ball, is_last_ball: Bool) {
+  require ball.is_possible(@deck.standing.pins)
+  proved require @is_at_rest()
+  claim @is_on_course()
 
   @deck.hit(ball)
+  @left = @deck.standing
   @ball = ball
   @shafts.is_cam_early = ball.early_cam
   @is_ball_in_pit = true
   @is_last_ball = is_last_ball
-
-  var calls = 0
-  loop {
-    @tick()
-    watch(self)
-    for jam in Jam.all {
-      if not @has(jam) { continue }
-      @repair(jam)
-      calls += 1
-    }
-
-    // The next bowler waits for any upside-down pin, so that a jam comes with the ball that caused
-    // it.
-    if @step == :ready and not @conveyors.has_inverted_pin() { return calls }
-  }
 }
 
 fn Machine.tick(edit self) {
+  proved require @is_on_course() and not @is_jammed() and not @is_idle()
+  claim @is_ball_consistent()
+  claim @are_shafts_on_course() by { cases old @step }
+  claim @are_pins_on_course() by { cases old @step }
+  claim @is_on_course()
+  claim if (old self).is_heading_for_trouble() {
+    @is_heading_for_trouble() or @has(:off_spot) or @has(:dropped_pin)
+  } by {
+    cases old @step
+  }
+
+  claim 0 <= @work_left() < (old self).work_left() by { cases old @step }
+
   step = @step
   @conveyors.tick()
   @shafts.turn(step.sweep, step.table)
@@ -94,10 +166,7 @@ fn Machine.perform(edit self, action: Action) {
     :nothing => {}
     :return_ball => @is_ball_in_pit = false
     :start_timer => @timer = settle_ticks
-    :grip => {
-      @deck.grip()
-      @gripped = @deck.held
-    }
+    :grip => @deck.grip()
     :clear_deck => @conveyors.receive(@deck.sweep(), @ball.upside_down)
     :load_table => @deck.load_table(@conveyors.empty_bin())
     :release => @deck.release()
@@ -107,20 +176,30 @@ fn Machine.perform(edit self, action: Action) {
 pub fn Machine.has(self, jam: Jam) -> Bool {
   match jam {
     :off_spot => @step == :reach and @shafts.table == head_notch and @deck.off_spot != 0
-    :dropped_pin => @step == :lift and @deck.held.pins != @gripped.pins
+    :dropped_pin => @step == :lift and @deck.held.pins != @left.pins
     :interlock => @shafts.is_interlocked()
     :upside_down => @conveyors.is_wedged()
   }
 }
 
-pub fn Machine.is_jammed(self) -> Bool { Jam.all.any(jam => @has(jam)) }
+pub fn Machine.is_jammed(self) -> Bool {
+  @has(:off_spot) or @has(:dropped_pin) or @has(:interlock) or @has(:upside_down)
+}
 
-// What the mechanic does when called.
-fn Machine.repair(edit self, jam: Jam) {
-  match jam {
-    :off_spot => @deck.straighten()
-    :dropped_pin => @deck.rehang(@gripped)
-    :interlock => @shafts = Shafts { sweep: @shafts.sweep, table: 0, is_cam_early: false }
-    :upside_down => @conveyors.unwedge()
+// The mechanic clears each jam. Returns how many there were.
+fn Machine.call_for_help(edit self) -> Int {
+  proved require @is_on_course()
+  claim @is_on_course() and not @is_jammed()
+  claim (result > 0) == (old self).is_jammed() and 0 <= result <= 4
+  claim 0 <= @work_left() <= (old self).work_left()
+
+  calls = Jam.all.count(jam => @has(jam))
+  if @has(:off_spot) { @deck.straighten() }
+  if @has(:dropped_pin) { @deck.rehang(@left) }
+  if @has(:interlock) {
+    @shafts = Shafts { sweep: @shafts.sweep, table: 0, is_cam_early: false }
   }
+
+  if @has(:upside_down) { @conveyors.unwedge() }
+  calls
 }

@@ -113,7 +113,7 @@ test "the rules hold at every tick of any run of balls" (balls: List<(Ball, Bool
     ball = fitted(generated, machine.deck.standing.pins)
     left = machine.deck.standing.pins & ~ball.knocked
     _ = machine.cycle(ball, is_last_ball, now => {
-      expect now.pin_count() == 21 and not now.shafts.collide()
+      expect now.deck.pin_count() + now.conveyors.pin_count() == 21 and not now.shafts.collide()
     })
 
     expect machine.deck.standing.pins == if is_last_ball or left == 0 { spots.all } else { left }

@@ -42,3 +42,9 @@ pub fn describe(spots: Spots) -> Text {
     else => "pins {join(spots, " ")}"
   }
 }
+
+pub proof fn removing_lowers_count(spots: Spots, gone: Spots) {
+  require gone & ~spots == 0
+  claim (spots & ~gone).count_ones() == spots.count_ones() - gone.count_ones() by bits
+  claim (spots & ~gone == 0) == (gone.count_ones() == spots.count_ones()) by bits
+}

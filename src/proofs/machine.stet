@@ -1,0 +1,103 @@
+// What's true at each step of a cycle. The claims in machine.stet are proved from this.
+part of machine
+
+// Every tick and every repair keeps this true.
+spec fn Machine.is_on_course(self) -> Bool {
+  @is_ball_consistent()
+    and @are_shafts_on_course()
+    and @are_pins_on_course()
+    and (not @is_ball_in_pit or @step == :ready)
+    and (@step != :settle or 1 <= @timer <= settle_ticks)
+}
+
+// The machine has no faults but those that came with the ball.
+spec fn Machine.is_ball_consistent(self) -> Bool {
+  @left.pins & @ball.knocked == 0
+    and @ball.upside_down & ~@ball.knocked == 0
+    and (@ball.off_spot != 0 or @deck.off_spot == 0)
+    and (@ball.early_cam or not @shafts.is_cam_early)
+    and (@ball.upside_down != 0 or not @conveyors.has_inverted_pin())
+}
+
+spec fn Machine.are_shafts_on_course(self) -> Bool {
+  sweep = @shafts.sweep
+  table = @shafts.table
+  clear = if @shafts.is_cam_early { 14 } else { 18 }
+  match @step {
+    :ready => sweep == 0 and table == 0
+    :guard => sweep < 4 and table == 0
+    :settle => sweep == 4 and table == 0
+    :reach => sweep == 4 and table < 12
+    :lift => sweep == 4 and 12 <= table < clear
+    :rake => 4 <= sweep < 11
+      and (table == 0 or (table == clear + sweep - 4 and (clear == 18 or sweep <= 5)))
+    :back => 11 <= sweep < 18 and table == 0
+    :load => sweep == 18 and table == 0
+    :set => sweep == 18 and table < 12
+    :rise => sweep == 18 and 12 <= table < clear
+    :park => table >= 14 and (sweep == 0 or sweep >= max(table, 18))
+  }
+}
+
+spec fn Machine.are_pins_on_course(self) -> Bool {
+  none_up = Rack {}
+  lifted = if @is_last_ball { none_up } else { @left }
+  wanted = rack_after(@left, @is_last_ball)
+  is_untouched =
+    @deck.standing == @left and @deck.held == none_up and @deck.deadwood == @ball.knocked
+  is_swept = @deck.deadwood == 0 and @deck.off_spot == 0
+  is_set = is_swept and @deck.standing == wanted and @deck.held == none_up
+  match @step {
+    :ready => if @is_ball_in_pit { is_untouched } else { is_set }
+    :guard | :settle => is_untouched
+    :reach =>
+      is_untouched and not @is_last_ball and (@shafts.table <= head_notch or @deck.off_spot == 0)
+    :lift =>
+      not @is_last_ball and @deck.standing == none_up and @deck.off_spot == 0 and @is_lifting_left()
+    :rake => if @is_last_ball {
+      is_untouched
+    } else {
+      @deck.standing == none_up and @deck.held == @left and @deck.deadwood == @ball.knocked
+    }
+    :back => is_swept and @deck.standing == none_up and @deck.held == lifted
+    :load => is_swept and @deck.standing == none_up and @deck.held == none_up and lifted.pins == 0
+    :set => is_swept and @deck.standing == none_up and @deck.held == wanted
+    :rise | :park => is_set
+  }
+}
+
+// The table holds the pins that were left, unless it has just dropped some.
+spec fn Machine.is_lifting_left(self) -> Bool {
+  dropped = @left.pins & @ball.slip
+  (@deck.held == @left and @deck.deadwood == @ball.knocked)
+    or (@shafts.table == weight_notch
+      and @deck.held.pins != @left.pins
+      and @deck.held == @left.without(@ball.slip)
+      and @deck.deadwood == @ball.knocked | dropped)
+}
+
+// The table has yet to meet a pin that it can't put back.
+spec fn Machine.is_heading_for_trouble(self) -> Bool {
+  is_waiting = @is_ball_in_pit or @step is :guard | :settle
+  is_before_head = is_waiting or (@step == :reach and @shafts.table < head_notch)
+  is_before_weight =
+    is_waiting or @step == :reach or (@step == :lift and @shafts.table < weight_notch)
+  not @is_last_ball
+    and ((is_before_head and @deck.off_spot != 0)
+      or (is_before_weight and @left.pins & @ball.slip != 0))
+}
+
+// This goes down with every tick, which is why a cycle ends. Each step outweighs all that can
+// happen within the next.
+spec fn Machine.work_left(self) -> Int {
+  steps_left = if @step != :ready { 11 - Int(@step) } else if @is_ball_in_pit { 11 } else { 0 }
+  within_step = match @step {
+    :ready => @conveyors.work_to_clear_inverted()
+    :guard | :rake | :back => shafts.notches - @shafts.sweep
+    :settle => @timer
+    :load => @conveyors.work_to_fill_bin()
+    :reach | :lift | :set | :rise | :park => shafts.notches - @shafts.table
+  }
+
+  10_000 * steps_left + within_step
+}
