@@ -42,10 +42,23 @@ test "a fault that's misspelled is refused" {
   expect Ball.parse(each("- slip:", "- slip:7,", "- slip:x"), split) fails :no_such_pin(_)
 }
 
-test "a ball's line reads back as that ball, or is refused if it's impossible" (ball: Ball) {
-  if ball.is_possible(spots.all) {
-    expect Ball.parse(ball.line(), spots.all) == ball
-  } else {
-    expect Ball.parse(ball.line(), spots.all) fails _
+// Hardly any generated Ball is possible, so these are built from what happens to each pin.
+type Fate = stands | falls | nudged | off_spot | slips | inverts
+
+test "a ball's line reads back as that ball" (fates: [Fate; 10], early_cam: Bool) {
+  var ball = Ball { early_cam }
+  for at, fate in fates {
+    pin = spots.only(at + 1)
+    if fate is :falls | :inverts { ball.knocked |= pin }
+    if fate is :inverts { ball.upside_down |= pin }
+    if fate is :nudged { ball.nudged |= pin }
+    if fate is :off_spot { ball.off_spot |= pin }
+    if fate is :slips { ball.slip |= pin }
   }
+
+  expect Ball.parse(ball.line(), spots.all) == ball
+}
+
+test "an impossible ball's line is refused" (ball: Ball) {
+  if not ball.is_possible(spots.all) { expect Ball.parse(ball.line(), spots.all) fails _ }
 }
