@@ -1,4 +1,6 @@
 // One line of input, which says what one ball did.
+must only panic explicitly
+
 import ./spots { Spot, Spots }
 
 pub data Ball {

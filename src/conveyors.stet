@@ -1,4 +1,6 @@
 // The way back from the pit: the wheel lifts pins to the distributor, whose belt feeds the bin.
+must only panic explicitly
+
 import ./spots { Spot, Spots }
 
 pub const stock = 21
@@ -58,7 +60,7 @@ pub fn Conveyors.unwedge(edit self) {
 }
 
 pub fn Conveyors.receive(edit self, pins: Spots, inverted: Spots = 0) {
-  require inverted & ~pins == 0
+  require inverted & ~pins == 0, @pit <= stock
   claim @pin_count() == (old self).pin_count() + pins.count_ones()
 
   @pit += pins.count_ones()

@@ -1,4 +1,6 @@
 // The pins at the front of the machine: standing on the deck, lying on it, or held by the table.
+must only panic explicitly
+
 import ./ball { Ball }
 import ./spots { Spots }
 

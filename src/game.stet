@@ -1,4 +1,5 @@
 // The scoreboard for one game of ten-pin bowling.
+must only panic explicitly
 
 pub const frame_count = 10
 

@@ -1,4 +1,6 @@
 // A machine and its scoreboard, which play one game after another.
+must only panic explicitly
+
 import ./ball { Ball }
 import ./game { Game }
 import ./machine { Machine }
@@ -32,7 +34,7 @@ pub fn Lane.play(edit self, ball: Ball, watch: fn(Machine)) -> Game? {
   })
 
   @balls += 1
-  @calls_for_help += calls
+  @calls_for_help = @calls_for_help.checked_add(calls) else panic("no input is that long")
   if not @game.is_over() { return none }
   @finished_games += 1
   replace(edit @game, Game.new())

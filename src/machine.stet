@@ -1,4 +1,6 @@
 // The whole pinsetter. Its shafts, conveyors and controller all advance together, a tick at a time.
+must only panic explicitly
+
 part proofs/machine
 
 import ./ball { Ball }
@@ -162,6 +164,8 @@ pub fn Machine.is_on(self, signal: Signal) -> Bool {
 }
 
 fn Machine.perform(edit self, action: Action) {
+  proved require @can_perform(action)
+
   match action {
     :nothing => {}
     :return_ball => @is_ball_in_pit = false

@@ -1,4 +1,5 @@
 // The sweep's shaft and the table's: where each turn puts its part, and the cams that it works.
+must only panic explicitly
 
 pub const notches = 24
 pub const degrees_per_notch = 360 / notches

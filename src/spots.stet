@@ -1,4 +1,5 @@
 // The ten places of a rack, as a bit mask. The deck, the table and the bin all use it.
+must only panic explicitly
 
 pub type Spot = Int where 1 <= it <= 10
 

@@ -76,6 +76,17 @@ spec fn Machine.is_lifting_left(self) -> Bool {
       and @deck.deadwood == @ball.knocked | dropped)
 }
 
+// An action never puts a pin where there's one already.
+spec fn Machine.can_perform(self, action: Action) -> Bool {
+  match action {
+    :nothing | :return_ball | :start_timer => true
+    :grip | :load_table => @deck.held.pins == 0
+    :clear_deck =>
+      @deck.standing.pins & @deck.deadwood == 0 and @ball.upside_down & ~@deck.deadwood == 0
+    :release => @deck.standing.pins == 0
+  }
+}
+
 // The table has yet to meet a pin that it can't put back.
 spec fn Machine.is_heading_for_trouble(self) -> Bool {
   is_waiting = @is_ball_in_pit or @step is :guard | :settle
