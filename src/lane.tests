@@ -16,3 +16,22 @@ test "the scoreboard and the deck agree on how many pins are standing" (aims: Li
     expect lane.game.standing == lane.standing().count_ones()
   }
 }
+
+// The scoreboard tells the machine when a rack is finished, so this follows the racks by the rules.
+test "each ball is bowled at the pins that the rules say" (aims: [Spots?; 24]) {
+  var lane = Lane.new(), expected: Spots = spots.all, frame = 1, ball = 1, has_bonus = false
+  for aim in aims {
+    knocked = (aim else spots.all) & expected
+    left = expected & ~knocked
+    has_bonus = has_bonus or (frame == 10 and left == 0)
+    is_frame_over = if has_bonus { ball == 3 } else { ball == 2 or left == 0 }
+    expected = if is_frame_over or left == 0 { spots.all } else { left }
+
+    finished = lane.bowl(knocked)
+    expect lane.standing() == expected
+    expect (finished is not none) == (is_frame_over and frame == 10)
+
+    ball += 1
+    if is_frame_over { (frame, ball, has_bonus) = (frame % 10 + 1, 1, false) }
+  }
+}
