@@ -100,8 +100,10 @@ fn Conveyors.run_belt(edit self) {
   }
 
   if @belt & 1 != 0 and not @is_bin_full() {
+    // This step helps the prover to follow the pin.
+    prove (@belt & ~1).count_ones() == @belt.count_ones() - 1 by bits
     @belt &= ~1
-    @bin |= next_slot(@bin)
+    @bin = with_one_more(@bin)
   }
 
   @belt = close_up(@belt)
@@ -146,12 +148,13 @@ fn close_up(belt: Belt) -> Belt {
   queued | ((belt & ~queued) >> 1)
 }
 
-fn next_slot(bin: Spots) -> Spots {
+// Fills the first empty slot that the arm comes to.
+fn with_one_more(bin: Spots) -> Spots {
   require bin != spots.all
-  claim result.count_ones() == 1 and result & bin == 0
+  claim result.count_ones() == bin.count_ones() + 1
 
   for spot in feed_order {
-    if not spots.has(bin, spot) { return spots.only(spot) }
+    if not spots.has(bin, spot) { return bin | spots.only(spot) }
   }
 
   panic("the arm visits every slot")
