@@ -126,16 +126,14 @@ fn Machine.start(edit self, ball: Ball, is_last_ball: Bool) {
 fn Machine.tick(edit self) {
   proved require @is_on_course() and not @is_jammed() and not @is_idle()
   claim @is_ball_consistent()
-  claim @are_shafts_on_course() by { cases old @step }
-  claim @are_pins_on_course() by { cases old @step }
+  claim @are_shafts_on_course()
+  claim @are_pins_on_course()
   claim @is_on_course()
   claim if (old self).is_heading_for_trouble() {
     @is_heading_for_trouble() or @has(:off_spot) or @has(:dropped_pin)
-  } by {
-    cases old @step
   }
 
-  claim 0 <= @work_left() < (old self).work_left() by { cases old @step }
+  claim 0 <= @work_left() < (old self).work_left()
 
   step = @step
   @conveyors.tick()
