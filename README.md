@@ -1,3 +1,78 @@
 # Bowling Pin Machine
 
 A simulated pinsetter, for a trainee mechanic who needs to see what happens behind a bowling lane.
+A sweep, a lifting wheel, a distributor and a setting table circulate 21 pins, in ticks of 0.2 s.
+You say what each ball knocked over and what went wrong, and it prints scores, timing charts and
+explanations of jams. It scores a million frames in about two seconds.
+
+## Running it
+
+    stet build -o tmp/pinsetter
+    tmp/pinsetter score examples/lesson.txt            # score sheets; -q for just the summary
+    tmp/pinsetter jams examples/lesson.txt             # why the machine stopped, and the repair
+    tmp/pinsetter watch examples/lesson.txt --ball 2   # a picture at each step of a cycle
+    tmp/pinsetter chart examples/lesson.txt --ball 9   # motors, cams and pins, tick by tick
+    tmp/pinsetter bowl --games 1000 --faults 5 --seed 7 | tmp/pinsetter score -q
+
+With no file it reads standard input, and with no `--ball` it shows every ball. `bowl` makes up
+games in which `--faults` percent of the balls have a fault. The exit code is 1 for a bad line of
+input, and 2 for a bad command line or a failed read or write. A jam isn't an error.
+
+This is one of the jams in that lesson:
+
+    Ball 4 (game 1, frame 3) knocks over pins 1 2 3 5 6 8 9 10
+
+    4.6 s, STOPPED in step reach: off_spot
+      Symptom  The table stopped at 135 degrees, before it got to the bottom.
+      Cause    The ball slid pin 4 out of the grippers' reach.
+      Danger   The table would have driven down on a pin's head.
+      Repair   Stand each such pin on its spot, and restart.
+
+            [ bin: 10 ]<--------.o....<(.)     deck       table       bin
+                                 belt  (.)    o x x x    . . . .    o o o o
+                                       (.)     ? x x      . . .      o o o
+                                       (.)      x x        . .        o o
+                                       (.)       x          .          o
+                                       (.)
+        #   [=================]        (.)
+        #     x   x  ix   ix           (.)    sweep shaft at 60 degrees
+      ~~~~~~~~~~~~~~~~~~~~~~~~~pit: 0  wheel  table shaft at 135 degrees
+
+## The input
+
+Each line is a ball: the numbers of the pins that fell, `X` or `/` for all that were standing, or
+`-` for none. `#` starts a comment. When one game ends, the next begins. A line can also have
+faults, and a fault can name several pins, as in `slip:7,10`.
+
+| Fault | What happens | What the machine does |
+|-|-|-|
+| `nudged:7` | The pin slides, but stays in its gripper's reach | Puts it back where it stood |
+| `off-spot:7` | The pin slides out of reach | Stops as the table meets its head |
+| `slip:7` | The pin's gripper lets go of it | Stops before the sweep can take it |
+| `upside-down:7` | The fallen pin goes up the wheel the wrong way round | Stops as it wedges in the chute |
+| `early-cam` | A slipped cam starts the sweep while the table is low | The interlock cuts both motors |
+
+After a stop, a mechanic makes the repair and the cycle goes on. The whole control sequence is the
+table in src/sequence.stet, and the cams are in src/shafts.stet.
+
+## What's proved
+
+For any balls and any of those faults:
+- At every tick, the pins in all of the machine's places add up to 21. The masks don't tell one pin
+  from another, so following numbered pins through the conveyors is only tested.
+- At no tick do the outlines of the sweep and the table touch. The outlines are the tables of
+  heights and distances in src/shafts.stet, and there's no motion between ticks.
+- After a first ball the standing pins are back where they stood, nudged or not. If one was out of
+  reach or was dropped, the machine has called for help.
+- After a strike or the last ball at a rack, ten pins stand on their spots. The scoreboard says
+  which ball is the last, and that's only tested.
+- A ball with no fault never causes a call for help, and every cycle ends.
+- The scoreboard and the deck agree on how many pins are standing, and a ball that can't have
+  happened never gets past the parser.
+
+## What's only tested
+
+The scores, which are compared with a plain version of the rules. The order and timing of the steps,
+and the stops for an upside-down pin and a slipped cam. What a line of input means, and all that's
+printed: sheets, charts, pictures and explanations. That the distributor finds a free slot in a bin
+that isn't full is checked on every call.

@@ -13,7 +13,9 @@ import ./picture
 import ./sheet
 import ./story
 
-// Simulates a bowling pinsetter. FILE, or standard input, has a line for each ball.
+// Simulates a bowling pinsetter. FILE, or standard input, has a line for each ball: the pins that
+// fell, X for all or - for none, and any of the faults nudged:N, off-spot:N, slip:N, upside-down:N
+// and early-cam.
 data Options { command: Command }
 
 type Command =

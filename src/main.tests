@@ -92,3 +92,16 @@ test "bowl writes games that score reads" with scenarios {
     expect run_command("bowl --faults 101").exit_code == 2
   })
 }
+
+const lesson: [u8] = embed "../examples/lesson.txt"
+
+test "the README's lesson has one of each jam" with scenarios {
+  scenarios.run(main, autostart: false, files: [("lesson", lesson)], () => {
+    expect run_command("score lesson").stdout.starts_with("Game 1: 195\n")
+
+    output = run_command("jams lesson").stdout
+    for jam in ["off_spot", "upside_down", "dropped_pin", "interlock"] {
+      expect output.count(": {jam}\n") == 1
+    }
+  })
+}
