@@ -1,4 +1,4 @@
-import ./lane { Lane }
+import ./plain/lane { Lane }
 
 test "every game is whole, and every ball is possible" (seed: Int, fault_percent: Percent) {
   var bowler = Bowler.new(seed, fault_percent), lane = Lane.new()

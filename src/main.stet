@@ -5,13 +5,13 @@ import cli
 import io
 import ./ball { Ball, Problem }
 import ./bowler { Bowler, Percent }
-import ./chart
-import ./explanation
-import ./film { Film }
-import ./lane { Lane }
-import ./picture
-import ./sheet
-import ./story
+import ./plain/chart
+import ./plain/explanation
+import ./plain/film { Film }
+import ./plain/lane { Lane }
+import ./plain/picture
+import ./plain/sheet
+import ./plain/story
 
 // Simulates a bowling pinsetter. FILE, or standard input, has a line for each ball: the pins that
 // fell, X for all or - for none, and any of the faults nudged:N, off-spot:N, slip:N, upside-down:N

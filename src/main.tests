@@ -1,5 +1,8 @@
 // These tests run the real main on a simulated machine.
+import sim
 import server/scenarios { CommandResult, run_command }
+import ./inputs
+import ./plain/commands
 
 fn with_tool(scene: fn()) {
   files: [(Str, [u8])] = [("perfect", "X\n".repeat(12))]
@@ -93,7 +96,7 @@ test "bowl writes games that score reads" with scenarios {
   })
 }
 
-const lesson: [u8] = embed "../examples/lesson.txt"
+const lesson: Str = embed "../examples/lesson.txt"
 
 test "the README's lesson has one of each jam" with scenarios {
   scenarios.run(main, autostart: false, files: [("lesson", lesson)], () => {
@@ -104,4 +107,39 @@ test "the README's lesson has one of each jam" with scenarios {
       expect output.count(": {jam}\n") == 1
     }
   })
+}
+
+fn expect_plain_answers(input: Str) {
+  for command in commands.Command.all {
+    expect run_command(command.words, input: input) == commands.run(command, input)
+  }
+}
+
+test "the lesson and bowl's games get the plain version's answers" with scenarios {
+  with_tool(() => {
+    expect_plain_answers(lesson)
+    expect_plain_answers(run_command("bowl --games 3 --faults 30").stdout)
+  })
+}
+
+test "generated balls get the plain version's answers" (seed: Int, balls: u8) with scenarios {
+  with_tool(() => expect_plain_answers(inputs.any_input(seed, balls % 48)))
+}
+
+test "a line that's put in anywhere gets the plain version's answer" (seed: Int) with scenarios {
+  stray = sim.one_of(["1 2 3", "10", "1 1", "11", "X slip:7", "/ upside-down:1", "X 7", "slip:7"])
+  var lines = inputs.any_input(seed, 24).lines().map(line => "{line}")
+  lines.insert(Sim.below(lines.size + 1), stray)
+  with_tool(() => expect_plain_answers(lines.join("\n")))
+}
+
+test "a ball that's asked for is shown as the plain version shows it" (seed: Int) with scenarios {
+  input = inputs.any_input(seed, 30)
+  wanted = 1 + Sim.below(30)
+  with_tool(
+    () => for command in [commands.Command.chart, :watch] {
+      expect run_command("{command.words} -b {wanted}", input: input)
+        == commands.run(command, input, wanted)
+    }
+  )
 }

@@ -1,4 +1,4 @@
-import ./ball { Ball }
+import ../ball { Ball }
 import ./lane { Lane }
 
 // Returns the lines of a first ball's explanations that start with this word.

@@ -1,7 +1,7 @@
 // The timing chart of one cycle, which has a column for each tick.
 import ./film { Film }
-import ./machine { Jam, Machine, ticks_per_second }
-import ./shafts { Cam }
+import ../machine { Jam, Machine, ticks_per_second }
+import ../shafts { Cam }
 
 const label_width = 13
 

@@ -1,6 +1,6 @@
-import ./ball { Ball }
+import ../ball { Ball }
 import ./lane { Lane }
-import ./spots
+import ../spots
 
 fn chart_of(ball: Ball) -> Text {
   var lane = Lane.new()

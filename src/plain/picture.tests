@@ -1,4 +1,4 @@
-import ./ball { Ball }
+import ../ball { Ball }
 import ./film
 import ./lane { Lane }
 

@@ -1,10 +1,10 @@
 // A machine and its scoreboard, which play one game after another.
 must only panic explicitly
 
-import ./ball { Ball }
-import ./game { Game }
-import ./machine { Machine }
-import ./spots { Spots }
+import ../ball { Ball }
+import ../game { Game }
+import ../machine { Machine }
+import ../spots { Spots }
 
 pub type Lane {
   pub readonly machine: Machine,

@@ -2,7 +2,7 @@
 import ./explanation
 import ./film { Film }
 import ./picture
-import ./sequence { Step }
+import ../sequence { Step }
 
 table purpose(step: Step) -> Str {
   :ready  => "the lane is ready for the next ball"

@@ -1,7 +1,7 @@
 // The score sheet, and the summary of a whole run.
-import ./game { Count, Frame, Game, frame_count }
+import ../game { Count, Frame, Game, frame_count }
 import ./lane { Lane }
-import ./machine
+import ../machine
 
 const heading = "|  1  |  2  |  3  |  4  |  5  |  6  |  7  |  8  |  9  |   10  |"
 

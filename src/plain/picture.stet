@@ -1,9 +1,9 @@
 // A picture of the machine at one moment: a view from the side, and its three racks from above.
-import ./conveyors { Conveyors, belt_places, wheel_pockets }
-import ./deck { Deck }
-import ./machine { Machine }
-import ./shafts { Shafts, degrees_per_notch }
-import ./spots { Spot, Spots }
+import ../conveyors { Conveyors, belt_places, wheel_pockets }
+import ../deck { Deck }
+import ../machine { Machine }
+import ../shafts { Shafts, degrees_per_notch }
+import ../spots { Spot, Spots }
 
 pub const key = """
   o pin   n nudged   ? off its spot   x fallen   v upside down   . empty

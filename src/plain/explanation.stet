@@ -1,9 +1,9 @@
 // What a mechanic needs to know about a jam: what stopped the machine, why, and what to do.
 import ./film { Film }
-import ./machine { Jam, Machine }
+import ../machine { Jam, Machine }
 import ./picture
-import ./shafts { degrees_per_notch }
-import ./spots
+import ../shafts { degrees_per_notch }
+import ../spots
 
 data Explanation { symptom: Text, cause: Text, danger: Str, repair: Str }
 

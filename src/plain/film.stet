@@ -1,8 +1,8 @@
 // A recording of one ball's cycle, for the reports to read.
-import ./ball { Ball }
+import ../ball { Ball }
 import ./lane { Lane }
-import ./machine { Machine, ticks_per_second }
-import ./spots
+import ../machine { Machine, ticks_per_second }
+import ../spots
 
 // `shots` has the machine after each tick. The first is at time 0, when it has just felt the ball.
 pub data Film { title: Text, shots: List<Machine> }
