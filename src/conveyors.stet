@@ -7,7 +7,7 @@ pub const stock = 21
 pub const wheel_pockets = 8
 pub const belt_places = 6
 
-const ticks_per_pocket = 4
+pub const ticks_per_pocket = 4
 const ticks_per_place = 2
 
 const top_pocket: u8 = 1 << (wheel_pockets - 1)
@@ -49,6 +49,9 @@ pub fn Conveyors.has_inverted_pin(self) -> Bool { @inverted_in_pit > 0 or @inver
 
 // A pin that's upside down can't get through the chute at the top of the wheel.
 pub fn Conveyors.is_wedged(self) -> Bool { @inverted_in_wheel & top_pocket != 0 }
+
+// How long the next pin that the wheel picks up will take to get to the top pocket.
+pub fn Conveyors.ticks_to_top(self) -> Int { wheel_pockets * ticks_per_pocket - @phase }
 
 // The mechanic turns the pin in the top pocket the right way up.
 pub fn Conveyors.unwedge(edit self) {

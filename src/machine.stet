@@ -110,6 +110,13 @@ pub fn Machine.cycle(edit self, ball: Ball, is_last_ball: Bool, watch: fn(Machin
   calls
 }
 
+// Lets a tick go by between balls.
+pub fn Machine.wait(edit self) {
+  require @is_idle()
+
+  @conveyors.tick()
+}
+
 fn Machine.start(edit self, ball: Ball, is_last_ball: Bool) {
   require ball.is_possible(@deck.standing.pins)
   proved require @is_at_rest()

@@ -1,0 +1,96 @@
+// Every cycle that the machine can go through, found by running it when the program is built.
+//
+// There are few of them. The conveyors only count pins, so a cycle's timing depends on how they
+// stood, how many pins fell, whether the ball was the last at its rack, and two of the faults.
+import ./ball { Ball }
+import ./conveyors { Conveyors, ticks_per_pocket }
+import ./machine { Machine }
+import ./spots
+
+// One of the ways that the conveyors can stand between balls, by its place in `rests`.
+pub type Rest = u8
+
+// How many pins a first ball knocked over, or `last_ball`, after which they all go to the pit.
+pub type Kind = u8 where it <= last_ball
+
+pub const last_ball = 11
+
+// What a cycle comes to.
+pub data Outcome { rest: Rest = 0, ticks: u8 = 0 }
+
+// By Rest and Kind. Its sizes are powers of two, to make the index cheap.
+type Outcomes = [[Outcome; 16]; 256]
+
+type Survey {
+  rests: List<Machine> = [],
+  numbers: Map<Conveyors, Rest> = Map(),
+  // By `faults_index`.
+  outcomes: List<Outcomes> = List.filled(22, [[Outcome {}; 16]; 256]),
+}
+
+const survey = Survey.of_machine()
+
+// The machine in each Rest. The first is a new one.
+pub const rests = copy survey.rests
+
+const outcomes = copy survey.outcomes
+
+pub inline fn outcome(rest: Rest, kind: Kind, is_cam_early: Bool, upside_down: Size) -> Outcome {
+  outcomes[faults_index(is_cam_early, upside_down)][rest][kind]
+}
+
+fn faults_index(is_cam_early: Bool, upside_down: Size) -> Int {
+  2 * upside_down + Int(is_cam_early)
+}
+
+// The kinds of ball that can come next.
+pub fn kinds_after(machine: Machine) -> List<Kind> {
+  is_full_rack = machine.deck.standing.pins == spots.all
+  if is_full_rack { List.filled_by(last_ball + 1, kind => Kind(kind)) } else { [last_ball] }
+}
+
+// A ball of this kind, which stands for all the others.
+pub fn sample_ball(machine: Machine, kind: Kind, is_cam_early: Bool) -> Ball {
+  knocked = if kind == last_ball { machine.deck.standing.pins } else { (u16(1) << kind) - 1 }
+  Ball { knocked, early_cam: is_cam_early }
+}
+
+fn Survey.of_machine() -> Survey {
+  var found = Survey {}, done = 0
+  _ = found.number(Machine.new())
+  while done < found.rests.size {
+    for kind in kinds_after(found.rests[done]) {
+      for is_cam_early in [false, true] { found.try_ball(Rest(done), kind, is_cam_early) }
+    }
+
+    done += 1
+  }
+
+  found
+}
+
+fn Survey.number(edit self, machine: Machine) -> Rest {
+  rest = @numbers.get_or_insert(machine.conveyors, Rest(@rests.size))
+  if rest == @rests.size { @rests.push(machine) }
+  rest
+}
+
+// An upside-down pin moves as any other does. It only makes the bowler wait until it has wedged, so
+// one run of the machine gives the outcome for any number of them.
+fn Survey.try_ball(edit self, rest: Rest, kind: Kind, is_cam_early: Bool) {
+  var machine = copy @rests[rest], ticks = 0, wedges_at = 0
+  ball = sample_ball(machine, kind, is_cam_early)
+  _ = machine.cycle(ball, kind == last_ball, now => {
+    ticks += 1
+    if now.step == :back and wedges_at == 0 { wedges_at = ticks + now.conveyors.ticks_to_top() }
+  })
+
+  for upside_down in 0..=ball.knocked.count_ones() {
+    end = Outcome { rest: @number(machine), ticks: u8(ticks) }
+    @outcomes[faults_index(is_cam_early, upside_down)][rest][kind] = end
+    while ticks < wedges_at + upside_down * ticks_per_pocket {
+      machine.wait()
+      ticks += 1
+    }
+  }
+}

@@ -1,0 +1,23 @@
+// The last pins of the rack, where `sample_ball` takes the first.
+fn last_pins(pins: spots.Spots, count: Size) -> spots.Spots {
+  spots.of(spots.numbers(pins).last_items(count))
+}
+
+test "every outcome is what the machine does with that many upside-down pins" {
+  set_time_limit(120s)
+  for rest, start in rests {
+    standing = start.deck.standing.pins
+    for kind in kinds_after(start) {
+      knocked = last_pins(standing, kind)
+      for count in 0..=knocked.count_ones() {
+        for early_cam in [false, true] {
+          var machine = copy start, ticks = 0
+          ball = Ball { knocked, upside_down: last_pins(knocked, count), early_cam }
+          _ = machine.cycle(ball, kind == last_ball, _ => { ticks += 1 })
+          end = outcome(Rest(rest), kind, early_cam, count)
+          expect end.ticks == ticks and rests[end.rest].conveyors == machine.conveyors
+        }
+      }
+    }
+  }
+}

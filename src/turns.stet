@@ -1,0 +1,72 @@
+// Every point that a game can get to, found by running the scoreboard when the program is built.
+import ./cycles { Kind, last_ball }
+import ./game { Count, Frame, Game }
+import ./spots { Spots }
+
+// A frame, and the balls that have been bowled in it, by its place in `games`.
+pub type Turn = u8
+
+// How many pins a line names, or `all_standing` for X and /.
+pub type Hit = u8 where it <= all_standing
+
+pub const all_standing = 11
+
+// What a ball does to the game.
+pub data Move {
+  next: Turn = 0,
+  kind: Kind = 0,
+  // How many pins fell.
+  count: u8 = 0,
+  ends_game: Bool = false,
+  // The spots whose fallen pins stay down for the next ball, which is all of them or none.
+  stays_down: Spots = 0,
+}
+
+type Survey {
+  games: List<Game> = [],
+  numbers: Map<(Int, Frame), Turn> = Map(),
+  // By Turn and Hit. Its sizes are powers of two, to make the index cheap.
+  moves: [[Move; 16]; 256] = [[Move {}; 16]; 256],
+}
+
+const survey = Survey.of_game()
+
+// The index of each Turn's frame. The first Turn is a new game's.
+pub const frames = survey.games.map(game => u8(game.current))
+
+const moves = survey.moves
+
+// The hit can't be of more pins than are standing.
+pub inline fn move(turn: Turn, hit: Hit) -> Move { moves[turn][hit] }
+
+fn Survey.of_game() -> Survey {
+  var found = Survey {}, done = 0
+  _ = found.number(Game.new())
+  while done < found.games.size {
+    standing = found.games[done].standing
+    for count in 0..=standing { found.moves[done][count] = found.try_ball(done, count) }
+    found.moves[done][all_standing] = found.moves[done][standing]
+    done += 1
+  }
+
+  found
+}
+
+fn Survey.number(edit self, game: Game) -> Turn {
+  if game.is_over() { return 0 }
+  turn = @numbers.get_or_insert((game.current, game.frames[game.current]), Turn(@games.size))
+  if turn == @games.size { @games.push(game) }
+  turn
+}
+
+fn Survey.try_ball(edit self, turn: Size, count: Count) -> Move {
+  var game = copy @games[turn]
+  is_last_ball = game.roll(count)
+  Move {
+    next: @number(game),
+    kind: if is_last_ball { last_ball } else { Kind(count) },
+    count: u8(count),
+    ends_game: game.is_over(),
+    stays_down: if is_last_ball or count == 10 { 0 } else { spots.all },
+  }
+}
