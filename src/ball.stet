@@ -60,25 +60,41 @@ pub Problem is Shown {
 pub fn Ball.parse(line: [u8], standing: Spots) -> Ball? {
   claim if succeeds and result is some(ball) { ball.is_possible(standing) }
 
+  (try Entry.read(line)).bowled_at(standing)
+}
+
+// What a line says, before it's known which pins are standing.
+pub data Entry { ball: Ball = Ball {}, takes_all: Bool = false }
+
+// Returns none for a blank line or a comment.
+pub fn Entry.read(line: [u8]) -> Entry? {
   (content, _) = line.cut('#')
-  var ball = Ball {}, has_words = false, has_numbers = false, has_symbol = false
+  var entry = Entry {}, has_words = false, has_numbers = false, has_symbol = false
   for word in content.words() {
     has_words = true
     if word == "X" or word == "x" or word == "/" or word == "-" {
       if has_symbol or has_numbers { fail Problem.mixed }
-      if word != "-" { ball.knocked = standing }
+      entry.takes_all = word != "-"
       has_symbol = true
     } else if word.all(byte => byte.is_digit()) {
       if has_symbol { fail Problem.mixed }
-      add_pin(edit ball.knocked, word)
+      add_pin(edit entry.ball.knocked, word)
       has_numbers = true
     } else {
-      ball.add_fault(word)
+      entry.ball.add_fault(word)
     }
   }
 
   if not has_words { return none }
   if not has_symbol and not has_numbers { fail Problem.only_faults }
+  entry
+}
+
+// Fails with the reason if the ball isn't possible.
+pub fn Entry.bowled_at(self, standing: Spots) -> Ball {
+  claim if succeeds { result.is_possible(standing) }
+
+  ball = Ball { ..@ball, knocked: if @takes_all { standing } else { @ball.knocked } }
   ball.check(standing)
   ball
 }

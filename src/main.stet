@@ -3,12 +3,14 @@
 // The command line, and all input and output.
 import cli
 import io
-import ./ball { Ball, Problem }
+import ./ball { Ball }
 import ./bowler { Bowler, Percent }
 import ./plain/chart
 import ./plain/explanation
 import ./plain/film { Film }
 import ./plain/lane { Lane }
+import ./batch { BadLine, Batch }
+import ./lane as fast
 import ./plain/picture
 import ./plain/sheet
 import ./plain/story
@@ -46,7 +48,6 @@ ScoreOptions is cli.Cli { quiet as "-q --quiet" }
 Choice is cli.Cli { ball as "-b --ball N" }
 BowlOptions is cli.Cli
 
-type BadLine { number: Int, problem: Problem }
 type NoSuchBall { wanted: Int, balls: Int }
 
 // Hands each ball of the input to `play`, which has to play it on the lane. Returns that lane.
@@ -62,16 +63,37 @@ fn each_ball(file: cli.FileOrDash?, play: fn(edit Lane, Ball) fails io.Error) ->
   lane
 }
 
-fn print_scores(file: cli.FileOrDash?, options: ScoreOptions, print: fn([u8]) fails io.Error) {
+// Hands the input to `handle` as it arrives, a batch of whole lines at a time.
+fn each_batch<E>(file: cli.FileOrDash?, handle: fn(Batch) fails E) {
+  var input = io.reader_or_stdin(file?.path()), lines = Batch.new(), searched = 0
+  while input.fill(searched + 1) > searched {
+    text = input.buffered()
+    end = if text[searched..].find_last('\n') is some(at) { searched + at + 1 } else { 0 }
+    searched = text.size - end
+    if end == 0 { continue }
+    lines.read(text[..end])
+    handle(lines)
+    input.skip(end)
+  }
+
+  lines.read(input.buffered())
+  handle(lines)
+}
+
+fn print_summary(file: cli.FileOrDash?, print: fn([u8]) fails io.Error) {
+  var end = fast.Lane.new()
+  each_batch(file, lines => end.play(lines, _ => {}))
+  print(end.summary())
+}
+
+fn print_scores(file: cli.FileOrDash?, print: fn([u8]) fails io.Error) {
   end = each_ball(file, (edit lane, ball) => {
-    if lane.play(ball, _ => {}) is some(game) and not options.quiet {
+    if lane.play(ball, _ => {}) is some(game) {
       print(sheet.score_sheet(lane.finished_games, game))
     }
   })
 
-  if end.game.is_started() and not options.quiet {
-    print(sheet.score_sheet(end.finished_games + 1, end.game))
-  }
+  if end.game.is_started() { print(sheet.score_sheet(end.finished_games + 1, end.game)) }
 
   print(sheet.summary(end))
 }
@@ -113,7 +135,11 @@ fn print_games(options: BowlOptions, print: fn([u8]) fails io.Error) {
 fn main() -> u8 {
   options = cli.read<Options>("pinsetter") catch e { return cli.report(e) }
   io.with_stdout(print => match options.command {
-    :score(file, score) => print_scores(file, score, print)
+    :score(file, score) => if score.quiet {
+      print_summary(file, print)
+    } else {
+      print_scores(file, print)
+    }
     :chart(file, choice) => {
       each_film(file, choice, cycle => print(chart.draw(cycle)))
       print(chart.key)

@@ -143,3 +143,15 @@ test "a ball that's asked for is shown as the plain version shows it" (seed: Int
     }
   )
 }
+
+test "the input may start with a byte-order mark, and end without a newline" with scenarios {
+  with_tool(() => {
+    expect run_command("score -q", input: "\u{feff}X\n7") == commands.run(:summary, "X\n7\n")
+    expect run_command("score -q", input: "X\n\u{feff}X\n").exit_code == 1
+  })
+}
+
+test "a line can be longer than a read, and lines are counted across reads" with scenarios {
+  input = "1 #{"-".repeat(300_000)}\n{" ".repeat(70_000)}2\n{"\n# 1\n".repeat(9000)}3\n3\n"
+  with_tool(() => expect_plain_answers(input))
+}

@@ -7,9 +7,10 @@ import ./spots { Spots }
 pub type Turn = u8
 
 // How many pins a line names, or `all_standing` for X and /.
-pub type Hit = u8 where it <= all_standing
+pub type Hit = u8 where it <= not_a_hit
 
 pub const all_standing = 11
+pub const not_a_hit = 12
 
 // What a ball does to the game.
 pub data Move {
