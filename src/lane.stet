@@ -2,7 +2,7 @@
 // the table of turns and one through the table of cycles.
 import hint
 import ./ball { Ball, Entry }
-import ./batch { Batch }
+import ./batch { BadLine, Batch }
 import ./cycles { Kind, Rest, last_ball }
 import ./deck { Rack }
 import ./game { frame_count }
@@ -45,8 +45,8 @@ pub type Lane {
 
 pub fn Lane.new() -> Lane { Lane {} }
 
-// Plays the batch as far as its first bad line, and tells `watch` about each ball.
-pub inline fn Lane.play(edit self, lines: Batch, watch: fn(Play)) {
+// Plays the batch as far as its first bad line, which it returns. Tells `watch` about each ball.
+pub inline fn Lane.play(edit self, lines: Batch, watch: fn(Play)) -> BadLine? {
   // A local copy can stay in registers.
   var lane = copy self, entries_done = 0
   for at, throw in lines.throws() {
@@ -62,12 +62,16 @@ pub inline fn Lane.play(edit self, lines: Batch, watch: fn(Play)) {
       entries_done += 1
     }
 
-    ball = entry.bowled_at(spots.all & ~lane.down) catch problem { fail lines.blame(at, problem) }
+    ball = entry.bowled_at(spots.all & ~lane.down) catch problem {
+      self = lane
+      return lines.blame(at, problem)
+    }
+
     watch(lane.bowl(ball, Hit(ball.knocked.count_ones())))
   }
 
   self = lane
-  if lines.problem is some(problem) { fail lines.blame(lines.throws().size, problem) }
+  lines.blame(lines.throws().size, try lines.problem)
 }
 
 inline fn Lane.knocked_by(self, throw: Throw) -> Spots {

@@ -12,7 +12,9 @@ import ./plain/lane { Lane }
 import ./batch { BadLine, Batch }
 import ./lane as fast
 import ./plain/picture
-import ./plain/sheet
+import ./plain/sheet as plain_sheet
+import ./sheet
+import ./page { Page }
 import ./plain/story
 
 // Simulates a bowling pinsetter. FILE, or standard input, has a line for each ball: the pins that
@@ -82,20 +84,34 @@ fn each_batch<E>(file: cli.FileOrDash?, handle: fn(Batch) fails E) {
 
 fn print_summary(file: cli.FileOrDash?, print: fn([u8]) fails io.Error) {
   var end = fast.Lane.new()
-  each_batch(file, lines => end.play(lines, _ => {}))
+  each_batch(file, lines => if end.play(lines, _ => {}) is some(bad) { fail bad })
   print(end.summary())
 }
 
 fn print_scores(file: cli.FileOrDash?, print: fn([u8]) fails io.Error) {
-  end = each_ball(file, (edit lane, ball) => {
-    if lane.play(ball, _ => {}) is some(game) {
-      print(sheet.score_sheet(lane.finished_games, game))
-    }
+  // `counts` has the balls of the games that aren't printed yet.
+  var lane = fast.Lane.new(), counts = List<sheet.Count>(), printed = 0, page = Page.new()
+  each_batch(file, lines => {
+    var balls = counts.size
+    counts.grow_by(lines.throws().size + sheet.window, sheet.unbowled)
+    bad_line = lane.play(lines, play => {
+      counts[balls] = play.count
+      balls += 1
+    })
+
+    page.clear()
+    used = sheet.add_finished(edit page, printed + 1, lane.finished_games - printed, counts)
+    printed = lane.finished_games
+    counts.truncate(balls)
+    counts.remove_range(0, used)
+    print(page.bytes())
+    if bad_line is some(bad) { fail bad }
   })
 
-  if end.game.is_started() { print(sheet.score_sheet(end.finished_games + 1, end.game)) }
-
-  print(sheet.summary(end))
+  page.clear()
+  if not counts.is_empty() { sheet.add_unfinished(edit page, printed + 1, counts) }
+  print(page.bytes())
+  print(lane.summary())
 }
 
 // Plays the whole input, and shows the film of each ball that was asked for.
@@ -124,7 +140,7 @@ fn print_jams(file: cli.FileOrDash?, print: fn([u8]) fails io.Error) {
   })
 
   if end.calls_for_help > 0 { print("{picture.key}\n") }
-  print(sheet.summary(end))
+  print(plain_sheet.summary(end))
 }
 
 fn print_games(options: BowlOptions, print: fn([u8]) fails io.Error) {
