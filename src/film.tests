@@ -1,0 +1,75 @@
+import ./ball { Ball }
+import ./cycles { Kind, Rest }
+import ./machine { Machine }
+
+fn expect_shot(film: Film, tick: Tick, now: Machine) {
+  pose = film.script.poses[tick]
+  expect (pose.step, pose.is_cam_early) == (now.step, now.shafts.is_cam_early)
+  expect pose.sweep == now.shafts.sweep and pose.table == now.shafts.table
+
+  look = film.look(tick)
+  expect (look.wheel, look.belt) == (now.conveyors.wheel, now.conveyors.belt)
+  expect look.pit == now.conveyors.pit and look.bin == now.conveyors.bin.count_ones()
+  expect film.inverted_in_wheel(tick) == now.conveyors.inverted_in_wheel
+
+  racks = film.racks(pose.stage)
+  expect (racks.standing, racks.held) == (now.deck.standing.pins, now.deck.held.pins)
+  expect (racks.off_spot, racks.deadwood) == (now.deck.off_spot, now.deck.deadwood)
+  expect racks.nudged & racks.standing == now.deck.standing.nudged
+  expect racks.nudged & racks.held == now.deck.held.nudged
+}
+
+fn expect_film(rest: Rest, kind: Kind, ball: Ball) {
+  var machine = copy cycles.rests[rest], shots = List<Machine>()
+  left = machine.deck.standing.pins & ~ball.knocked
+  calls_for_help = machine.cycle(ball, kind == last_ball, now => shots.push(now))
+  play = Play {
+    number: 1,
+    game: 1,
+    turn: 0,
+    rest,
+    kind,
+    ball,
+    count: u8(ball.knocked.count_ones()),
+    left,
+    nudged: ball.nudged,
+    ticks: u8(shots.size),
+    calls_for_help,
+  }
+
+  film = Film.new(play)
+  var jams = List<(Tick, Jam)>(), stops = List<(Tick, Jam)>()
+  for tick, now in shots {
+    expect_shot(film, Tick(tick), now)
+    if now.is_jammed() {
+      jams.append(Jam.all.filter(jam => now.has(jam)).map(jam => (Tick(tick), jam)))
+    }
+  }
+
+  film.each_stop((tick, jam) => stops.push((tick, jam)))
+  expect stops == jams and stops.chunks_by(((tick, _)) => tick).size == stops.size
+}
+
+test "every reel shows what the machine does at every tick, with no faults and with all" {
+  set_time_limit(120s)
+  for rest, start in cycles.rests {
+    standing = start.deck.standing.pins
+    for kind in cycles.kinds_after(start) {
+      for early_cam in [false, true] {
+        most = cycles.sample_ball(start, kind, early_cam)
+        expect_film(Rest(rest), kind, Ball { ..most, upside_down: most.knocked })
+
+        knocked = if kind == last_ball { standing & 0b11_0101_0101 } else { most.knocked }
+        left = standing & ~knocked
+        ball = Ball { knocked, early_cam }
+        expect_film(Rest(rest), kind, ball)
+        expect_film(Rest(rest), kind, Ball {
+          ..ball,
+          nudged: left & 0x0ff,
+          off_spot: left & 0x200,
+          slip: left & 0x2aa,
+        })
+      }
+    }
+  }
+}
