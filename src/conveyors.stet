@@ -14,7 +14,7 @@ const top_pocket: u8 = 1 << (wheel_pockets - 1)
 const belt_tail: u8 = 1 << (belt_places - 1)
 
 // The order in which the distributor's arm visits the bin's slots.
-const feed_order: [Spot; 10] = [1, 3, 2, 4, 7, 8, 5, 6, 10, 9]
+pub const feed_order: [Spot; 10] = [1, 3, 2, 4, 7, 8, 5, 6, 10, 9]
 
 // Bit 0 is the head of the belt, next to the bin.
 type Belt = u8 where it < 1 << belt_places

@@ -6,13 +6,12 @@ import io
 import ./ball { Ball }
 import ./bowler { Bowler, Percent }
 import ./plain/chart
-import ./plain/explanation
+import ./explanation
 import ./plain/film { Film }
 import ./plain/lane { Lane }
 import ./batch { BadLine, Batch }
 import ./lane as fast
-import ./plain/picture
-import ./plain/sheet as plain_sheet
+import ./picture
 import ./sheet
 import ./page { Page }
 import ./plain/story
@@ -130,17 +129,18 @@ fn each_film(file: cli.FileOrDash?, choice: Choice, show: fn(Film) fails io.Erro
 }
 
 fn print_jams(file: cli.FileOrDash?, print: fn([u8]) fails io.Error) {
-  end = each_ball(file, (edit lane, ball) => {
-    // Filming is slower than playing and most balls don't jam, so only those that do are replayed.
-    var replay = copy lane
-    _ = lane.play(ball, _ => {})
-    if lane.calls_for_help > replay.calls_for_help {
-      print(explanation.of_cycle(film.record(edit replay, ball)))
-    }
+  var lane = fast.Lane.new(), jammed = List<fast.Play>(), page = Page.new()
+  each_batch(file, lines => {
+    jammed.clear()
+    bad_line = lane.play(lines, play => if play.calls_for_help > 0 { jammed.push(play) })
+    page.clear()
+    explanation.add_all(edit page, jammed)
+    print(page.bytes())
+    if bad_line is some(bad) { fail bad }
   })
 
-  if end.calls_for_help > 0 { print("{picture.key}\n") }
-  print(plain_sheet.summary(end))
+  if lane.calls_for_help > 0 { print("{picture.key}\n") }
+  print(lane.summary())
 }
 
 fn print_games(options: BowlOptions, print: fn([u8]) fails io.Error) {
