@@ -14,7 +14,7 @@ import ./lane as fast
 import ./picture
 import ./sheet
 import ./page { Page }
-import ./plain/story
+import ./story
 
 // Simulates a bowling pinsetter. FILE, or standard input, has a line for each ball: the pins that
 // fell, X for all or - for none, and any of the faults nudged:N, off-spot:N, slip:N, upside-down:N
@@ -48,6 +48,8 @@ Options is cli.Cli { command as "COMMAND" }
 ScoreOptions is cli.Cli { quiet as "-q --quiet" }
 Choice is cli.Cli { ball as "-b --ball N" }
 BowlOptions is cli.Cli
+
+const balls_per_page = 32
 
 type NoSuchBall { wanted: Int, balls: Int }
 
@@ -128,6 +130,34 @@ fn each_film(file: cli.FileOrDash?, choice: Choice, show: fn(Film) fails io.Erro
   }
 }
 
+// Plays the whole input, and prints what `show` makes of the balls that were asked for.
+fn print_cycles(
+  file: cli.FileOrDash?,
+  choice: Choice,
+  show: fn(edit Page, [fast.Play]),
+  print: fn([u8]) fails io.Error,
+) {
+  var lane = fast.Lane.new(), plays = List<fast.Play>(), page = Page.new()
+  each_batch(file, lines => {
+    plays.clear()
+    bad_line = lane.play(lines, play => {
+      if choice.ball is none or choice.ball == play.number { plays.push(play) }
+    })
+
+    for some_plays in plays.chunks(balls_per_page) {
+      page.clear()
+      show(edit page, some_plays)
+      print(page.bytes())
+    }
+
+    if bad_line is some(bad) { fail bad }
+  })
+
+  if choice.ball is some(wanted) and wanted > lane.balls {
+    fail NoSuchBall { wanted, balls: lane.balls }
+  }
+}
+
 fn print_jams(file: cli.FileOrDash?, print: fn([u8]) fails io.Error) {
   var lane = fast.Lane.new(), jammed = List<fast.Play>(), page = Page.new()
   each_batch(file, lines => {
@@ -161,7 +191,7 @@ fn main() -> u8 {
       print(chart.key)
     }
     :watch(file, choice) => {
-      each_film(file, choice, cycle => print(story.tell(cycle)))
+      print_cycles(file, choice, story.add_all, print)
       print(picture.key)
     }
     :jams(file) => print_jams(file, print)

@@ -1,0 +1,56 @@
+// A cycle told in words and pictures.
+import ./captions { put_time, put_title, title_room }
+import ./explanation
+import ./film { Film }
+import ./lane { Play }
+import ./page { Page, phrase, put, put_text }
+import ./picture
+import ./reels { Tick }
+import ./sequence { Step }
+
+table purpose(step: Step) -> Str {
+  :ready  => "the lane is ready for the next ball"
+  :guard  => "the sweep drops, to guard the machine from another ball"
+  :settle => "the machine waits for rocking pins to fall"
+  :reach  => "the table comes down to feel for standing pins"
+  :lift   => "the grippers have closed, and the table lifts what they found"
+  :rake   => "the sweep rakes the deck into the pit"
+  :back   => "the deck is clear, and the sweep comes back"
+  :load   => "the table is empty, and waits for ten pins from the bin"
+  :set    => "the table takes its pins down"
+  :rise   => "the table has let go, and rises"
+  :park   => "the sweep and the table go home"
+}
+
+const headings = Step.all.map(step => phrase<80>("{step.name}: {purpose(step)}.\n"))
+const heading_room = 96
+
+// Shows the machine as each step of each ball's cycle begins, and whenever it stops.
+pub simd fn add_all(edit page: Page, plays: [Play]) {
+  for play in plays {
+    film = Film.new(play)
+    page.add(title_room, (edit out) => put_text(edit out, put_title(edit out, 0, play), "\n"))
+
+    starts = film.script.step_starts[..film.script.step_count]
+    var shown = 0
+    film.each_stop((tick, jam) => {
+      begun = starts.count(start => start <= tick)
+      add_steps(edit page, film, starts[shown..begun])
+      explanation.add_stop(edit page, film, tick, jam)
+      shown = begun
+    })
+
+    add_steps(edit page, film, starts[shown..])
+  }
+}
+
+simd fn add_steps(edit page: Page, film: Film, starts: [Tick]) {
+  for tick in starts {
+    pose = film.script.poses[tick]
+    racks = film.racks(pose.stage)
+    page.add(heading_room + picture.room, (edit out) => {
+      at = put(edit out, put_time(edit out, 0, tick), headings[Int(pose.step)])
+      at + picture.draw(edit out[at..at + picture.room], film, tick, racks)
+    })
+  }
+}
