@@ -3,14 +3,11 @@
 // The command line, and all input and output.
 import cli
 import io
-import ./ball { Ball }
 import ./bowler { Bowler, Percent }
-import ./plain/chart
+import ./chart
 import ./explanation
-import ./plain/film { Film }
-import ./plain/lane { Lane }
 import ./batch { BadLine, Batch }
-import ./lane as fast
+import ./lane { Lane, Play }
 import ./picture
 import ./sheet
 import ./page { Page }
@@ -53,19 +50,6 @@ const balls_per_page = 32
 
 type NoSuchBall { wanted: Int, balls: Int }
 
-// Hands each ball of the input to `play`, which has to play it on the lane. Returns that lane.
-fn each_ball(file: cli.FileOrDash?, play: fn(edit Lane, Ball) fails io.Error) -> Lane {
-  var lane = Lane.new(), number = 0
-  input = io.reader_or_stdin(file?.path())
-  input.each_line(line => {
-    number += 1
-    parsed = Ball.parse(line, lane.standing()) catch problem { fail BadLine { number, problem } }
-    if parsed is some(ball) { play(edit lane, ball) }
-  })
-
-  lane
-}
-
 // Hands the input to `handle` as it arrives, a batch of whole lines at a time.
 fn each_batch<E>(file: cli.FileOrDash?, handle: fn(Batch) fails E) {
   var input = io.reader_or_stdin(file?.path()), lines = Batch.new(), searched = 0
@@ -84,14 +68,14 @@ fn each_batch<E>(file: cli.FileOrDash?, handle: fn(Batch) fails E) {
 }
 
 fn print_summary(file: cli.FileOrDash?, print: fn([u8]) fails io.Error) {
-  var end = fast.Lane.new()
+  var end = Lane.new()
   each_batch(file, lines => if end.play(lines, _ => {}) is some(bad) { fail bad })
   print(end.summary())
 }
 
 fn print_scores(file: cli.FileOrDash?, print: fn([u8]) fails io.Error) {
   // `counts` has the balls of the games that aren't printed yet.
-  var lane = fast.Lane.new(), counts = List<sheet.Count>(), printed = 0, page = Page.new()
+  var lane = Lane.new(), counts = List<sheet.Count>(), printed = 0, page = Page.new()
   each_batch(file, lines => {
     var balls = counts.size
     counts.grow_by(lines.throws().size + sheet.window, sheet.unbowled)
@@ -115,29 +99,14 @@ fn print_scores(file: cli.FileOrDash?, print: fn([u8]) fails io.Error) {
   print(lane.summary())
 }
 
-// Plays the whole input, and shows the film of each ball that was asked for.
-fn each_film(file: cli.FileOrDash?, choice: Choice, show: fn(Film) fails io.Error) {
-  end = each_ball(file, (edit lane, ball) => {
-    if choice.ball is some(wanted) and wanted != lane.balls + 1 {
-      _ = lane.play(ball, _ => {})
-    } else {
-      show(film.record(edit lane, ball))
-    }
-  })
-
-  if choice.ball is some(wanted) and wanted > end.balls {
-    fail NoSuchBall { wanted, balls: end.balls }
-  }
-}
-
 // Plays the whole input, and prints what `show` makes of the balls that were asked for.
 fn print_cycles(
   file: cli.FileOrDash?,
   choice: Choice,
-  show: fn(edit Page, [fast.Play]),
+  show: fn(edit Page, [Play]),
   print: fn([u8]) fails io.Error,
 ) {
-  var lane = fast.Lane.new(), plays = List<fast.Play>(), page = Page.new()
+  var lane = Lane.new(), plays = List<Play>(), page = Page.new()
   each_batch(file, lines => {
     plays.clear()
     bad_line = lane.play(lines, play => {
@@ -159,7 +128,7 @@ fn print_cycles(
 }
 
 fn print_jams(file: cli.FileOrDash?, print: fn([u8]) fails io.Error) {
-  var lane = fast.Lane.new(), jammed = List<fast.Play>(), page = Page.new()
+  var lane = Lane.new(), jammed = List<Play>(), page = Page.new()
   each_batch(file, lines => {
     jammed.clear()
     bad_line = lane.play(lines, play => if play.calls_for_help > 0 { jammed.push(play) })
@@ -187,7 +156,7 @@ fn main() -> u8 {
       print_scores(file, print)
     }
     :chart(file, choice) => {
-      each_film(file, choice, cycle => print(chart.draw(cycle)))
+      print_cycles(file, choice, chart.add_all, print)
       print(chart.key)
     }
     :watch(file, choice) => {
