@@ -99,7 +99,7 @@ pub fn Entry.bowled_at(self, standing: Spots) -> Ball {
   ball
 }
 
-fn Ball.add_fault(edit self, word: [u8]) {
+pub fn Ball.add_fault(edit self, word: [u8]) {
   match word.cut(':') {
     ("nudged", some(list)) => add_pins(edit @nudged, list)
     ("off-spot", some(list)) => add_pins(edit @off_spot, list)

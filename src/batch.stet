@@ -1,86 +1,161 @@
 // A run of input lines, read without knowing which pins are standing.
+import hint
 import masks
 import ./ball { Entry, Problem }
-import ./spellings { Throw, window }
-import ./turns
+import ./skim { Sums, margin, section }
+import ./spots
+import ./throw { Throw, see_entry }
 
-pub type BadLine { pub number: Int, pub problem: Problem }
-
-// This throw stands in for the next of a batch's `entries`.
-pub const see_entry = Throw { named: 0, hit: turns.not_a_hit }
-
-const byte_order_mark = "\u{feff}"
 const block = 64
 
+// How many lines are picked out of a block at a time.
+const handful = 10
+
+// Which of a block's bytes start a line, and which of those lines have a throw.
+data Block { lines: u64, throws: u64 }
+
 pub type Batch {
-  // The first `size` of these are the balls. The rest are room for more.
+  // The first `size` of these are for the lines that aren't empty and don't start with #. The rest
+  // are room for more.
   slots: List<Throw> = [],
   size: Size = 0,
-  // The lines that aren't one of the usual spellings.
-  pub readonly entries: List<Entry> = [],
-  // For each line that has no ball, how many balls come before it.
-  blanks: List<Size> = [],
-  // What's wrong with the line after the last ball. Nothing after that was read.
+  // One for each throw that's `see_entry`. It's none if the line has no ball.
+  pub readonly entries: List<Entry?> = [],
+  // What's wrong with the line after the last throw. Nothing after that was read.
   pub readonly problem: Problem? = none,
-  lines_before: Size = 0,
+  pub readonly newlines: Size = 0,
+  blocks: List<Block> = [],
+}
+
+// What's only needed while a section is read.
+data Scratch {
+  sums: Sums = [0; section / 2 + 64],
+  // Where each throw's line starts in the section.
+  starts: [u16; section] = [0; section],
+  // 1 if the next block starts a line.
+  carry: u64 = 1,
 }
 
 pub fn Batch.new() -> Batch { Batch {} }
 
 pub fn Batch.throws(self) -> [Throw] { @slots[..@size] }
 
-// Puts a problem with the ball at this index down to its line of the input.
-pub fn Batch.blame(self, index: Size, take problem: Problem) -> BadLine {
-  BadLine { number: @lines_before + index + @blanks.count(balls => balls <= index) + 1, problem }
+// How many of the batch's lines come before the throw at this index, or before the `problem`.
+pub fn Batch.lines_before(self, index: Size) -> Size {
+  var lines = 0, throws = 0
+  for starts in @blocks {
+    for byte in 0..block {
+      throws += Int((starts.throws >> byte) & 1)
+      if throws > index { return lines }
+      lines += Int((starts.lines >> byte) & 1)
+    }
+  }
+
+  panic("each throw has a line")
 }
 
-// Replaces the batch with the lines that follow it. Only the input's last may lack a newline.
+// Replaces the batch with these lines. The last needn't have a newline.
 pub fn Batch.read(edit self, text: [u8]) {
-  @lines_before += @size + @blanks.size
-  @size = 0
+  (@size, @newlines, @problem) = (0, 0, none)
   @entries.clear()
-  @blanks.clear()
-
-  lines = if @lines_before == 0 { text.strip_prefix(byte_order_mark) else text } else { text }
-  @read_lines(lines) catch problem { @problem = problem }
+  @blocks.grow_to(text.size.round_up(section) / block, Block { lines: 0, throws: 0 })
+  @read_sections(text) catch problem { @problem = problem }
 }
 
-simd fn Batch.read_lines(edit self, text: [u8]) {
-  var start = 0, at = 0
-  while at + block + window <= text.size {
-    @slots.grow_to(@size + block, see_entry)
-    bytes = text[at..at + block]
-    var newlines = masks.bitmask_x64(k => bytes[k] == '\n')
-    while newlines != 0 {
-      end = at + masks.first_set_bit(newlines)
-      newlines = masks.clear_first_set_bit(newlines)
-      if spellings.find(text[start..start + window], end - start) is some(throw) {
-        @slots[@size] = throw
-        @size += 1
-      } else {
-        @read_line(text[start..end])
-      }
-
-      start = end + 1
+simd fn Batch.read_sections(edit self, text: [u8]) {
+  var scratch = Scratch {}
+  for at in 0..text.size by section {
+    rest = text[at..]
+    first = @size
+    if rest.size >= section + margin {
+      @skim_section(rest[..section + margin], at / block, edit scratch)
+    } else {
+      // The padding is a comment.
+      var padded = [u8('#'); section + margin]
+      padded[..rest.size].copy_from(rest)
+      @skim_section(padded, at / block, edit scratch)
     }
 
-    at += block
-  }
-
-  while start < text.size {
-    end = start + text[start..].find_or_end('\n')
-    @read_line(text[start..end])
-    start = end + 1
+    @finish_lines(rest, first, scratch.starts)
   }
 }
 
-fn Batch.read_line(edit self, line: [u8]) {
-  if Entry.read(line) is some(entry) {
-    @entries.push(entry)
-    @slots.grow_to(@size + 1, see_entry)
-    @slots[@size] = see_entry
-    @size += 1
-  } else {
-    @blanks.push(@size)
+simd fn Batch.skim_section(edit self, text: [u8], first_block: Size, edit scratch: Scratch) {
+  require text.size == section + margin
+
+  hint.no_inline()
+
+  skim.add_up(text, edit scratch.sums)
+  @slots.grow_to(@size + section, see_entry)
+  edit throws = @slots[@size..@size + section]
+  edit blocks = @blocks[first_block..first_block + section / block]
+  var count = 0, newline_count = 0, carry = scratch.carry
+  for number in 0..section / block {
+    at = number * block
+    bytes = text[at..at + block]
+    newlines = masks.bitmask_x64(k => bytes[k] == '\n')
+    lines = (newlines <<% 1) | carry
+    var left = lines & ~newlines & masks.bitmask_x64(k => bytes[k] != '#')
+    blocks[number] = Block { lines, throws: left }
+    carry = newlines >> 63
+    newline_count += newlines.count_ones()
+
+    // A whole handful, needed or not, since a loop that ran once for each line would be
+    // mispredicted. The spare ones are written over.
+    var next = count
+    count += left.count_ones()
+    sums = scratch.sums[at / 2..at / 2 + 33]
+    loop {
+      edit some_throws = throws[next..next + handful]
+      edit starts = scratch.starts[next..next + handful]
+      for k in 0..handful {
+        start = left.trailing_zeros()
+        starts[k] = u16(at + start)
+        some_throws[k] = Throw { bits: sums[start >> 1] }
+        left = masks.clear_first_set_bit(left)
+      }
+
+      if left == 0 { break }
+      next += handful
+    }
   }
+
+  scratch.carry = carry
+  @size += count
+  @newlines += newline_count
+}
+
+// Reads the rest of each line that the skim left unfinished, from the throw at `first` on.
+inline fn Batch.finish_lines(edit self, text: [u8], first: Size, starts: [u16]) {
+  end = @size
+  for at in first..end by 64 {
+    throws = @slots[at..at + 64]
+    var unfinished = masks.bitmask_x64(k => throws[k].is_unfinished())
+    while unfinished != 0 and at + masks.first_set_bit(unfinished) < end {
+      index = at + masks.first_set_bit(unfinished)
+      line = text[starts[index - first]..]
+      entry = finish(line[..line.find_or_end('\n')], @slots[index]) catch problem {
+        @size = index
+        fail problem
+      }
+
+      @slots[index] = if entry is some(said) { throw.of_entry(said) } else { see_entry }
+      if @slots[index] == see_entry { @entries.push(entry) }
+      unfinished = masks.clear_first_set_bit(unfinished)
+    }
+  }
+}
+
+// What follows the skimmed words is nearly always one fault, or a carriage return.
+inline fn finish(line: [u8], skimmed: Throw) -> Entry? {
+  var entry = skimmed.entry()
+  named = entry.ball.knocked
+  if line[0] == ' ' or (named == 0 and not entry.takes_all) { return Entry.read(line) }
+
+  size = if named == 0 { 1 } else { 2 * named.count_ones() - 1 + Int(spots.has(named, 10)) }
+  rest = line[size..].strip_suffix("\r") else line[size..]
+  if rest.is_empty() { return entry }
+  word = rest.strip_prefix(" ") else return Entry.read(line)
+  entry.ball.add_fault(word) catch _ { return Entry.read(line) }
+  entry
 }

@@ -18,14 +18,14 @@ pub const last_ball = 11
 // What a cycle comes to.
 pub data Outcome { rest: Rest = 0, ticks: u8 = 0 }
 
-// By Rest and Kind. Its sizes are powers of two, to make the index cheap.
-type Outcomes = [[Outcome; 16]; 256]
+// By Kind and then Rest, which leaves just one load between a ball's Rest and the next ball's.
+type Outcomes = [[Outcome; 256]; last_ball + 1]
 
 type Survey {
   rests: List<Machine> = [],
   numbers: Map<Conveyors, Rest> = Map(),
   // By `faults_index`.
-  outcomes: List<Outcomes> = List.filled(22, [[Outcome {}; 16]; 256]),
+  outcomes: List<Outcomes> = List.filled(22, [[Outcome {}; 256]; last_ball + 1]),
 }
 
 const survey = Survey.of_machine()
@@ -36,7 +36,7 @@ pub const rests = copy survey.rests
 const outcomes = copy survey.outcomes
 
 pub inline fn outcome(rest: Rest, kind: Kind, is_cam_early: Bool, upside_down: Size) -> Outcome {
-  outcomes[faults_index(is_cam_early, upside_down)][rest][kind]
+  outcomes[faults_index(is_cam_early, upside_down)][kind][rest]
 }
 
 fn faults_index(is_cam_early: Bool, upside_down: Size) -> Int {
@@ -87,7 +87,7 @@ fn Survey.try_ball(edit self, rest: Rest, kind: Kind, is_cam_early: Bool) {
 
   for upside_down in 0..=ball.knocked.count_ones() {
     end = Outcome { rest: @number(machine), ticks: u8(ticks) }
-    @outcomes[faults_index(is_cam_early, upside_down)][rest][kind] = end
+    @outcomes[faults_index(is_cam_early, upside_down)][kind][rest] = end
     while ticks < wedges_at + upside_down * ticks_per_pocket {
       machine.wait()
       ticks += 1

@@ -1,15 +1,14 @@
 // A machine and its scoreboard, which play one game after another. Each ball is one step through
 // the table of turns and one through the table of cycles.
-import hint
-import ./ball { Ball, Entry }
-import ./batch { BadLine, Batch }
+import ./ball { Ball, Entry, Problem }
+import ./batch { Batch }
 import ./cycles { Kind, Rest, last_ball }
 import ./deck { Rack }
 import ./game { frame_count }
 import ./machine { ticks_per_second }
-import ./spellings { Throw }
 import ./spots { Spots }
-import ./turns { Hit, Turn, all_standing, not_a_hit }
+import ./throw { Throw, entry_bit, see_entry }
+import ./turns { Hit, Turn, all_standing }
 
 // A ball, and all that's needed to show its cycle.
 pub data Play {
@@ -29,53 +28,94 @@ pub data Play {
   calls_for_help: Int,
 }
 
+pub type BadLine { pub number: Int, pub problem: Problem }
+
 pub type Lane {
   turn: Turn = 0,
   rest: Rest = 0,
   // The pins that this rack has lost.
   down: Spots = 0,
-  // The pins that were nudged by the ball whose number is `nudged_by`.
+  // The standing pins that the last ball nudged.
   nudged: Spots = 0,
-  nudged_by: Int = 0,
-  pub readonly finished_games: Int = 0,
-  pub readonly balls: Int = 0,
+  pub readonly finished_games: Size = 0,
+  pub readonly balls: Size = 0,
   pub readonly calls_for_help: Int = 0,
   ticks: Int = 0,
+  // How many lines of input came before this batch.
+  lines: Int = 0,
 }
 
 pub fn Lane.new() -> Lane { Lane {} }
 
 // Plays the batch as far as its first bad line, which it returns. Tells `watch` about each ball.
 pub inline fn Lane.play(edit self, lines: Batch, watch: fn(Play)) -> BadLine? {
-  // A local copy can stay in registers.
-  var lane = copy self, entries_done = 0
-  for at, throw in lines.throws() {
-    if throw.hit != not_a_hit and throw.named & lane.down == 0 {
-      watch(lane.bowl(Ball { knocked: lane.knocked_by(throw) }, throw.hit))
-      continue
-    }
+  throws = lines.throws()
+  var at = 0, entries_done = 0
+  loop {
+    at += @play_faultless(throws[at..], watch)
+    if at == throws.size { break }
 
-    hint.cold_path()
-    var entry = Entry { ball: Ball { knocked: throw.named } }
-    if throw.hit == not_a_hit {
-      entry = lines.entries[entries_done]
+    var line: Entry? = throws[at].entry()
+    if throws[at] == see_entry {
+      line = lines.entries[entries_done]
       entries_done += 1
     }
 
-    ball = entry.bowled_at(spots.all & ~lane.down) catch problem {
-      self = lane
-      return lines.blame(at, problem)
+    if line is some(entry) {
+      ball = entry.bowled_at(spots.all & ~@down) catch problem { return @blame(lines, at, problem) }
+      watch(@bowl(ball, Hit(ball.knocked.count_ones())))
     }
 
-    watch(lane.bowl(ball, Hit(ball.knocked.count_ones())))
+    at += 1
   }
 
-  self = lane
-  lines.blame(lines.throws().size, try lines.problem)
+  if lines.problem is some(problem) { return @blame(lines, at, problem) }
+  @lines += lines.newlines
+  none
 }
 
-inline fn Lane.knocked_by(self, throw: Throw) -> Spots {
-  if throw.hit == all_standing { spots.all & ~@down } else { throw.named }
+// Stops at a throw that has an entry, or names a pin that's down. Returns how many it played.
+inline fn Lane.play_faultless(edit self, throws: [Throw], watch: fn(Play)) -> Size {
+  // Locals stay in registers.
+  var turn: Turn = @turn, rest: Rest = @rest, down: Spots = @down, games = 0, ticks = 0, at = 0
+  while at < throws.size {
+    invariant 0 <= games <= at and 0 <= ticks <= 255 * at
+
+    next = throws[at]
+    if next.bits & (down | entry_bit) != 0 { break }
+    move = turns.move(turn, next.hit())
+    end = cycles.outcome(rest, move.kind, false, 0)
+    knocked = if next.hit() == all_standing { spots.all & ~down } else { next.named() }
+    watch(Play {
+      number: @balls + at + 1,
+      game: @finished_games + games + 1,
+      turn,
+      rest,
+      kind: move.kind,
+      ball: Ball { knocked },
+      count: move.count,
+      left: spots.all & ~(down | knocked),
+      nudged: if at == 0 { @nudged } else { 0 },
+      ticks: end.ticks,
+      calls_for_help: 0,
+    })
+
+    (turn, rest, down) = (move.next, end.rest, next.bits & move.stays_down)
+    games += Int(move.ends_game)
+    ticks += end.ticks
+    at += 1
+  }
+
+  (@turn, @rest, @down) = (turn, rest, down)
+  if at > 0 { @nudged = 0 }
+  @balls += at
+  @finished_games += games
+  @ticks += ticks
+  at
+}
+
+fn Lane.blame(self, lines: Batch, index: Size, take problem: Problem) -> BadLine {
+  BadLine { number: @lines + lines.lines_before(index) + 1, problem }
 }
 
 inline fn Lane.bowl(edit self, ball: Ball, hit: Hit) -> Play {
@@ -92,7 +132,7 @@ inline fn Lane.bowl(edit self, ball: Ball, hit: Hit) -> Play {
     ball,
     count: move.count,
     left: spots.all & ~(@down | ball.knocked),
-    nudged: ball.nudged | if @nudged_by == @balls { @nudged } else { 0 },
+    nudged: ball.nudged | @nudged,
     ticks: end.ticks,
     calls_for_help: upside_down + if move.kind == last_ball { 0 } else { table_jams },
   }
@@ -104,10 +144,7 @@ inline fn Lane.bowl(edit self, ball: Ball, hit: Hit) -> Play {
   @finished_games += Int(move.ends_game)
   @calls_for_help += play.calls_for_help
   @ticks += end.ticks
-  if ball.nudged != 0 {
-    (@nudged, @nudged_by) = (ball.nudged & move.stays_down, @balls)
-  }
-
+  @nudged = ball.nudged & move.stays_down
   play
 }
 

@@ -6,8 +6,8 @@ import io
 import ./bowler { Bowler, Percent }
 import ./chart
 import ./explanation
-import ./batch { BadLine, Batch }
-import ./lane { Lane, Play }
+import ./batch { Batch }
+import ./lane { BadLine, Lane, Play }
 import ./picture
 import ./sheet
 import ./page { Page }
@@ -46,6 +46,7 @@ ScoreOptions is cli.Cli { quiet as "-q --quiet" }
 Choice is cli.Cli { ball as "-b --ball N" }
 BowlOptions is cli.Cli
 
+const byte_order_mark = "\u{feff}"
 const balls_per_page = 32
 
 type NoSuchBall { wanted: Int, balls: Int }
@@ -53,6 +54,7 @@ type NoSuchBall { wanted: Int, balls: Int }
 // Hands the input to `handle` as it arrives, a batch of whole lines at a time.
 fn each_batch<E>(file: cli.FileOrDash?, handle: fn(Batch) fails E) {
   var input = io.reader_or_stdin(file?.path()), lines = Batch.new(), searched = 0
+  skip_byte_order_mark(edit input)
   while input.fill(searched + 1) > searched {
     text = input.buffered()
     end = if text[searched..].find_last('\n') is some(at) { searched + at + 1 } else { 0 }
@@ -65,6 +67,15 @@ fn each_batch<E>(file: cli.FileOrDash?, handle: fn(Batch) fails E) {
 
   lines.read(input.buffered())
   handle(lines)
+}
+
+fn skip_byte_order_mark(edit input: io.Reader) {
+  // It asks for no more than it needs, since someone may be typing.
+  for at, byte in byte_order_mark.bytes {
+    if input.fill(at + 1) <= at or input.buffered()[at] != byte { return }
+  }
+
+  input.skip(byte_order_mark.size)
 }
 
 fn print_summary(file: cli.FileOrDash?, print: fn([u8]) fails io.Error) {

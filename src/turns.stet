@@ -6,11 +6,10 @@ import ./spots { Spots }
 // A frame, and the balls that have been bowled in it, by its place in `games`.
 pub type Turn = u8
 
-// How many pins a line names, or `all_standing` for X and /.
-pub type Hit = u8 where it <= not_a_hit
+// How many pins a line names, or `all_standing` for X and /. It has four bits.
+pub type Hit = u8 where it < 16
 
 pub const all_standing = 11
-pub const not_a_hit = 12
 
 // What a ball does to the game.
 pub data Move {
@@ -21,13 +20,15 @@ pub data Move {
   ends_game: Bool = false,
   // The spots whose fallen pins stay down for the next ball, which is all of them or none.
   stays_down: Spots = 0,
+  // This makes a Move eight bytes, which is cheaper to index.
+  padding: u16 = 0,
 }
 
 type Survey {
   games: List<Game> = [],
   numbers: Map<(Int, Frame), Turn> = Map(),
-  // By Turn and Hit. Its sizes are powers of two, to make the index cheap.
-  moves: [[Move; 16]; 256] = [[Move {}; 16]; 256],
+  // By Hit and then Turn, which leaves just one load between a ball's Turn and the next ball's.
+  moves: [[Move; 256]; 16] = [[Move {}; 256]; 16],
 }
 
 const survey = Survey.of_game()
@@ -38,15 +39,15 @@ pub const frames = survey.games.map(game => u8(game.current))
 const moves = survey.moves
 
 // The hit can't be of more pins than are standing.
-pub inline fn move(turn: Turn, hit: Hit) -> Move { moves[turn][hit] }
+pub inline fn move(turn: Turn, hit: Hit) -> Move { moves[hit][turn] }
 
 fn Survey.of_game() -> Survey {
   var found = Survey {}, done = 0
   _ = found.number(Game.new())
   while done < found.games.size {
     standing = found.games[done].standing
-    for count in 0..=standing { found.moves[done][count] = found.try_ball(done, count) }
-    found.moves[done][all_standing] = found.moves[done][standing]
+    for count in 0..=standing { found.moves[count][done] = found.try_ball(done, count) }
+    found.moves[all_standing][done] = found.moves[standing][done]
     done += 1
   }
 

@@ -1,0 +1,38 @@
+// A line of input in 16 bits, which is enough for a ball with no faults.
+import ./ball { Ball, Entry }
+import ./spots { Spots }
+import ./turns { Hit, all_standing }
+
+// From the bottom: the ten pins that the line names, two flags, and a Hit. Adding the bits of two
+// pin numbers gives those of both.
+pub data Throw { bits: u16 }
+
+const hit_shift = 12
+
+// The line has more to say than the throw does.
+pub const entry_bit: u16 = 1 << 10
+
+// The line goes on with a higher pin number, which hasn't been added yet.
+pub const linked_bit: u16 = 1 << 11
+
+pub const see_entry = Throw { bits: entry_bit }
+pub const takes_all = Throw { bits: all_standing << hit_shift }
+
+pub fn of_pins(named: Spots) -> Throw {
+  Throw { bits: named | (u16(named.count_ones()) << hit_shift) }
+}
+
+pub fn of_entry(entry: Entry) -> Throw {
+  if entry.ball.has_fault() or entry.ball.nudged != 0 { return see_entry }
+  if entry.takes_all { takes_all } else { of_pins(entry.ball.knocked) }
+}
+
+pub inline fn Throw.is_unfinished(self) -> Bool { @bits & (entry_bit | linked_bit) != 0 }
+
+pub inline fn Throw.hit(self) -> Hit { Hit(@bits >> hit_shift) }
+
+pub inline fn Throw.named(self) -> Spots { @bits & spots.all }
+
+pub inline fn Throw.entry(self) -> Entry {
+  Entry { ball: Ball { knocked: @named() }, takes_all: @hit() == all_standing }
+}
