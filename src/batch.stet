@@ -4,23 +4,25 @@ import masks
 import ./ball { Entry, Problem }
 import ./skim { Sums, margin, section }
 import ./spots
-import ./throw { Throw, see_entry }
+import ./throw { Throw }
 
 const block = 64
 
 // How many lines are picked out of a block at a time.
 const handful = 10
 
+// This marks a line that has turned out to have no ball, until it's dropped.
+const no_ball = Throw { bits: 0xffff }
+
 // Which of a block's bytes start a line, and which of those lines have a throw.
 data Block { lines: u64, throws: u64 }
 
 pub type Batch {
-  // The first `size` of these are for the lines that aren't empty and don't start with #. The rest
-  // are room for more.
+  // The first `size` of these are the balls. The rest are room for more.
   slots: List<Throw> = [],
   size: Size = 0,
-  // One for each throw that's `see_entry`. It's none if the line has no ball.
-  pub readonly entries: List<Entry?> = [],
+  // One for each throw that has an entry.
+  pub readonly entries: List<Entry> = [],
   // What's wrong with the line after the last throw. Nothing after that was read.
   pub readonly problem: Problem? = none,
   pub readonly newlines: Size = 0,
@@ -59,7 +61,7 @@ pub fn Batch.read(edit self, text: [u8]) {
   (@size, @newlines, @problem) = (0, 0, none)
   @entries.clear()
   @blocks.grow_to(text.size.round_up(section) / block, Block { lines: 0, throws: 0 })
-  @read_sections(text) catch problem { @problem = problem }
+  @read_sections(text)
 }
 
 simd fn Batch.read_sections(edit self, text: [u8]) {
@@ -76,7 +78,8 @@ simd fn Batch.read_sections(edit self, text: [u8]) {
       @skim_section(padded, at / block, edit scratch)
     }
 
-    @finish_lines(rest, first, scratch.starts)
+    @finish_lines(text, at, first, scratch.starts)
+    if @problem is not none { return }
   }
 }
 
@@ -86,7 +89,7 @@ simd fn Batch.skim_section(edit self, text: [u8], first_block: Size, edit scratc
   hint.no_inline()
 
   skim.add_up(text, edit scratch.sums)
-  @slots.grow_to(@size + section, see_entry)
+  @slots.grow_to(@size + section, no_ball)
   edit throws = @slots[@size..@size + section]
   edit blocks = @blocks[first_block..first_block + section / block]
   var count = 0, newline_count = 0, carry = scratch.carry
@@ -125,25 +128,45 @@ simd fn Batch.skim_section(edit self, text: [u8], first_block: Size, edit scratc
   @newlines += newline_count
 }
 
-// Reads the rest of each line that the skim left unfinished, from the throw at `first` on.
-inline fn Batch.finish_lines(edit self, text: [u8], first: Size, starts: [u16]) {
-  end = @size
-  for at in first..end by 64 {
+// Reads the rest of each line that the skim left unfinished, in the section that's at `offset` and
+// whose throws start at `first`.
+inline fn Batch.finish_lines(edit self, text: [u8], offset: Size, first: Size, starts: [u16]) {
+  var has_blanks = false
+  for at in first..@size by 64 {
     throws = @slots[at..at + 64]
     var unfinished = masks.bitmask_x64(k => throws[k].is_unfinished())
-    while unfinished != 0 and at + masks.first_set_bit(unfinished) < end {
+    while unfinished != 0 and at + masks.first_set_bit(unfinished) < @size {
       index = at + masks.first_set_bit(unfinished)
-      line = text[starts[index - first]..]
-      entry = finish(line[..line.find_or_end('\n')], @slots[index]) catch problem {
-        @size = index
-        fail problem
+      unfinished = masks.clear_first_set_bit(unfinished)
+      start = offset + starts[index - first]
+      line = text[start..start + text[start..].find_or_end('\n')]
+      said = finish(line, @slots[index]) catch problem {
+        (@size, @problem) = (index, problem)
+        break
       }
 
-      @slots[index] = if entry is some(said) { throw.of_entry(said) } else { see_entry }
-      if @slots[index] == see_entry { @entries.push(entry) }
-      unfinished = masks.clear_first_set_bit(unfinished)
+      if said is some(entry) {
+        @slots[index] = throw.of_entry(entry)
+        if @slots[index].has_entry() { @entries.push(entry) }
+      } else {
+        @slots[index] = no_ball
+        @blocks[start / block].throws &= ~(u64(1) << (start % block))
+        has_blanks = true
+      }
     }
   }
+
+  if has_blanks { @drop_blanks(first) }
+}
+
+fn Batch.drop_blanks(edit self, first: Size) {
+  var kept = first
+  for at in first..@size {
+    @slots[kept] = @slots[at]
+    kept += Int(@slots[at] != no_ball)
+  }
+
+  @size = kept
 }
 
 // What follows the skimmed words is nearly always one fault, or a carriage return.

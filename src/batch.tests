@@ -20,9 +20,10 @@ fn reading_of(text: [u8]) -> Reading {
   lines.read("1 2 slip:3\n# What was read before makes no difference.\nX X\n")
   lines.read(text)
   for at, short in lines.throws() {
-    entry = if short == see_entry { lines.entries[entries_done] } else { short.entry() }
-    entries_done += Int(short == see_entry)
-    if entry is some(said) { reading.entries.push((lines.lines_before(at), said)) }
+    entry = if short.has_entry() { lines.entries[entries_done] } else { short.entry() }
+    entries_done += Int(short.has_entry())
+    expect short == throw.of_entry(entry)
+    reading.entries.push((lines.lines_before(at), entry))
   }
 
   if lines.problem is some(problem) {

@@ -83,7 +83,7 @@ inline fn put_strip(edit out: [u8], film: Film, number: Size) -> Size {
   at = put_trace(edit out, at, width, "bin_full      ", bin_full, pieces)
   at = put_counts(edit out, at, width, strip.standing, left)
   fallen_at = at
-  at = put_counts(edit out, at, width, strip.fallen, digit(film.play.count))
+  at = put_counts(edit out, at, width, strip.fallen, digit(film.play.ball.knocked.count_ones()))
   at = put_trace(edit out, at, width, "     in pit   ", in_pit, pieces)
   at = put_trace(edit out, at, width, "     in wheel ", in_wheel, pieces)
   at = put_trace(edit out, at, width, "     on belt  ", on_belt, pieces)

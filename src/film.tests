@@ -30,7 +30,6 @@ fn expect_film(rest: Rest, kind: Kind, ball: Ball) {
     rest,
     kind,
     ball,
-    count: u8(ball.knocked.count_ones()),
     left,
     nudged: ball.nudged,
     ticks: u8(shots.size),

@@ -9,7 +9,7 @@ import ./explanation
 import ./batch { Batch }
 import ./lane { BadLine, Lane, Play }
 import ./picture
-import ./sheet
+import ./sheet { Card }
 import ./page { Page }
 import ./story
 
@@ -78,34 +78,22 @@ fn skip_byte_order_mark(edit input: io.Reader) {
   input.skip(byte_order_mark.size)
 }
 
-fn print_summary(file: cli.FileOrDash?, print: fn([u8]) fails io.Error) {
-  var end = Lane.new()
-  each_batch(file, lines => if end.play(lines, _ => {}) is some(bad) { fail bad })
-  print(end.summary())
-}
-
-fn print_scores(file: cli.FileOrDash?, print: fn([u8]) fails io.Error) {
-  // `counts` has the balls of the games that aren't printed yet.
-  var lane = Lane.new(), counts = List<sheet.Count>(), printed = 0, page = Page.new()
+fn print_scores(file: cli.FileOrDash?, options: ScoreOptions, print: fn([u8]) fails io.Error) {
+  var lane = Lane.new(), jammed = List<Play>(), card = Card.new(), page = Page.new()
   each_batch(file, lines => {
-    var balls = counts.size
-    counts.grow_by(lines.throws().size + sheet.window, sheet.unbowled)
-    bad_line = lane.play(lines, play => {
-      counts[balls] = play.count
-      balls += 1
-    })
-
+    jammed.clear()
+    lane.play(lines, lines.throws().size, edit jammed)
     page.clear()
-    used = sheet.add_finished(edit page, printed + 1, lane.finished_games - printed, counts)
-    printed = lane.finished_games
-    counts.truncate(balls)
-    counts.remove_range(0, used)
+    if not options.quiet {
+      card.add(edit page, lines.throws()[..lane.played], lane.finished_games)
+    }
+
     print(page.bytes())
-    if bad_line is some(bad) { fail bad }
+    lane.finish(lines)
   })
 
   page.clear()
-  if not counts.is_empty() { sheet.add_unfinished(edit page, printed + 1, counts) }
+  card.add_unfinished(edit page)
   print(page.bytes())
   print(lane.summary())
 }
@@ -119,18 +107,22 @@ fn print_cycles(
 ) {
   var lane = Lane.new(), plays = List<Play>(), page = Page.new()
   each_batch(file, lines => {
+    var replay = copy lane
     plays.clear()
-    bad_line = lane.play(lines, play => {
-      if choice.ball is none or choice.ball == play.number { plays.push(play) }
-    })
+    lane.play(lines, lines.throws().size, edit plays)
+    while replay.played < lane.played {
+      plays.clear()
+      for _ in 0..min(balls_per_page, lane.played - replay.played) {
+        play = replay.play_one(lines) catch _ { panic("it was played once already") }
+        if choice.ball is none or choice.ball == play.number { plays.push(play) }
+      }
 
-    for some_plays in plays.chunks(balls_per_page) {
       page.clear()
-      show(edit page, some_plays)
+      show(edit page, plays)
       print(page.bytes())
     }
 
-    if bad_line is some(bad) { fail bad }
+    lane.finish(lines)
   })
 
   if choice.ball is some(wanted) and wanted > lane.balls {
@@ -142,11 +134,11 @@ fn print_jams(file: cli.FileOrDash?, print: fn([u8]) fails io.Error) {
   var lane = Lane.new(), jammed = List<Play>(), page = Page.new()
   each_batch(file, lines => {
     jammed.clear()
-    bad_line = lane.play(lines, play => if play.calls_for_help > 0 { jammed.push(play) })
+    lane.play(lines, lines.throws().size, edit jammed)
     page.clear()
     explanation.add_all(edit page, jammed)
     print(page.bytes())
-    if bad_line is some(bad) { fail bad }
+    lane.finish(lines)
   })
 
   if lane.calls_for_help > 0 { print("{picture.key}\n") }
@@ -161,11 +153,7 @@ fn print_games(options: BowlOptions, print: fn([u8]) fails io.Error) {
 fn main() -> u8 {
   options = cli.read<Options>("pinsetter") catch e { return cli.report(e) }
   io.with_stdout(print => match options.command {
-    :score(file, score) => if score.quiet {
-      print_summary(file, print)
-    } else {
-      print_scores(file, print)
-    }
+    :score(file, score) => print_scores(file, score, print)
     :chart(file, choice) => {
       print_cycles(file, choice, chart.add_all, print)
       print(chart.key)

@@ -43,6 +43,12 @@ pub const number_room = 24
 const numerals = List.filled_by(1000, number => phrase<4>("{number}"))
 const digit_groups = List.filled_by(1000, number => phrase<4>(number.zero_pad(3)))
 
+pub inline fn numeral(number: Size) -> Phrase<4> {
+  require number < 1000
+
+  numerals[number]
+}
+
 pub inline fn put_number(edit out: [u8], at: Size, number: Size) -> Size {
   if number < 1000 { return put(edit out, at, numerals[number]) }
   if number >= 1_000_000 { return put_millions(edit out, at, number) }

@@ -1,117 +1,144 @@
-// The score sheets, which are worked out from how many pins each ball took.
+// The score sheets. A frame's marks and points are looked up by the three balls that start with its
+// first, whichever frames those belong to.
 import masks
 import ./game { frame_count }
-import ./page { Page, phrase, put, put_number, put_text }
+import ./page { Page, numeral, phrase, put, put_number, put_text }
+import ./throw { Throw }
+import ./turns { all_standing }
 
-// A ball's count of pins, or `unbowled`.
-pub type Count = u8 where it <= unbowled
+// This stands in for the Hit of a ball that the game has yet to see.
+const unbowled = 15
 
-pub const unbowled = 11
-
-// How many counts `add` looks at, from the game's first.
-pub const window = 32
+// How many hits are looked at, from a game's first.
+const window = 32
 
 const heading = "|  1  |  2  |  3  |  4  |  5  |  6  |  7  |  8  |  9  |   10  |\n"
 const empty_row = "|     |     |     |     |     |     |     |     |     |       |\n"
-const blank = phrase<196>("\n{heading}{empty_row}{empty_row}\n")
+const blank_size = 1 + heading.size + 2 * empty_row.size + 1
+const blank = phrase<blank_size>("\n{heading}{empty_row}{empty_row}\n")
+const sheet_room = 256
 
 const marks_start = 1 + heading.size + 2
 const totals_start = marks_start + empty_row.size
 const frame_width = 6
 const tenth = frame_count - 1
 
-const best_score = 300
-const unscored = best_score + 1
+const totals = List.filled_by(301, total => phrase<4>("{total}".pad_start(3)).bytes)
 
-const totals = List.filled_by(
-  unscored + 1,
-  total => phrase<4>(if total == unscored { "" } else { "{total}".pad_start(3) }).bytes,
-)
-
-// By `pair`, the marks of a rack's two balls. A strike has its rack to itself.
-const rack_marks = List.filled_by(256, at => marks_of(at / 16, at % 16))
-
-inline fn pair(first: Count, second: Count) -> Int { Int(first) * 16 + second }
-
-fn marks_of(first: Int, second: Int) -> [u8; 4] {
-  symbols = "-123456789X     "
-  is_spare = first + second == 10
-  [
-    symbols[first],
-    ' ',
-    if first == 10 { ' ' } else if is_spare { '/' } else { symbols[second] },
-    ' ',
-  ]
+data Box {
+  marks: [u8; 4],
+  // The tenth frame also shows its bonus balls. These follow its first mark.
+  tenth_marks: [u8; 2],
+  // How many balls count toward the frame.
+  balls: u8,
+  points: u8,
 }
 
-// Adds the sheets of the games that `counts` starts with, and returns how many balls they had.
-pub simd fn add_finished(
-  edit page: Page,
-  first_number: Size,
-  games: Size,
-  counts: [Count],
-) -> Size {
-  var balls = 0
-  for number in first_number..first_number + games {
-    balls += add(edit page, number, counts[balls..balls + window], true)
+// By `box_number`.
+const boxes = List.filled_by(1 << 12, at => box_of([at & 15, at >> 8, (at >> 4) & 15]))
+
+inline fn box_number(hits: [u8], ball: Size) -> Int {
+  three = hits.load_le32(ball)
+  Int((three | (three >> 12)) & 0xfff)
+}
+
+// The balls of the games that have no sheets yet.
+pub type Card { hits: List<u8> = [], printed: Size = 0 }
+
+pub fn Card.new() -> Card { Card {} }
+
+// Takes more balls, and adds the sheets of the games that they finish. `finished_games` counts the
+// earlier ones too.
+pub simd fn Card.add(edit self, edit page: Page, throws: [Throw], finished_games: Size) {
+  size = @hits.size + throws.size
+  @hits.grow_to(size + window, unbowled)
+  edit fresh = @hits[size - throws.size..size]
+  for at, ball in throws { fresh[at] = ball.hit() }
+
+  var used = 0
+  for number in @printed + 1..=finished_games {
+    used += add_sheet(edit page, number, @hits[used..used + window], true)
   }
+
+  @printed = finished_games
+  @hits.truncate(size)
+  @hits.remove_range(0, used)
+}
+
+// Adds the sheet of the game that's in progress, if there is one.
+pub fn Card.add_unfinished(self, edit page: Page) {
+  if @hits.is_empty() { return }
+  var padded = [u8(unbowled); window]
+  padded[..@hits.size].copy_from(@hits)
+  _ = add_sheet(edit page, @printed + 1, padded, false)
+}
+
+// Returns how many balls the game had, if it's over.
+inline fn add_sheet(edit page: Page, number: Size, hits: [u8], is_over: Bool) -> Size {
+  require hits.size == window
+
+  var balls = 0
+  page.add(sheet_room, (edit out) => {
+    score_at =
+      put_text(edit out, put_number(edit out, put_text(edit out, 0, "Game "), number), ": ")
+    progress = if is_over { "" } else { " so far" }
+
+    // The score isn't known yet, and most have three digits.
+    rows_at = score_at + 3 + progress.size
+    (score, used) = fill_in(edit out[rows_at..rows_at + blank_size], hits, is_over)
+    balls = used
+    digits = numeral(score)
+    out[score_at..score_at + 3].copy_from(digits.bytes[..3])
+    end = put_text(edit out, score_at + digits.size, progress)
+    if end < rows_at { out.copy_items(rows_at, end, blank_size) }
+    end + blank_size
+  })
 
   balls
 }
 
-pub fn add_unfinished(edit page: Page, number: Size, counts: [Count]) {
-  var padded = [Count(unbowled); window]
-  padded[..counts.size].copy_from(counts)
-  _ = add(edit page, number, padded, false)
-}
-
-// Returns how many balls the game had, if it's over.
-inline fn add(edit page: Page, number: Size, counts: [Count], is_over: Bool) -> Size {
-  require counts.size == window
-
-  strikes = masks.bitmask_x32(k => counts[k] == 10)
-  var starts = [0; frame_count], running = [0; frame_count], ball = 0, score = 0
-  for frame in 0..frame_count {
-    starts[frame] = ball
-    both = Int(counts[ball]) + counts[ball + 1]
-    bonus = Int(counts[ball + 2]) * Int(both >= 10)
-    is_scored = is_over or (counts[ball + 1] != unbowled and bonus != unbowled)
-    if is_scored { score += both + bonus }
-    running[frame] = if is_scored { score } else { unscored }
-    ball += if frame == tenth { 2 + Int(both >= 10) } else { 2 - Int((strikes >> ball) & 1) }
-  }
-
-  page.add(256, (edit out) => {
-    var at = put_text(edit out, 0, "Game ")
-    at = put_number(edit out, at, number)
-    at = put_text(edit out, at, ": ")
-    at = put_number(edit out, at, score)
-    if not is_over { at = put_text(edit out, at, " so far") }
-    fill_in(edit out[at..at + blank.bytes.size], counts, starts, running)
-    at + blank.size
-  })
-
-  ball
-}
-
-inline fn fill_in(edit out: [u8], counts: [Count], starts: [Int], running: [Int]) {
+// Returns the score, and how many balls a game that's over had.
+inline fn fill_in(edit out: [u8], hits: [u8], is_over: Bool) -> (Size, Size) {
   _ = put(edit out, 0, blank)
+  strikes = masks.bitmask_x32(k => hits[k] is 10 | 11)
+  var ball = 0, score = 0
   for frame in 0..frame_count {
-    ball = starts[frame]
+    box = boxes[box_number(hits, ball)]
     at = frame * frame_width
-    _ = put_text(edit out, marks_start + at, rack_marks[pair(counts[ball], counts[ball + 1])])
-    _ = put_text(edit out, totals_start + at + 2 * Int(frame == tenth), totals[running[frame]])
+    _ = put_text(edit out, marks_start + at, box.marks)
+    if frame == tenth {
+      out[marks_start + at + 2] = box.tenth_marks[0]
+      out[marks_start + at + 4] = box.tenth_marks[1]
+    }
+
+    if is_over or hits[ball + box.balls - 1] != unbowled {
+      score += box.points
+      _ = put_text(edit out, totals_start + at + 2 * Int(frame == tenth), totals[score])
+    }
+
+    ball += if frame == tenth { Int(box.balls) } else { 2 - Int((strikes >> ball) & 1) }
   }
 
-  // Only the tenth frame shows its bonus balls, at a new rack.
-  ball = starts[tenth]
-  (first, second, third) = (counts[ball], counts[ball + 1], counts[ball + 2])
-  at = marks_start + tenth * frame_width
-  if first == 10 {
-    _ = put_text(edit out, at + 2, rack_marks[pair(second, third)])
+  (score, ball)
+}
+
+// This runs when the program is built.
+fn box_of(hits: [Int; 3]) -> Box {
+  var marks = [u8(' '); 3], points = 0, balls = 3, standing = 10, is_second = false
+  for at, hit in hits {
+    if hit > all_standing or at == balls { break }
+    count = min(hit, standing)
+    marks[at] = if is_second and count == standing { '/' } else { "-123456789X"[count] }
+    points += count
+    if at == 1 and points < 10 { balls = 2 }
+    is_second = not is_second and count < 10
+    standing = if is_second { 10 - count } else { 10 }
   }
 
-  if first + second == if first == 10 { 20 } else { 10 } {
-    out[at + 4] = rack_marks[pair(third, unbowled)][0]
+  Box {
+    marks: [marks[0], ' ', if marks[0] == 'X' { ' ' } else { marks[1] }, ' '],
+    tenth_marks: [marks[1], marks[2]],
+    balls: u8(balls),
+    points: u8(points),
   }
 }

@@ -15,7 +15,6 @@ pub const entry_bit: u16 = 1 << 10
 // The line goes on with a higher pin number, which hasn't been added yet.
 pub const linked_bit: u16 = 1 << 11
 
-pub const see_entry = Throw { bits: entry_bit }
 pub const takes_all = Throw { bits: all_standing << hit_shift }
 
 pub fn of_pins(named: Spots) -> Throw {
@@ -23,9 +22,12 @@ pub fn of_pins(named: Spots) -> Throw {
 }
 
 pub fn of_entry(entry: Entry) -> Throw {
-  if entry.ball.has_fault() or entry.ball.nudged != 0 { return see_entry }
-  if entry.takes_all { takes_all } else { of_pins(entry.ball.knocked) }
+  pins = if entry.takes_all { takes_all } else { of_pins(entry.ball.knocked) }
+  has_more = entry.ball.has_fault() or entry.ball.nudged != 0
+  Throw { bits: pins.bits | if has_more { entry_bit } else { 0 } }
 }
+
+pub inline fn Throw.has_entry(self) -> Bool { @bits & entry_bit != 0 }
 
 pub inline fn Throw.is_unfinished(self) -> Bool { @bits & (entry_bit | linked_bit) != 0 }
 

@@ -15,13 +15,11 @@ pub const all_standing = 11
 pub data Move {
   next: Turn = 0,
   kind: Kind = 0,
-  // How many pins fell.
-  count: u8 = 0,
   ends_game: Bool = false,
   // The spots whose fallen pins stay down for the next ball, which is all of them or none.
   stays_down: Spots = 0,
   // This makes a Move eight bytes, which is cheaper to index.
-  padding: u16 = 0,
+  padding: [u8; 3] = [0; 3],
 }
 
 type Survey {
@@ -67,7 +65,6 @@ fn Survey.try_ball(edit self, turn: Size, count: Count) -> Move {
   Move {
     next: @number(game),
     kind: if is_last_ball { last_ball } else { Kind(count) },
-    count: u8(count),
     ends_game: game.is_over(),
     stays_down: if is_last_ball or count == 10 { 0 } else { spots.all },
   }
