@@ -4,7 +4,7 @@ import ./film { Film }
 import ./lane { Play }
 import ./machine { Jam }
 import ./page { Page, phrase, put, put_number, put_text }
-import ./picture
+import ./picture { Front }
 import ./reels { Pose, Tick }
 import ./sequence { Step }
 import ./shafts { degrees_per_notch }
@@ -30,8 +30,8 @@ pub simd fn add_stop(edit page: Page, film: Film, tick: Tick, jam: Jam) {
     explain(edit out, at, jam, film.play, pose)
   })
 
-  racks = film.racks(pose.stage)
-  page.add(picture.room, (edit out) => picture.draw(edit out, film, tick, racks))
+  front = Front.of(film.racks(pose.stage))
+  page.add(picture.room, (edit out) => picture.draw(edit out, film, tick, front))
 }
 
 inline fn explain(edit out: [u8], start: Size, jam: Jam, play: Play, pose: Pose) -> Size {

@@ -4,8 +4,8 @@ import ./explanation
 import ./film { Film }
 import ./lane { Play }
 import ./page { Page, phrase, put, put_text }
-import ./picture
-import ./reels { Tick }
+import ./picture { Front }
+import ./reels { Stage, Tick }
 import ./sequence { Step }
 
 table purpose(step: Step) -> Str {
@@ -45,12 +45,22 @@ pub simd fn add_all(edit page: Page, plays: [Play]) {
 }
 
 simd fn add_steps(edit page: Page, film: Film, starts: [Tick]) {
+  // By Stage. They're written out so that what they have in common is worked out once.
+  fronts = [
+    Front.of(film.racks(:hit)),
+    Front.of(film.racks(:straightened)),
+    Front.of(film.racks(:lifted)),
+    Front.of(film.racks(:dropped)),
+    Front.of(film.racks(:swept)),
+    Front.of(film.racks(:loaded)),
+    Front.of(film.racks(:set)),
+  ]
+
   for tick in starts {
     pose = film.script.poses[tick]
-    racks = film.racks(pose.stage)
     page.add(heading_room + picture.room, (edit out) => {
       at = put(edit out, put_time(edit out, 0, tick), headings[Int(pose.step)])
-      at + picture.draw(edit out[at..at + picture.room], film, tick, racks)
+      at + picture.draw(edit out[at..at + picture.room], film, tick, fronts[Int(pose.stage)])
     })
   }
 }
