@@ -63,6 +63,17 @@ pub simd fn Lane.play(edit self, lines: Batch, end: Size, edit jammed: List<Play
   }
 }
 
+// Plays the batch's next balls, but no more than `most`. Like `play`, it stops before a bad one.
+pub simd fn Lane.play_some(edit self, lines: Batch, most: Size) -> List<Play> {
+  var plays = List<Play>()
+  plays.reserve(most)
+  for _ in 0..min(most, lines.throws().size - @played) {
+    plays.push(@play_one(lines) catch _ { break })
+  }
+
+  plays
+}
+
 // Stops at a throw that has an entry, or that names a pin that's down.
 fn Lane.play_faultless(edit self, throws: [Throw]) {
   hint.no_inline()
@@ -93,7 +104,7 @@ fn Lane.play_faultless(edit self, throws: [Throw]) {
 }
 
 // Plays the batch's next throw. If that can't have happened, it fails and changes nothing.
-pub inline fn Lane.play_one(edit self, lines: Batch) -> Play {
+inline fn Lane.play_one(edit self, lines: Batch) -> Play {
   next = lines.throws()[@played]
   entry = if next.has_entry() { lines.entries[@entries_played] } else { next.entry() }
   standing = spots.all & ~@state.down

@@ -155,3 +155,13 @@ test "a line can be longer than a read, and lines are counted across reads" with
   input = "1 #{"-".repeat(300_000)}\n{" ".repeat(70_000)}2\n{"\n# 1\n".repeat(9000)}3\n3\n"
   with_tool(() => expect_plain_answers(input))
 }
+
+test "many pages, drawn on several cores, are printed in order" with scenarios {
+  set_time_limit(120s)
+  input = inputs.any_input(1, 700) + each("", "1 1\n")
+  with_tool(
+    () => for command in [commands.Command.chart, :watch] {
+      expect run_command(command.words, input: input) == commands.run(command, input)
+    }
+  )
+}
