@@ -143,6 +143,64 @@ inline fn Lane.play_one(edit self, lines: Batch) -> Play {
   play
 }
 
+// A batch that's been played before the ones ahead of it have, so that cores can share the work.
+// `start` and `end` are the lane after the run-up and after as much of the rest as it could play.
+pub type Guess { start: Lane, end: Lane, jammed: List<Play> }
+
+// A lane that starts in the wrong frame soon meets a ball that can't have happened, and conveyors
+// that start in the wrong places soon fall into step. This many balls are usually enough for both.
+pub const run_up = 256
+
+const most_balls_in_a_game = 21
+
+pub fn Guess.of(lines: Batch) -> Guess? {
+  throws = lines.throws()
+  if throws.size <= run_up { return none }
+
+  var jammed = List<Play>()
+  for played in 0..most_balls_in_a_game {
+    var start = Lane { played, entries_played: throws[..played].count(next => next.has_entry()) }
+    start.play(lines, run_up, edit jammed)
+    jammed.clear()
+    if start.played < run_up { continue }
+
+    var end = copy start
+    end.play(lines, throws.size, edit jammed)
+    return Guess { start, end, jammed }
+  }
+
+  none
+}
+
+// Like `play` for a whole batch. If the run-up leaves the lane as the guess had it, the rest of the
+// guess must be right too. A wrong one only costs time.
+pub fn Lane.play_all(edit self, lines: Batch, guess: Guess?, edit jammed: List<Play>) {
+  if guess is some(made) {
+    @play(lines, run_up, edit jammed)
+    if @played == run_up and @state == made.start.state { @skip(made, edit jammed) }
+  }
+
+  @play(lines, lines.throws().size, edit jammed)
+}
+
+fn Lane.skip(edit self, guess: Guess, edit jammed: List<Play>) {
+  (start, end) = (guess.start, guess.end)
+  more_balls = @balls - start.balls
+  more_games = @finished_games - start.finished_games
+  for play in guess.jammed {
+    jammed.push(Play { ..play, number: play.number + more_balls, game: play.game + more_games })
+  }
+
+  self = Lane {
+    ..end,
+    finished_games: end.finished_games + more_games,
+    balls: end.balls + more_balls,
+    calls_for_help: end.calls_for_help + @calls_for_help - start.calls_for_help,
+    ticks: end.ticks + @ticks - start.ticks,
+    earlier_lines: @earlier_lines,
+  }
+}
+
 // Gets ready for the next batch, once this one is played as far as it can be. Fails at a bad line.
 pub fn Lane.finish(edit self, lines: Batch) {
   if @played < lines.throws().size {

@@ -5,15 +5,12 @@ import cli
 import io
 import ./bowler { Bowler, Percent }
 import ./chart
-import ./explanation
 import ./gallery { Medium }
 import ./input { Input }
-import ./batch { Batch }
-import ./lane { BadLine, Lane, Play }
+import ./lane { BadLine }
 import ./picture
-import ./sheet { Card }
+import ./tally
 import ./output { print }
-import ./page { Page }
 
 // Simulates a bowling pinsetter. FILE, or standard input, has a line for each ball: the pins that
 // fell, X for all or - for none, and any of the faults nudged:N, off-spot:N, slip:N, upside-down:N
@@ -50,55 +47,11 @@ BowlOptions is cli.Cli
 
 type NoSuchBall { wanted: Int, balls: Int }
 
-// Hands the input to `handle` as it arrives, a batch of whole lines at a time.
-fn each_batch<E>(file: cli.FileOrDash?, handle: fn(Batch) fails E) {
-  var input = Input.open(file?.path()), lines = Batch.new()
-  while input.next() is some(text) {
-    lines.read(text)
-    handle(lines)
-  }
-}
-
-fn print_scores(file: cli.FileOrDash?, options: ScoreOptions) {
-  var lane = Lane.new(), jammed = List<Play>(), card = Card.new(), page = Page.new()
-  each_batch(file, lines => {
-    jammed.clear()
-    lane.play(lines, lines.throws().size, edit jammed)
-    page.clear()
-    if not options.quiet {
-      card.add(edit page, lines.throws()[..lane.played], lane.finished_games)
-    }
-
-    print(page.bytes())
-    lane.finish(lines)
-  })
-
-  page.clear()
-  card.add_unfinished(edit page)
-  print(page.bytes())
-  print(lane.summary())
-}
-
 fn print_cycles(file: cli.FileOrDash?, choice: Choice, medium: Medium) {
   input = Input.open(file?.path())
   wanted = choice.ball else return gallery.show_all(input, medium)
   balls = gallery.show_one(input, medium, wanted)
   if wanted > balls { fail NoSuchBall { wanted, balls } }
-}
-
-fn print_jams(file: cli.FileOrDash?) {
-  var lane = Lane.new(), jammed = List<Play>(), page = Page.new()
-  each_batch(file, lines => {
-    jammed.clear()
-    lane.play(lines, lines.throws().size, edit jammed)
-    page.clear()
-    explanation.add_all(edit page, jammed)
-    print(page.bytes())
-    lane.finish(lines)
-  })
-
-  if lane.calls_for_help > 0 { print("{picture.key}\n") }
-  print(lane.summary())
 }
 
 fn print_games(options: BowlOptions) {
@@ -111,7 +64,8 @@ fn print_games(options: BowlOptions) {
 fn main() -> u8 {
   options = cli.read<Options>("pinsetter") catch e { return cli.report(e) }
   match options.command {
-    :score(file, score) => print_scores(file, score)
+    :score(file, score) =>
+      tally.print_all(Input.open(file?.path()), if score.quiet { :nothing } else { :sheets })
     :chart(file, choice) => {
       print_cycles(file, choice, :charts)
       print(chart.key)
@@ -120,7 +74,7 @@ fn main() -> u8 {
       print_cycles(file, choice, :stories)
       print(picture.key)
     }
-    :jams(file) => print_jams(file)
+    :jams(file) => tally.print_all(Input.open(file?.path()), :jams)
     :bowl(bowl) => print_games(bowl)
   } catch e {
     return match e {

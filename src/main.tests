@@ -165,3 +165,14 @@ test "many pages, drawn on several cores, are printed in order" with scenarios {
     }
   )
 }
+
+// This is several reads long, so other cores play parts of it from their guesses.
+test "a long input gets the plain version's scores and jams" with scenarios {
+  set_time_limit(120s)
+  input = inputs.any_input(2, 12_000) + each("", "1 2\n1 2\n1 2\n") + "X\n".repeat(600)
+  with_tool(
+    () => for command in [commands.Command.score, :jams] {
+      expect run_command(command.words, input: input) == commands.run(command, input)
+    }
+  )
+}
