@@ -50,6 +50,12 @@ pub fn Conveyors.has_inverted_pin(self) -> Bool { @inverted_in_pit > 0 or @inver
 // A pin that's upside down can't get through the chute at the top of the wheel.
 pub fn Conveyors.is_wedged(self) -> Bool { @inverted_in_wheel & top_pocket != 0 }
 
+// Conveyors that have no upside-down pin are equal just when their fingerprints are. A constant can
+// keep a Map by these without upsetting the proof of the claim above.
+pub type Fingerprint = (Size, u8, u8, u16, Int)
+
+pub fn Conveyors.fingerprint(self) -> Fingerprint { (@pit, @wheel, @belt, @bin, @phase) }
+
 // How long the next pin that the wheel picks up will take to get to the top pocket.
 pub fn Conveyors.ticks_to_top(self) -> Int { wheel_pockets * ticks_per_pocket - @phase }
 

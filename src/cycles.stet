@@ -3,7 +3,7 @@
 // There are few of them. The conveyors only count pins, so a cycle's timing depends on how they
 // stood, how many pins fell, whether the ball was the last at its rack, and two of the faults.
 import ./ball { Ball }
-import ./conveyors { Conveyors, ticks_per_pocket }
+import ./conveyors { Fingerprint, ticks_per_pocket }
 import ./machine { Machine }
 import ./spots
 
@@ -23,7 +23,7 @@ type Outcomes = [[Outcome; 256]; last_ball + 1]
 
 type Survey {
   rests: List<Machine> = [],
-  numbers: Map<Conveyors, Rest> = Map(),
+  numbers: Map<Fingerprint, Rest> = Map(),
   // By `faults_index`.
   outcomes: List<Outcomes> = List.filled(22, [[Outcome {}; 256]; last_ball + 1]),
 }
@@ -70,7 +70,7 @@ fn Survey.of_machine() -> Survey {
 }
 
 fn Survey.number(edit self, machine: Machine) -> Rest {
-  rest = @numbers.get_or_insert(machine.conveyors, Rest(@rests.size))
+  rest = @numbers.get_or_insert(machine.conveyors.fingerprint(), Rest(@rests.size))
   if rest == @rests.size { @rests.push(machine) }
   rest
 }
@@ -78,6 +78,8 @@ fn Survey.number(edit self, machine: Machine) -> Rest {
 // An upside-down pin moves as any other does. It only makes the bowler wait until it has wedged, so
 // one run of the machine gives the outcome for any number of them.
 fn Survey.try_ball(edit self, rest: Rest, kind: Kind, is_cam_early: Bool) {
+  require @rests[rest].is_at_rest()
+
   var machine = copy @rests[rest], ticks = 0, wedges_at = 0
   ball = sample_ball(machine, kind, is_cam_early)
   _ = machine.cycle(ball, kind == last_ball, now => {

@@ -53,7 +53,7 @@ pub fn Machine.is_idle(self) -> Bool {
 }
 
 // How the machine stands between balls.
-pub spec fn Machine.is_at_rest(self) -> Bool {
+pub fn Machine.is_at_rest(self) -> Bool {
   @is_idle()
     and @shafts.sweep == 0
     and @shafts.table == 0

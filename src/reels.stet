@@ -4,7 +4,7 @@
 // does, whichever pins are there. The conveyors run by themselves, except when the sweep fills the
 // pit and when the table empties the bin, so their part is up to three legs of one long tape.
 import ./ball { Ball }
-import ./conveyors { Conveyors }
+import ./conveyors { Conveyors, Fingerprint }
 import ./cycles { Kind, Rest, last_ball }
 import ./machine { Jam, Machine }
 import ./sequence { Step }
@@ -62,7 +62,7 @@ type Studio {
   // A cycle's poses follow from which steps it takes, the cam, and how long it waits for the bin.
   script_numbers: Map<(Kind, Bool, Size), u8> = Map(),
   tape: List<Look> = [],
-  leg_places: Map<Conveyors, u16> = Map(),
+  leg_places: Map<Fingerprint, u16> = Map(),
   // By Rest and Kind, for a cam that's in its place and then for one that's early.
   reels: List<[Reel; last_ball + 1]> = [],
 }
@@ -91,6 +91,8 @@ fn Studio.record_all(take self, is_cam_early: Bool) -> Studio {
 }
 
 fn Studio.record(edit self, start: Machine, kind: Kind, is_cam_early: Bool) -> Reel {
+  require start.is_at_rest()
+
   var machine = copy start, reel = Reel {}, ticks = 0, step: Step = :ready
   ball = cycles.sample_ball(start, kind, is_cam_early)
   _ = machine.cycle(ball, kind == last_ball, now => {
@@ -121,7 +123,7 @@ fn leg_begun(before: Step, step: Step) -> u8? {
 }
 
 fn Studio.place_of(edit self, start: Conveyors) -> u16 {
-  place = @leg_places.get_or_insert(start, u16(@tape.size))
+  place = @leg_places.get_or_insert(start.fingerprint(), u16(@tape.size))
   if place < @tape.size { return place }
 
   var now = copy start
@@ -136,6 +138,8 @@ fn Studio.place_of(edit self, start: Conveyors) -> u16 {
 
 // Any pins that are left are out of reach and slip, so that the script has those stops.
 fn write_script(start: Machine, kind: Kind, is_cam_early: Bool) -> Script {
+  require start.is_at_rest()
+
   sample = cycles.sample_ball(start, kind, is_cam_early)
   left = start.deck.standing.pins & ~sample.knocked
   var machine = copy start, tick = 0, pose = Pose {}
