@@ -1,8 +1,7 @@
 // A run of input lines, read without knowing which pins are standing.
-import hint
 import masks
 import ./ball { Entry, Problem }
-import ./skim { Sums, margin, section }
+import ./skim { Sums, margin, section, sums_size }
 import ./spots
 import ./throw { Throw }
 
@@ -31,7 +30,7 @@ pub type Batch {
 
 // What's only needed while a section is read.
 data Scratch {
-  sums: Sums = [0; section / 2 + 64],
+  sums: Sums = [0; sums_size],
   // Where each throw's line starts in the section.
   starts: [u16; section] = [0; section],
   // 1 if the next block starts a line.
@@ -86,8 +85,6 @@ simd fn Batch.read_sections(edit self, text: [u8]) {
 simd fn Batch.skim_section(edit self, text: [u8], first_block: Size, edit scratch: Scratch) {
   require text.size == section + margin
 
-  hint.no_inline()
-
   skim.add_up(text, edit scratch.sums)
   @slots.grow_to(@size + section, no_ball)
   edit throws = @slots[@size..@size + section]
@@ -107,7 +104,7 @@ simd fn Batch.skim_section(edit self, text: [u8], first_block: Size, edit scratc
     // mispredicted. The spare ones are written over.
     var next = count
     count += left.count_ones()
-    sums = scratch.sums[at / 2..at / 2 + 33]
+    sums = scratch.sums[at / 2..(at + block) / 2 + 1]
     loop {
       edit some_throws = throws[next..next + handful]
       edit starts = scratch.starts[next..next + handful]

@@ -1,6 +1,5 @@
 // A machine and its scoreboard, which play one game after another. Each ball is one step through
 // the table of turns and one through the table of cycles.
-import hint
 import ./ball { Ball, Problem }
 import ./batch { Batch }
 import ./cycles { Kind, Rest, last_ball }
@@ -76,8 +75,6 @@ pub simd fn Lane.play_some(edit self, lines: Batch, most: Size) -> List<Play> {
 
 // Stops at a throw that has an entry, or that names a pin that's down.
 fn Lane.play_faultless(edit self, throws: [Throw]) {
-  hint.no_inline()
-
   // Locals stay in registers.
   var turn: Turn = @state.turn, rest: Rest = @state.rest, refused = @state.down | entry_bit
   var games = 0, ticks = 0, at = 0

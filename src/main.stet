@@ -1,6 +1,6 @@
 // pinsetter COMMAND [FILE]
 //
-// The command line, and all input and output.
+// The command line, and what each failure comes to.
 import cli
 import io
 import ./bowler { Bowler, Percent }
@@ -8,9 +8,9 @@ import ./chart
 import ./gallery { Medium }
 import ./input { Input }
 import ./lane { BadLine }
+import ./output { print }
 import ./picture
 import ./tally
-import ./output { print }
 
 // Simulates a bowling pinsetter. FILE, or standard input, has a line for each ball: the pins that
 // fell, X for all or - for none, and any of the faults nudged:N, off-spot:N, slip:N, upside-down:N

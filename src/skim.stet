@@ -15,7 +15,8 @@ const lanes = 32
 const pairs = section / 2
 
 // For each pair of bytes, a Throw's bits. The end is scratch space.
-pub type Sums = [u16; pairs + 2 * lanes]
+pub type Sums = [u16; sums_size]
+pub const sums_size = pairs + 2 * lanes
 
 type Row = [u16; lanes]
 
@@ -45,11 +46,12 @@ fn list_short_words() -> [u16; 16] {
 pub simd fn add_up(text: [u8], edit sums: Sums) {
   require text.size == section + margin
 
-  for at in 0..pairs + 2 * lanes by lanes {
+  for at in 0..sums_size by lanes {
     (front, back) = (pairs_at(text, 2 * at), pairs_at(text, 2 * at + 2))
     (late_front, late_back) = (pairs_at(text, 2 * at + 1), pairs_at(text, 2 * at + 3))
     var row: Row = [0; lanes]
     for k in 0..lanes {
+      // If a pair starts with a space or a newline, its word starts at its second byte.
       is_late = (front[k] & 0xff == ' ') | (front[k] & 0xff == '\n')
       row[k] = read_word(
         if is_late { late_front[k] } else { front[k] },

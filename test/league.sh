@@ -1,0 +1,29 @@
+#!/bin/sh
+# Runs a million frames through the built program, on one core and on all of them. The checksums are
+# of what it printed when it ran the machine a tick at a time for every ball.
+set -eu
+
+check() {
+  expected=$1
+  shift
+  for cores in 1 4; do
+    got=$(STET_CORES=$cores "$PROGRAM" "$@" | cksum)
+    [ "$got" = "$expected" ] || { echo "$* on $cores cores: got '$got'"; exit 1; }
+  done
+}
+
+"$PROGRAM" bowl --games 100000 > year
+"$PROGRAM" bowl --games 10000 > month
+
+check "665881682 20888989" score year
+check "1138361388 105" score -q year
+check "3602910609 24248898" jams year
+check "1177575149 307339307" chart month
+check "902708594 1097564608" watch month
+
+# A pipe cuts the input in other places. A bad line comes after all that's before it.
+status=0
+(cat year; echo "1 1") | "$PROGRAM" score > sheets 2> complaint || status=$?
+[ "$status" = 1 ]
+[ "$(cat complaint)" = "pinsetter: line 1881637: pin 1 is named twice" ]
+"$PROGRAM" score year | sed '$d' | cmp - sheets
