@@ -38,3 +38,18 @@ test "most guesses are right, wherever a game is cut" {
 test "a guess at the frame is wrong if nothing gives it away, and does no harm" {
   expect not expect_same_with_guess("X\n".repeat(2 * run_up), 5)
 }
+
+// Both loops are checked, since `play` has its own for balls with no faults.
+test "the scoreboard and the deck agree on how many pins are standing" (seed: Int) {
+  lines = batch_of(inputs.any_input(seed, 60).lines())
+  var lane = Lane.new(), other = Lane.new(), jammed = List<Play>()
+  for end in 1..=60 {
+    lane.play(lines, end, edit jammed)
+    _ = other.play_some(lines, 1)
+    expect lane == other and lane.balls == end
+
+    standing = (spots.all & ~lane.state.down).count_ones()
+    expect turns.games[lane.state.turn].standing == standing
+    expect cycles.rests[lane.state.rest].deck.standing.pins.count_ones() == standing
+  }
+}

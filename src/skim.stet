@@ -3,6 +3,8 @@
 // A line usually holds X, x, / or -, or else pin numbers in rising order with one space between
 // them. Such a line has a word in each pair of bytes. So each pair is read as if a word began in
 // it, and then each word is added to the ones that follow it on its line.
+must only panic explicitly
+
 import ./spots
 import ./throw { Throw, entry_bit, linked_bit }
 

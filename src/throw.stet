@@ -1,4 +1,6 @@
 // A line of input in 16 bits, which is enough for a ball with no faults.
+must only panic explicitly
+
 import ./ball { Ball, Entry }
 import ./spots { Spots }
 import ./turns { Hit, all_standing }

@@ -31,8 +31,11 @@ type Survey {
 
 const survey = Survey.of_game()
 
-// The index of each Turn's frame. The first Turn is a new game's.
-pub const frames = survey.games.map(game => u8(game.current))
+// A game at each Turn. The first is a new one.
+pub const games = copy survey.games
+
+// The index of each Turn's frame.
+pub const frames = games.map(game => u8(game.current))
 
 const moves = survey.moves
 
