@@ -3,7 +3,7 @@
 A simulated pinsetter, for a trainee mechanic who needs to see what happens behind a bowling lane.
 A sweep, a lifting wheel, a distributor and a setting table circulate 21 pins, in ticks of 0.2 s.
 You say what each ball knocked over and what went wrong, and it prints scores, timing charts and
-explanations of jams. It scores a million frames in about two seconds.
+explanations of jams. It scores a million frames in about 15 ms.
 
 ## Running it
 
@@ -55,9 +55,31 @@ faults, and a fault can name several pins, as in `slip:7,10`.
 After a stop, a mechanic makes the repair and the cycle goes on. The whole control sequence is the
 table in src/sequence.stet, and the cams are in src/shafts.stet.
 
+## How it's fast
+
+Between balls the conveyors can stand in only 147 ways. So the machine is run a tick at a time when
+the program is built, from each of those with each kind of ball, and the commands look its cycles up
+(src/cycles.stet, src/reels.stet). The scoreboard is a table too (src/turns.stet). Lines are read
+with vector instructions (src/skim.stet), reports are copied from ready-made pieces, and a long
+input is shared among the cores (src/tally.stet, src/gallery.stet).
+
+These are for the games that `bowl` writes, on four cores at 2.1 GHz with AVX-512:
+
+| Command | Games | Output | To /dev/null | To a file | Peak memory |
+|-|-|-|-|-|-|
+| `score -q` | 100,000 | a line | 12 ms | 12 ms | 5 MB |
+| `score` | 100,000 | 21 MB | 14 ms | 22 ms | 6 MB |
+| `jams` | 100,000 | 24 MB | 13 ms | 21 ms | 6 MB |
+| `chart` | 10,000 | 307 MB | 18 ms | 130 ms | 7 MB |
+| `watch` | 10,000 | 1.1 GB | 32 ms | 420 ms | 7 MB |
+
+With `STET_CORES=1` they take about 3 MB, and two or three times as long to /dev/null. Without
+AVX-512, `watch` draws half as fast.
+
 ## What's proved
 
-For any balls and any of those faults:
+The proofs are about the machine that runs a tick at a time, from which the tables are recorded. For
+any balls and any of those faults:
 - At every tick, the pins in all of the machine's places add up to 21. The masks don't tell one pin
   from another, so following numbered pins through the conveyors is only tested.
 - At no tick do the outlines of the sweep and the table touch. The outlines are the tables of
@@ -67,10 +89,17 @@ For any balls and any of those faults:
 - After a strike or the last ball at a rack, ten pins stand on their spots. The scoreboard says
   which ball is the last, and that's only tested.
 - A ball with no fault never causes a call for help, and every cycle ends.
-- The scoreboard and the deck agree on how many pins are standing, and a ball that can't have
-  happened never gets past the parser.
+
+In the plain version, src/plain, which runs that machine for every ball, it's also proved that the
+scoreboard and the deck agree on how many pins are standing, and that a ball that can't have
+happened never gets past the parser. For the commands, those two are only tested.
 
 ## What's only tested
+
+That the commands do what that machine does. Every cycle in the tables is compared with it: how it
+ends, for any number of upside-down pins, and each of its ticks, with no faults and with all at once.
+The fast reader is compared with the parser, and each command's whole output with the plain
+version's, on real and generated input.
 
 The scores, which are compared with a plain version of the rules. The order and timing of the steps,
 and the stops for an upside-down pin and a slipped cam. What a line of input means, and all that's
