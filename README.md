@@ -97,7 +97,7 @@ happened never gets past the parser. For the commands, those two are only tested
 ## What's only tested
 
 That the commands do what that machine does. Every cycle in the tables is compared with it: how it
-ends, for any number of upside-down pins, and each of its ticks, with no faults and with all at once.
+ends, for any number of upside-down pins, and each of its ticks, with and without each fault.
 The fast reader is compared with the parser, and each command's whole output with the plain
 version's, on real and generated input.
 

@@ -49,7 +49,7 @@ fn expect_film(rest: Rest, kind: Kind, ball: Ball) {
   expect stops == jams and stops.chunks_by(((tick, _)) => tick).size == stops.size
 }
 
-test "every reel shows what the machine does at every tick, with no faults and with all" {
+test "every reel shows what the machine does at every tick, with and without each fault" {
   set_time_limit(120s)
   for rest, start in cycles.rests {
     standing = start.deck.standing.pins

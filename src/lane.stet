@@ -79,6 +79,7 @@ fn Lane.play_faultless(edit self, throws: [Throw]) {
   var turn: Turn = @state.turn, rest: Rest = @state.rest, refused = @state.down | entry_bit
   var games = 0, ticks = 0, at = 0
   while at < throws.size {
+    // This keeps overflow guards out of the loop.
     invariant 0 <= games <= at and 0 <= ticks <= 255 * at
 
     next = throws[at]
