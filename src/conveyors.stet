@@ -47,6 +47,10 @@ pub fn Conveyors.is_bin_full(self) -> Bool { @bin == spots.all }
 
 pub fn Conveyors.has_inverted_pin(self) -> Bool { @inverted_in_pit > 0 or @inverted_in_wheel != 0 }
 
+pub spec fn Conveyors.inverted_count(self) -> Int {
+  @inverted_in_pit + @inverted_in_wheel.count_ones()
+}
+
 // A pin that's upside down can't get through the chute at the top of the wheel.
 pub fn Conveyors.is_wedged(self) -> Bool { @inverted_in_wheel & top_pocket != 0 }
 
@@ -62,6 +66,7 @@ pub fn Conveyors.ticks_to_top(self) -> Int { wheel_pockets * ticks_per_pocket - 
 // The mechanic turns the pin in the top pocket the right way up.
 pub fn Conveyors.unwedge(edit self) {
   require @is_wedged()
+  claim @inverted_count() == (old self).inverted_count() - 1
   claim @work_to_clear_inverted() <= (old self).work_to_clear_inverted()
   claim @work_to_fill_bin() == (old self).work_to_fill_bin()
 
@@ -87,6 +92,7 @@ pub fn Conveyors.tick(edit self) {
   require not @is_wedged()
   claim @pin_count() == (old self).pin_count()
   claim @has_inverted_pin() == (old self).has_inverted_pin()
+  claim @inverted_count() == (old self).inverted_count()
   claim if @pin_count() >= 10 and not @is_bin_full() {
     @work_to_fill_bin() < (old self).work_to_fill_bin()
   }
@@ -122,6 +128,7 @@ fn Conveyors.turn_wheel(edit self) {
   require not @is_wedged()
   claim @pin_count() == (old self).pin_count()
   claim @has_inverted_pin() == (old self).has_inverted_pin()
+  claim @inverted_count() == (old self).inverted_count()
   claim if @has_inverted_pin() {
     @moves_to_clear_inverted() < (old self).moves_to_clear_inverted()
   }
@@ -194,5 +201,5 @@ spec fn Conveyors.moves_to_fill_bin(self) -> Int {
 }
 
 spec fn Conveyors.moves_to_clear_inverted(self) -> Int {
-  16 * (@inverted_in_pit + @inverted_in_wheel.count_ones()) + @inverted_in_wheel.leading_zeros()
+  16 * @inverted_count() + @inverted_in_wheel.leading_zeros()
 }

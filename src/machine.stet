@@ -67,6 +67,13 @@ pub spec fn rack_after(left: Rack, is_last_ball: Bool) -> Rack {
   if is_last_ball or left.pins == 0 { Rack { pins: spots.all } } else { left }
 }
 
+// How many times a ball has to stop the machine: once for each upside-down pin, and once for each
+// other fault, unless it's the last at its rack and the table picks nothing up.
+pub spec fn stops_for(ball: Ball, is_last_ball: Bool) -> Int {
+  others = Int(ball.off_spot != 0) + Int(ball.slip != 0) + Int(ball.early_cam)
+  ball.upside_down.count_ones() + if is_last_ball { 0 } else { others }
+}
+
 // Takes a ball, and runs until the lane is ready for another. It calls `watch` after each tick,
 // before any repair. Returns how many times it had to call for help.
 pub fn Machine.cycle(edit self, ball: Ball, is_last_ball: Bool, watch: fn(Machine)) -> Int {
@@ -87,19 +94,15 @@ pub fn Machine.cycle(edit self, ball: Ball, is_last_ball: Bool, watch: fn(Machin
   // It calls for help if it can't put a pin back by itself, and never if nothing is wrong.
   claim if not is_last_ball and (ball.off_spot != 0 or ball.slip != 0) { result > 0 }
   claim if not ball.has_fault() { result == 0 }
+  claim result == stops_for(ball, is_last_ball)
 
   @start(ball, is_last_ball)
   spec left = @left
-  prove @left.pins & ball.slip == ball.slip by bits
   var calls = 0
   while not @is_idle() {
     invariant @is_on_course() and not @is_jammed()
     invariant @left == left and @ball == ball and @is_last_ball == is_last_ball
-    invariant calls >= 0 and (ball.has_fault() or calls == 0)
-    invariant if not is_last_ball and (ball.off_spot != 0 or ball.slip != 0) {
-      calls > 0 or @is_heading_for_trouble()
-    }
-
+    invariant calls >= 0 and calls + @all_stops_to_come() == stops_for(ball, is_last_ball)
     decreases @work_left()
 
     @tick()
@@ -121,6 +124,7 @@ fn Machine.start(edit self, ball: Ball, is_last_ball: Bool) {
   require ball.is_possible(@deck.standing.pins)
   proved require @is_at_rest()
   claim @is_on_course()
+  claim @all_stops_to_come() == stops_for(ball, is_last_ball)
 
   @deck.hit(ball)
   @left = @deck.standing
@@ -136,10 +140,10 @@ fn Machine.tick(edit self) {
   claim @are_shafts_on_course()
   claim @are_pins_on_course()
   claim @is_on_course()
-  claim if (old self).is_heading_for_trouble() {
-    @is_heading_for_trouble() or @has(:off_spot) or @has(:dropped_pin)
-  }
-
+  claim @stops_to_come(:off_spot) == (old self).stops_to_come(:off_spot)
+  claim @stops_to_come(:dropped_pin) == (old self).stops_to_come(:dropped_pin)
+  claim @stops_to_come(:interlock) == (old self).stops_to_come(:interlock)
+  claim @stops_to_come(:upside_down) == (old self).stops_to_come(:upside_down)
   claim 0 <= @work_left() < (old self).work_left()
 
   step = @step
@@ -200,6 +204,7 @@ fn Machine.call_for_help(edit self) -> Int {
   proved require @is_on_course()
   claim @is_on_course() and not @is_jammed()
   claim (result > 0) == (old self).is_jammed() and 0 <= result <= 4
+  claim @all_stops_to_come() == (old self).all_stops_to_come() - result
   claim 0 <= @work_left() <= (old self).work_left()
 
   calls = Jam.all.count(jam => @has(jam))

@@ -94,6 +94,20 @@ test "each upside-down pin stops the machine once, before the next ball" {
   expect jams_of(edit machine, Ball {}) == []
 }
 
+test "a ball with every fault stops the machine for each in turn" {
+  var machine = Machine.new()
+  ball = Ball {
+    knocked: leaves_split,
+    off_spot: split,
+    slip: split,
+    upside_down: spots.of([1, 2]),
+    early_cam: true,
+  }
+
+  expect jams_of(edit machine, ball).map(((jam, _)) => jam)
+    == [:off_spot, :dropped_pin, :interlock, :upside_down, :upside_down]
+}
+
 // Drops the parts of a generated ball that the parser would refuse.
 fn fitted(ball: Ball, standing: spots.Spots) -> Ball {
   left = standing & ~ball.knocked

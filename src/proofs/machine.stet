@@ -6,6 +6,7 @@ spec fn Machine.is_on_course(self) -> Bool {
   @is_ball_consistent()
     and @are_shafts_on_course()
     and @are_pins_on_course()
+    and @is_cam_on_course()
     and (not @is_ball_in_pit or @step == :ready)
     and (@step != :settle or 1 <= @timer <= settle_ticks)
 }
@@ -14,6 +15,7 @@ spec fn Machine.is_on_course(self) -> Bool {
 spec fn Machine.is_ball_consistent(self) -> Bool {
   @left.pins & @ball.knocked == 0
     and @ball.upside_down & ~@ball.knocked == 0
+    and @left.pins & @ball.slip == @ball.slip
     and (@ball.off_spot != 0 or @deck.off_spot == 0)
     and (@ball.early_cam or not @shafts.is_cam_early)
     and (@ball.upside_down != 0 or not @conveyors.has_inverted_pin())
@@ -39,6 +41,16 @@ spec fn Machine.are_shafts_on_course(self) -> Bool {
   }
 }
 
+// After a last ball the table is at home for the rake. After a first, a slipped cam gets no further
+// than the start of the rake.
+spec fn Machine.is_cam_on_course(self) -> Bool {
+  if @is_last_ball { return @step != :rake or @shafts.table == 0 }
+  not @shafts.is_cam_early
+    or @is_ball_in_pit
+    or @step is :guard | :settle | :reach | :lift
+    or (@step == :rake and @shafts.table != 0)
+}
+
 spec fn Machine.are_pins_on_course(self) -> Bool {
   none_up = Rack {}
   lifted = if @is_last_ball { none_up } else { @left }
@@ -57,7 +69,10 @@ spec fn Machine.are_pins_on_course(self) -> Bool {
     :rake => if @is_last_ball {
       is_untouched
     } else {
-      @deck.standing == none_up and @deck.held == @left and @deck.deadwood == @ball.knocked
+      @deck.standing == none_up
+        and @deck.held == @left
+        and @deck.deadwood == @ball.knocked
+        and @deck.off_spot == 0
     }
     :back => is_swept and @deck.standing == none_up and @deck.held == lifted
     :load => is_swept and @deck.standing == none_up and @deck.held == none_up and lifted.pins == 0
@@ -87,15 +102,27 @@ spec fn Machine.can_perform(self, action: Action) -> Bool {
   }
 }
 
-// The table has yet to meet a pin that it can't put back.
-spec fn Machine.is_heading_for_trouble(self) -> Bool {
-  is_waiting = @is_ball_in_pit or @step is :guard | :settle
-  is_before_head = is_waiting or (@step == :reach and @shafts.table < head_notch)
-  is_before_weight =
-    is_waiting or @step == :reach or (@step == :lift and @shafts.table < weight_notch)
-  not @is_last_ball
-    and ((is_before_head and @deck.off_spot != 0)
-      or (is_before_weight and @left.pins & @ball.slip != 0))
+// How many more times this jam will stop the cycle, counting one that's stopping it now. A tick
+// never changes that, and each repair takes one off.
+spec fn Machine.stops_to_come(self, jam: Jam) -> Int {
+  is_before_lift = @is_ball_in_pit or @step is :guard | :settle | :reach
+  is_before_weight = is_before_lift or (@step == :lift and @shafts.table < weight_notch)
+  is_before_sweep = is_before_lift or @step is :lift | :rake
+  match jam {
+    :off_spot => Int(not @is_last_ball and @deck.off_spot != 0)
+    :dropped_pin =>
+      Int(not @is_last_ball and ((is_before_weight and @ball.slip != 0) or @has(:dropped_pin)))
+    :interlock => Int(not @is_last_ball and @shafts.is_cam_early)
+    :upside_down => @conveyors.inverted_count()
+      + if is_before_sweep { @ball.upside_down.count_ones() } else { 0 }
+  }
+}
+
+spec fn Machine.all_stops_to_come(self) -> Int {
+  @stops_to_come(:off_spot)
+    + @stops_to_come(:dropped_pin)
+    + @stops_to_come(:interlock)
+    + @stops_to_come(:upside_down)
 }
 
 // This goes down with every tick, which is why a cycle ends. Each step outweighs all that can
