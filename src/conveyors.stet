@@ -76,6 +76,7 @@ pub fn Conveyors.unwedge(edit self) {
 pub fn Conveyors.receive(edit self, pins: Spots, inverted: Spots = 0) {
   require inverted & ~pins == 0, @pit <= stock
   claim @pin_count() == (old self).pin_count() + pins.count_ones()
+  claim self == (old self).with_more(pins.count_ones(), inverted.count_ones())
 
   @pit += pins.count_ones()
   @inverted_in_pit += inverted.count_ones()
@@ -89,7 +90,8 @@ pub fn Conveyors.empty_bin(edit self) -> Spots {
 }
 
 pub fn Conveyors.tick(edit self) {
-  require not @is_wedged()
+  require not @is_wedged(), @pit <= stock
+  claim never panics
   claim @pin_count() == (old self).pin_count()
   claim @has_inverted_pin() == (old self).has_inverted_pin()
   claim @inverted_count() == (old self).inverted_count()
@@ -173,8 +175,27 @@ fn with_one_more(bin: Spots) -> Spots {
     if not spots.has(bin, spot) { return bin | spots.only(spot) }
   }
 
-  panic("the arm visits every slot")
+  never
 }
+
+// What each of the changes above comes to, for the machine's proofs.
+
+pub spec fn Conveyors.ticked(self) -> Conveyors {
+  var next = self
+  if not @is_wedged() and @pit <= stock { next.tick() }
+  next
+}
+
+pub spec fn Conveyors.unwedged(self) -> Conveyors {
+  Conveyors { ..self, inverted_in_wheel: @inverted_in_wheel & ~top_pocket }
+}
+
+pub spec fn Conveyors.with_more(self, pins: Int, inverted: Int) -> Conveyors {
+  if not (0 <= inverted <= pins <= 10 and @pit <= stock) { return self }
+  Conveyors { ..self, pit: @pit + pins, inverted_in_pit: @inverted_in_pit + inverted }
+}
+
+pub spec fn Conveyors.emptied(self) -> Conveyors { Conveyors { ..self, bin: 0 } }
 
 // These two go down with each tick, so the machine can't wait for the conveyors forever. Each adds
 // up the pins that are still to come, how far the first has to go, and the wait for its next move.

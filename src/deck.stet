@@ -57,10 +57,14 @@ pub fn Deck.drop(edit self, grippers: Spots) {
   @held = @held.without(grippers)
 }
 
+// The pins that the table isn't holding.
+pub spec fn Deck.loose_count(self) -> Int { @standing.pins.count_ones() + @deadwood.count_ones() }
+
 // The sweep takes whatever is on the deck, whether it's standing or not.
 pub fn Deck.sweep(edit self) -> Spots {
   require @standing.pins & @deadwood == 0
   claim @pin_count() == (old self).pin_count() - result.count_ones()
+  claim result.count_ones() == (old self).loose_count()
 
   @off_spot = 0
   replace(edit @standing, Rack {}).pins | replace(edit @deadwood, 0)

@@ -22,7 +22,7 @@ fn expect_shot(film: Film, tick: Tick, now: Machine) {
 fn expect_film(rest: Rest, kind: Kind, ball: Ball) {
   var machine = copy cycles.rests[rest], shots = List<Machine>()
   left = machine.deck.standing.pins & ~ball.knocked
-  calls_for_help = machine.cycle(ball, kind == last_ball, now => shots.push(now))
+  report = machine.cycle(ball, kind == last_ball, now => shots.push(now))
   play = Play {
     number: 1,
     game: 1,
@@ -33,7 +33,7 @@ fn expect_film(rest: Rest, kind: Kind, ball: Ball) {
     left,
     nudged: ball.nudged,
     ticks: u8(shots.size),
-    calls_for_help,
+    calls_for_help: report.calls_for_help,
   }
 
   film = Film.new(play)

@@ -1,14 +1,14 @@
 // The whole pinsetter. Its shafts, conveyors and controller all advance together, a tick at a time.
 must only panic explicitly
 
-part proofs/machine
+part proofs/machine, proofs/timing
 
 import ./ball { Ball }
 import ./conveyors { Conveyors }
 import ./deck { Deck, Rack }
 import ./sequence { Action, Signal, Step }
 import ./shafts { Shafts }
-import ./spots
+import ./spots { Spots }
 
 pub const ticks_per_second = 5
 const settle_ticks = 2 * ticks_per_second
@@ -20,6 +20,9 @@ const weight_notch = 13
 
 // The reasons why the machine stops and calls for help.
 pub type Jam = off_spot | dropped_pin | interlock | upside_down
+
+// What a cycle came to.
+pub data Report { ticks: Int = 0, calls_for_help: Int = 0 }
 
 pub type Machine {
   pub readonly step: Step = :ready,
@@ -74,9 +77,39 @@ pub spec fn stops_for(ball: Ball, is_last_ball: Bool) -> Int {
   ball.upside_down.count_ones() + if is_last_ball { 0 } else { others }
 }
 
+// All of a ball that its cycle's timing depends on. It makes no difference which pins fell or
+// turned over, or whether any were nudged, out of reach or dropped.
+pub spec data Gist {
+  is_last_ball: Bool,
+  // Whether any pins have to be put back, and how many go to the pit.
+  is_respot: Bool,
+  swept: Int,
+  upside_down: Int,
+  is_cam_early: Bool,
+}
+
+pub spec fn gist_of(ball: Ball, left: Spots, is_last_ball: Bool) -> Gist {
+  Gist {
+    is_last_ball,
+    is_respot: not is_last_ball and left != 0,
+    swept: ball.knocked.count_ones() + if is_last_ball { left.count_ones() } else { 0 },
+    upside_down: ball.upside_down.count_ones(),
+    is_cam_early: ball.early_cam,
+  }
+}
+
+// How long a cycle takes, and how it leaves the conveyors.
+pub spec data Timing { ticks: Int, conveyors: Conveyors }
+
+pub spec fn timing(conveyors: Conveyors, gist: Gist) -> Timing {
+  opaque
+
+  Clockwork.start(conveyors, gist).finish(0)
+}
+
 // Takes a ball, and runs until the lane is ready for another. It calls `watch` after each tick,
-// before any repair. Returns how many times it had to call for help.
-pub fn Machine.cycle(edit self, ball: Ball, is_last_ball: Bool, watch: fn(Machine)) -> Int {
+// before any repair.
+pub fn Machine.cycle(edit self, ball: Ball, is_last_ball: Bool, watch: fn(Machine)) -> Report {
   require ball.is_possible(@deck.standing.pins)
   proved require @is_at_rest()
   claim @is_at_rest()
@@ -92,25 +125,40 @@ pub fn Machine.cycle(edit self, ball: Ball, is_last_ball: Bool, watch: fn(Machin
   )
 
   // It calls for help if it can't put a pin back by itself, and never if nothing is wrong.
-  claim if not is_last_ball and (ball.off_spot != 0 or ball.slip != 0) { result > 0 }
-  claim if not ball.has_fault() { result == 0 }
-  claim result == stops_for(ball, is_last_ball)
+  claim if not is_last_ball and (ball.off_spot != 0 or ball.slip != 0) { result.calls_for_help > 0 }
+  claim if not ball.has_fault() { result.calls_for_help == 0 }
+  claim result.calls_for_help == stops_for(ball, is_last_ball)
+
+  // Cycles that have the same gist take as long, and leave the conveyors alike. This is what lets a
+  // small table stand for all of them.
+  spec gist = gist_of(ball, (old @deck.standing.pins) & ~ball.knocked, is_last_ball)
+  claim Timing { ticks: result.ticks, conveyors: @conveyors } == timing(old @conveyors, gist)
 
   @start(ball, is_last_ball)
   spec left = @left
-  var calls = 0
+  var ticks = 0, calls = 0
   while not @is_idle() {
     invariant @is_on_course() and not @is_jammed()
     invariant @left == left and @ball == ball and @is_last_ball == is_last_ball
     invariant calls >= 0 and calls + @all_stops_to_come() == stops_for(ball, is_last_ball)
+    invariant ticks >= 0 and ticks + @work_left() < most_work
+    invariant @clockwork().finish(ticks) == timing(old @conveyors, gist)
     decreases @work_left()
 
+    spec before = @clockwork()
+    prove before.finish(ticks) == before.ticked().repaired().finish(ticks + 1)
     @tick()
+    ticks += 1
     watch(self)
+    prove if not @is_jammed() { @clockwork() == @clockwork().repaired() } by {
+      unfold @clockwork().repaired()
+    }
+
     if @is_jammed() { calls += @call_for_help() }
+    prove @clockwork() == before.ticked().repaired()
   }
 
-  calls
+  Report { ticks, calls_for_help: calls }
 }
 
 // Lets a tick go by between balls.
@@ -123,7 +171,8 @@ pub fn Machine.wait(edit self) {
 fn Machine.start(edit self, ball: Ball, is_last_ball: Bool) {
   require ball.is_possible(@deck.standing.pins)
   proved require @is_at_rest()
-  claim @is_on_course()
+  claim @is_on_course() and not @is_jammed()
+  claim @clockwork() == Clockwork.start(old @conveyors, gist_of(ball, @left.pins, is_last_ball))
   claim @all_stops_to_come() == stops_for(ball, is_last_ball)
 
   @deck.hit(ball)
@@ -145,7 +194,10 @@ fn Machine.tick(edit self) {
   claim @stops_to_come(:interlock) == (old self).stops_to_come(:interlock)
   claim @stops_to_come(:upside_down) == (old self).stops_to_come(:upside_down)
   claim 0 <= @work_left() < (old self).work_left()
+  claim @clockwork() == (old self).clockwork().ticked()
 
+  prove if @step == :rake { @deck.loose_count() == @clockwork().gist.swept }
+  prove if @step == :back { @is_on(:pins_held) == @clockwork().gist.is_respot }
   step = @step
   @conveyors.tick()
   @shafts.turn(step.sweep, step.table)
@@ -174,6 +226,10 @@ pub fn Machine.is_on(self, signal: Signal) -> Bool {
 
 fn Machine.perform(edit self, action: Action) {
   proved require @can_perform(action)
+  claim if action == :clear_deck {
+    @conveyors
+      == (old @conveyors).with_more((old @deck).loose_count(), @ball.upside_down.count_ones())
+  }
 
   match action {
     :nothing => {}
@@ -206,6 +262,7 @@ fn Machine.call_for_help(edit self) -> Int {
   claim (result > 0) == (old self).is_jammed() and 0 <= result <= 4
   claim @all_stops_to_come() == (old self).all_stops_to_come() - result
   claim 0 <= @work_left() <= (old self).work_left()
+  claim @clockwork() == (old self).clockwork().repaired()
 
   calls = Jam.all.count(jam => @has(jam))
   if @has(:off_spot) { @deck.straighten() }

@@ -35,7 +35,7 @@ const leaves_split = spots.all & ~split
 // Runs one cycle, and returns each jam with the step that it came in.
 fn jams_of(edit machine: Machine, ball: Ball, is_last_ball: Bool = false) -> List<(Jam, Step)> {
   var jams = List<(Jam, Step)>()
-  calls = machine.cycle(
+  report = machine.cycle(
     ball,
     is_last_ball,
     now => for jam in Jam.all {
@@ -43,7 +43,7 @@ fn jams_of(edit machine: Machine, ball: Ball, is_last_ball: Bool = false) -> Lis
     },
   )
 
-  expect calls == jams.size
+  expect report.calls_for_help == jams.size
   jams
 }
 

@@ -28,13 +28,14 @@ pub fn Lane.play(edit self, ball: Ball, watch: fn(Machine)) -> Game? {
 
   proof spots.removing_lowers_count(@standing(), ball.knocked)
   is_last_ball = @game.roll(ball.knocked.count_ones())
-  calls = @machine.cycle(ball, is_last_ball, now => {
+  report = @machine.cycle(ball, is_last_ball, now => {
     @ticks += 1
     watch(now)
   })
 
   @balls += 1
-  @calls_for_help = @calls_for_help.checked_add(calls) else panic("no input is that long")
+  @calls_for_help =
+    @calls_for_help.checked_add(report.calls_for_help) else panic("no input is that long")
   if not @game.is_over() { return none }
   @finished_games += 1
   replace(edit @game, Game.new())
