@@ -2,9 +2,11 @@
 //
 // There are few of them. The conveyors only count pins, so a cycle's timing depends on how they
 // stood, how many pins fell, whether the ball was the last at its rack, and two of the faults.
+part proofs/cycles
+
 import ./ball { Ball }
 import ./conveyors { Fingerprint, ticks_per_pocket }
-import ./machine { Machine }
+import ./machine { Gist, Machine, Timing, timing }
 import ./spots
 
 // One of the ways that the conveyors can stand between balls, by its place in `rests`.
@@ -36,11 +38,63 @@ pub const rests = copy survey.rests
 const outcomes = copy survey.outcomes
 
 pub inline fn outcome(rest: Rest, kind: Kind, is_cam_early: Bool, upside_down: Size) -> Outcome {
+  require upside_down <= 10
+  claim never panics
+
   outcomes[faults_index(is_cam_early, upside_down)][kind][rest]
 }
 
 fn faults_index(is_cam_early: Bool, upside_down: Size) -> Int {
   2 * upside_down + Int(is_cam_early)
+}
+
+pub spec fn standing_in(rest: Rest) -> Int {
+  require rest < rests.size
+
+  rests[rest].deck.standing.pins.count_ones()
+}
+
+// Says whether such a ball can be bowled. Only a full rack can have a first ball.
+pub spec fn can_come(rest: Rest, kind: Kind, upside_down: Int) -> Bool {
+  rest < rests.size
+    and (kind == last_ball or standing_in(rest) == 10)
+    and 0 <= upside_down <= min(kind, standing_in(rest))
+}
+
+// Says whether the table has what the machine does with every such ball.
+pub spec fn is_right(rest: Rest, kind: Kind, is_cam_early: Bool, upside_down: Size) -> Bool {
+  require can_come(rest, kind, upside_down)
+
+  end = outcome(rest, kind, is_cam_early, upside_down)
+  gist = Gist {
+    is_last_ball: kind == last_ball,
+    is_respot: kind < 10,
+    swept: min(kind, standing_in(rest)),
+    upside_down,
+    is_cam_early,
+  }
+
+  end.rest < rests.size
+    and rests[end.rest].is_at_rest()
+    and standing_in(end.rest) == (if kind < 10 { 10 - kind } else { 10 })
+    and Timing { ticks: end.ticks, conveyors: rests[end.rest].conveyors }
+      == timing(rests[rest].conveyors, gist)
+}
+
+// The table has the machine's timing for every ball that can come.
+pub proof fn table_is_right(rest: Rest, kind: Kind, is_cam_early: Bool, upside_down: Size) {
+  require can_come(rest, kind, upside_down)
+  claim is_right(rest, kind, is_cam_early, upside_down)
+
+  prove check.has_passed
+  prove is_rest_right(rest)
+  prove is_kind_right(rest, kind)
+  prove is_count_right(rest, kind, upside_down)
+}
+
+pub proof fn first_rest_is_new() {
+  claim rests.size > 0 and standing_in(0) == 10
+  claim rests[0].is_at_rest() and rests[0].conveyors == Machine.new().conveyors
 }
 
 // The kinds of ball that can come next.
