@@ -20,7 +20,7 @@ const times = List.filled_by(
   ),
 )
 
-const frames = turns.frames.map(frame => phrase<32>(", frame {frame + 1}) knocks over "))
+const frames = turns.positions.map(now => phrase<32>(", frame {now.frame + 1}) knocks over "))
 
 // By how many pins there are.
 const nouns = List.filled_by(11, count => phrase<16>(match count {

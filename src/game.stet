@@ -27,7 +27,7 @@ pub type Game {
   pub readonly current: FrameIndex = 0,
   // How many pins the next ball is bowled at.
   pub readonly standing: Count = 10,
-  is_second_at_rack: Bool = false,
+  pub readonly is_second_at_rack: Bool = false,
 }
 
 pub fn Game.new() -> Game { Game {} }

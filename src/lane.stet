@@ -217,7 +217,10 @@ fn Lane.blame(self, lines: Batch, take problem: Problem) -> BadLine {
 
 pub fn Lane.summary(self) -> Text {
   games = @finished_games.with_noun("game", "games")
-  frames = (@finished_games * frame_count + turns.frames[@state.turn]).with_noun("frame", "frames")
+  frames = (@finished_games * frame_count + turns.positions[@state.turn].frame).with_noun(
+    "frame",
+    "frames",
+  )
   balls = @balls.with_noun("ball", "balls")
   calls = @calls_for_help.with_noun("call", "calls")
   seconds = @ticks / ticks_per_second

@@ -49,7 +49,7 @@ test "the scoreboard and the deck agree on how many pins are standing" (seed: In
     expect lane == other and lane.balls == end
 
     standing = (spots.all & ~lane.state.down).count_ones()
-    expect turns.games[lane.state.turn].standing == standing
+    expect turns.positions[lane.state.turn].standing() == standing
     expect cycles.rests[lane.state.rest].deck.standing.pins.count_ones() == standing
   }
 }

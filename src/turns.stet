@@ -1,6 +1,9 @@
 // Every point that a game can get to, found by running the scoreboard when the program is built.
+part proofs/turns
+
 import ./cycles { Kind, last_ball }
 import ./game { Count, Frame, Game }
+import ./position { Position }
 import ./spots { Spots }
 
 // A frame, and the balls that have been bowled in it, by its place in `games`.
@@ -32,15 +35,52 @@ type Survey {
 const survey = Survey.of_game()
 
 // A game at each Turn. The first is a new one.
-pub const games = copy survey.games
+const games = copy survey.games
 
-// The index of each Turn's frame.
-pub const frames = games.map(game => u8(game.current))
+// Where each Turn is in its game.
+pub const positions = games.map(position_of)
 
 const moves = survey.moves
 
 // The hit can't be of more pins than are standing.
 pub inline fn move(turn: Turn, hit: Hit) -> Move { moves[hit][turn] }
+
+fn position_of(game: Game) -> Position {
+  Position {
+    frame: u8(game.current),
+    balls: u8(game.frames[game.current].size),
+    first: if game.is_second_at_rack { 10 - game.standing } else { none },
+  }
+}
+
+pub spec fn can_come(turn: Turn, hit: Hit) -> Bool {
+  turn < positions.size and (hit <= positions[turn].standing() or hit == all_standing)
+}
+
+// Says whether the table has the move that the rules give.
+pub spec fn is_right(turn: Turn, hit: Hit) -> Bool {
+  require can_come(turn, hit)
+
+  now = positions[turn]
+  count = Count(min(hit, now.standing()))
+  made = move(turn, hit)
+  made.next < positions.size
+    and positions[made.next] == now.after(count)
+    and made.ends_game == now.ends_game(count)
+    and made.kind == (if now.is_last_at_rack(count) { last_ball } else { count })
+    and made.stays_down == (if now.after(count).first is none { 0 } else { spots.all })
+}
+
+// The table has the right move for every ball that can come.
+pub proof fn table_is_right(turn: Turn, hit: Hit) {
+  require can_come(turn, hit)
+  claim is_right(turn, hit)
+
+  prove check.has_passed
+  prove is_turn_right(turn)
+}
+
+pub proof fn first_turn_is_new() { claim positions.size > 0 and positions[0] == Position {} }
 
 fn Survey.of_game() -> Survey {
   var found = Survey {}, done = 0

@@ -4,7 +4,7 @@ test "the moves follow the scoreboard through any run of games" (aims: [Count; 6
     count = min(aim, game.standing)
     made = move(turn, Hit(count))
     if count == game.standing { expect move(turn, all_standing) == made }
-    expect frames[turn] == game.current
+    expect positions[turn].frame == game.current
     expect (made.kind == last_ball) == game.roll(count)
     expect made.ends_game == game.is_over()
     if game.is_over() { game = Game.new() }

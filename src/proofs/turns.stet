@@ -1,0 +1,53 @@
+// Nothing is proved about how the survey fills the table. As the claims are proved, each entry is
+// checked against the rules.
+part of turns
+
+type Check { has_passed: Bool }
+  claim if @has_passed {
+    every turn: Turn { is_turn_right(turn) }
+  }
+
+const check = Check.run()
+
+fn Check.run() -> Check {
+  for turn in 0..256 {
+    invariant every done in 0..turn { is_turn_right(Turn(done)) }
+
+    if not check_turn(Turn(turn)) { return Check { has_passed: false } }
+  }
+
+  Check { has_passed: true }
+}
+
+spec fn is_turn_right(turn: Turn) -> Bool {
+  opaque
+
+  every hit in 0..16 { not can_come(turn, Hit(hit)) or is_right(turn, Hit(hit)) }
+}
+
+fn check_turn(turn: Turn) -> Bool {
+  claim if result { is_turn_right(turn) }
+
+  for hit in 0..16 {
+    invariant every done in 0..hit { not can_come(turn, Hit(done)) or is_right(turn, Hit(done)) }
+
+    if not check_move(turn, Hit(hit)) { return false }
+  }
+
+  true
+}
+
+fn check_move(turn: Turn, hit: Hit) -> Bool {
+  claim if result and can_come(turn, hit) { is_right(turn, hit) }
+
+  now = positions.get(turn) else return true
+  if hit > now.standing() and hit != all_standing { return true }
+
+  count = Count(min(Int(hit), now.standing()))
+  made = move(turn, hit)
+  next = positions.get(made.next) else return false
+  next == now.after(count)
+    and made.ends_game == now.ends_game(count)
+    and made.kind == (if now.is_last_at_rack(count) { last_ball } else { count })
+    and made.stays_down == (if next.first is none { 0 } else { spots.all })
+}
