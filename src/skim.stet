@@ -5,6 +5,8 @@
 // it, and then each word is added to the ones that follow it on its line.
 must only panic explicitly
 
+part proofs/skim
+
 import ./spots
 import ./throw { Throw, entry_bit, linked_bit }
 
@@ -48,11 +50,18 @@ fn list_short_words() -> [u16; 16] {
 pub simd fn add_up(text: [u8], edit sums: Sums) {
   require text.size == section + margin
 
+  // No pin is added twice, so the pins never carry into the flags or the Hit.
+  claim every bits in sums { Throw { bits }.adds_up() }
+
   for at in 0..sums_size by lanes {
+    invariant every i in 0..at { sums[i] == word_at(text, i) }
+
     (front, back) = (pairs_at(text, 2 * at), pairs_at(text, 2 * at + 2))
     (late_front, late_back) = (pairs_at(text, 2 * at + 1), pairs_at(text, 2 * at + 3))
     var row: Row = [0; lanes]
     for k in 0..lanes {
+      invariant every i in 0..k { row[i] == word_at(text, at + i) }
+
       // If a pair starts with a space or a newline, its word starts at its second byte.
       is_late = (front[k] & 0xff == ' ') | (front[k] & 0xff == '\n')
       row[k] = read_word(
@@ -64,12 +73,18 @@ pub simd fn add_up(text: [u8], edit sums: Sums) {
     for k in 0..lanes { sums[at + k] = row[k] }
   }
 
+  prove every i in 0..sums_size { sums[i] == word_at(text, i) }
+  prove are_chained(sums, sums_size, 1) by { words_are_chained(text, sums) }
+
   // Three words and then nine. A line that names all ten pins is left unfinished.
   join_threes(edit sums, pairs + lanes, 1)
   join_threes(edit sums, pairs, 3)
 }
 
 inline fn pairs_at(text: [u8], at: Size) -> Row {
+  proved require at + 2 * lanes <= text.size
+  claim every k in 0..lanes { result[k] == text.load_le16(at + 2 * k) }
+
   bytes = text[at..at + 2 * lanes]
   var row: Row = [0; lanes]
   for k in 0..lanes { row[k] = bytes.load_le16(2 * k) }
@@ -90,7 +105,15 @@ inline fn read_word(front: u16, back: u16) -> u16 {
 
 // Each sum takes in the next two that are `stride` apart, for as long as they're linked.
 inline fn join_threes(edit sums: Sums, size: Size, stride: Size) {
+  proved require size % lanes == 0, size <= sums_size - lanes, 1 <= stride <= 3
+  proved require are_chained(sums, size + lanes, stride)
+  claim are_chained(sums, size, 3 * stride)
+
+  spec before = sums
   for at in 0..size by lanes {
+    invariant every i in 0..at { sums[i] == joined(before, i, stride) }
+    invariant every i in at..sums_size { sums[i] == before[i] }
+
     var row: Row = [0; lanes]
     for k in 0..lanes {
       row[k] = join(sums[at + k], join(sums[at + k + stride], sums[at + k + 2 * stride]))
@@ -98,6 +121,8 @@ inline fn join_threes(edit sums: Sums, size: Size, stride: Size) {
 
     for k in 0..lanes { sums[at + k] = row[k] }
   }
+
+  proof threes_are_chained(before, sums, size, stride)
 }
 
 inline fn join(first: u16, rest: u16) -> u16 {

@@ -40,3 +40,8 @@ pub inline fn Throw.named(self) -> Spots { @bits & spots.all }
 pub inline fn Throw.entry(self) -> Entry {
   Entry { ball: Ball { knocked: @named() }, takes_all: @hit() == all_standing }
 }
+
+// Its Hit counts the pins that it names, or else it names none and takes all.
+pub spec fn Throw.adds_up(self) -> Bool {
+  @hit() == @named().count_ones() or (@hit() == all_standing and @named() == 0)
+}
