@@ -1,9 +1,11 @@
 // A run of input lines, read without knowing which pins are standing.
+part proofs/batch
+
 import masks
 import ./ball { Entry, Problem }
 import ./skim { Sums, margin, section, sums_size }
 import ./spots
-import ./throw { Throw }
+import ./throw { Throw, linked_bit }
 
 const block = 64
 
@@ -11,7 +13,7 @@ const block = 64
 const handful = 10
 
 // This marks a line that has turned out to have no ball, until it's dropped.
-const no_ball = Throw { bits: 0xffff }
+const no_ball = Throw { bits: linked_bit }
 
 // Which of a block's bytes start a line, and which of those lines have a throw.
 data Block { lines: u64, throws: u64 }
@@ -27,6 +29,8 @@ pub type Batch {
   pub readonly newlines: Size = 0,
   blocks: List<Block> = [],
 }
+  // Each throw is whole, and the entries are those of the throws that have one, in order.
+  claim are_read(@slots, @size, false) and have_entries(@slots[..@size], @entries)
 
 // What's only needed while a section is read.
 data Scratch {
@@ -40,6 +44,35 @@ data Scratch {
 pub fn Batch.new() -> Batch { Batch {} }
 
 pub fn Batch.throws(self) -> [Throw] { @slots[..@size] }
+
+pub spec fn Batch.entries_before(self, index: Int) -> Int {
+  require 0 <= index <= @throws().size
+
+  @throws()[..index].count(ball => ball.has_entry())
+}
+
+// All that the line of the throw at this index says.
+pub spec fn Batch.entry_at(self, index: Int) -> Entry {
+  require 0 <= index < @throws().size
+
+  short = @throws()[index]
+  if short.has_entry() { @entries.get(@entries_before(index)) else Entry {} } else { short.entry() }
+}
+
+pub proof fn Batch.throw_agrees_with_entry(self, index: Int) {
+  require 0 <= index < @throws().size
+
+  spec short = @throws()[index]
+  claim short == throw.of_entry(@entry_at(index))
+  claim if short.has_entry() { @entries_before(index) < @entries.size }
+  claim @entries_before(index + 1) == @entries_before(index) + Int(short.has_entry())
+
+  if short.has_entry() {
+    entries_come_in_order(@throws(), index)
+  } else {
+    plain_throw_is_its_entry(short)
+  }
+}
 
 // How many of the batch's lines come before the throw at this index, or before the `problem`.
 pub fn Batch.lines_before(self, index: Size) -> Size {
@@ -67,8 +100,7 @@ simd fn Batch.read_sections(edit self, text: [u8]) {
   var scratch = Scratch {}
   for at in 0..text.size by section {
     rest = text[at..]
-    first = @size
-    if rest.size >= section + margin {
+    count = if rest.size >= section + margin {
       @skim_section(rest[..section + margin], at / block, edit scratch)
     } else {
       // The padding is a comment.
@@ -77,12 +109,18 @@ simd fn Batch.read_sections(edit self, text: [u8]) {
       @skim_section(padded, at / block, edit scratch)
     }
 
-    @finish_lines(text, at, first, scratch.starts)
+    @finish_lines(text, at, count, scratch.starts)
     if @problem is not none { return }
   }
 }
 
-simd fn Batch.skim_section(edit self, text: [u8], first_block: Size, edit scratch: Scratch) {
+// Puts the section's throws after those that the batch has, and returns how many there are.
+simd fn Batch.skim_section(
+  edit self,
+  text: [u8],
+  first_block: Size,
+  edit scratch: Scratch,
+) -> Size {
   require text.size == section + margin
 
   skim.add_up(text, edit scratch.sums)
@@ -121,24 +159,43 @@ simd fn Batch.skim_section(edit self, text: [u8], first_block: Size, edit scratc
   }
 
   scratch.carry = carry
-  @size += count
   @newlines += newline_count
+  count
 }
 
-// Reads the rest of each line that the skim left unfinished, in the section that's at `offset` and
-// whose throws start at `first`.
-inline fn Batch.finish_lines(edit self, text: [u8], offset: Size, first: Size, starts: [u16]) {
-  var has_blanks = false
-  for at in first..@size by 64 {
+// Adds the `count` throws that were skimmed from the section at `offset`, after reading the rest of
+// each line that's unfinished.
+inline fn Batch.finish_lines(edit self, text: [u8], offset: Size, count: Size, starts: [u16]) {
+  first = @size
+  var end = first + count, has_blanks = false
+  for at in first..first + count by 64 {
+    invariant first <= end <= first + count and (end == first + count or end < at)
+    invariant are_read(@slots, min(at, end), has_blanks)
+      and have_entries(@slots[..min(at, end)], @entries)
+    invariant every i in 0..first { @slots[i] != no_ball }
+
+    spec var done = min(at, end)
     throws = @slots[at..at + 64]
     var unfinished = masks.bitmask_x64(k => throws[k].is_unfinished())
-    while unfinished != 0 and at + masks.first_set_bit(unfinished) < @size {
+    while unfinished != 0 and at + masks.first_set_bit(unfinished) < end {
+      invariant first <= done <= end <= first + count
+        and min(at, end) <= done <= at + 64
+        and (end == first + count or end < at)
+      invariant are_read(@slots, done, has_blanks) and have_entries(@slots[..done], @entries)
+      invariant every i in 0..first { @slots[i] != no_ball }
+      invariant at + 64 <= @slots.size
+      invariant every k in 0..64 {
+        has_bit(unfinished, k) == (at + k >= done and @slots[at + k].is_unfinished())
+      }
+
       index = at + masks.first_set_bit(unfinished)
+      proof finished_throws_have_no_entries(@slots, done, index)
+      spec done = index
       unfinished = masks.clear_first_set_bit(unfinished)
       start = offset + starts[index - first]
       line = text[start..start + text[start..].find_or_end('\n')]
       said = finish(line, @slots[index]) catch problem {
-        (@size, @problem) = (index, problem)
+        (end, @problem) = (index, problem)
         break
       }
 
@@ -150,20 +207,34 @@ inline fn Batch.finish_lines(edit self, text: [u8], offset: Size, first: Size, s
         @blocks[start / block].throws &= ~(u64(1) << (start % block))
         has_blanks = true
       }
+
+      spec done = index + 1
     }
+
+    proof finished_throws_have_no_entries(@slots, done, min(at + 64, end))
   }
 
-  if has_blanks { @drop_blanks(first) }
+  @size = if has_blanks { drop_blanks(edit @slots, first, end) } else { end }
 }
 
-fn Batch.drop_blanks(edit self, first: Size) {
+// Returns where the throws end afterward.
+fn drop_blanks(edit slots: [Throw], first: Size, end: Size) -> Size {
+  proved require first <= end <= slots.size, are_read(slots, end, true)
+  proved require every i in 0..first { slots[i] != no_ball }
+  claim result <= end and are_read(slots, result, false)
+  claim with_entries(slots[..result]) == with_entries((old slots)[..end])
+
   var kept = first
-  for at in first..@size {
-    @slots[kept] = @slots[at]
-    kept += Int(@slots[at] != no_ball)
+  for at in first..end {
+    invariant kept <= at and are_read(slots, kept, false)
+    invariant every i in at..end { slots[i] == (old slots)[i] }
+    invariant with_entries(slots[..kept]) == with_entries((old slots)[..at])
+
+    slots[kept] = slots[at]
+    kept += Int(slots[at] != no_ball)
   }
 
-  @size = kept
+  kept
 }
 
 // What follows the skimmed words is nearly always one fault, or a carriage return.

@@ -24,6 +24,8 @@ pub fn of_pins(named: Spots) -> Throw {
 }
 
 pub fn of_entry(entry: Entry) -> Throw {
+  claim result.adds_up() and result.bits & linked_bit == 0
+
   pins = if entry.takes_all { takes_all } else { of_pins(entry.ball.knocked) }
   has_more = entry.ball.has_fault() or entry.ball.nudged != 0
   Throw { bits: pins.bits | if has_more { entry_bit } else { 0 } }
