@@ -50,8 +50,8 @@ pub proof fn follows_the_rules(hits: [u8], ball: Int) {
   claim now.is_last_at_rack(count) == rules.is_last_at_rack(hits, ball)
 
   keeps_track(hits, ball)
-  frames_come_in_order(hits, now.frame, tenth)
-  if now.frame < tenth { frames_come_in_order(hits, now.frame + 1, tenth) }
+  rules.frames_come_in_order(hits, now.frame, tenth)
+  if now.frame < tenth { rules.frames_come_in_order(hits, now.frame + 1, tenth) }
 }
 
 proof fn keeps_track(hits: [u8], ball: Int) {
@@ -66,9 +66,4 @@ proof fn keeps_track(hits: [u8], ball: Int) {
   claim now.frame == tenth or now.balls == Int(now.first is not none)
 
   if ball > 0 { keeps_track(hits, ball - 1) }
-}
-
-proof fn frames_come_in_order(hits: [u8], frame: Int, later: Int) {
-  require 0 <= frame <= later
-  claim rules.frame_start(hits, frame) <= rules.frame_start(hits, later)
 }

@@ -61,6 +61,28 @@ pub spec fn is_last_at_rack(hits: [u8], ball: Int) -> Bool {
   is_second_at_rack(hits, ball) or ball + 1 == game_size(hits)
 }
 
+pub spec fn is_over(hits: [u8]) -> Bool { is_scored(hits, tenth) }
+
+// When one game ends, the next begins.
+pub spec fn games_in(hits: [u8]) -> Int {
+  decreases hits.size
+
+  if is_over(hits) { 1 + games_in(hits[game_size(hits)..]) } else { 0 }
+}
+
+// The balls of the game that's still in progress.
+pub spec fn last_game(hits: [u8]) -> [u8] {
+  decreases hits.size
+  claim not is_over(result)
+
+  if is_over(hits) { last_game(hits[game_size(hits)..]) } else { hits }
+}
+
+pub proof fn frames_come_in_order(hits: [u8], frame: Int, later: Int) {
+  require 0 <= frame <= later
+  claim frame_start(hits, frame) <= frame_start(hits, later)
+}
+
 const perfect_game: [u8] = [10; 12]
 const mixed_game: [u8] = [11, 7, 11, 9, 0, 10, 0, 8, 8, 2, 0, 6, 10, 10, 10, 8, 1]
 

@@ -18,7 +18,7 @@ fn expect_plain_sheets(aims: [Count], names_all: Bool) {
     // The next game's first ball mustn't count as a bonus.
     if played.is_over() { throws.push(throw.takes_all) }
     var sheets = Page.new()
-    card.add(edit sheets, throws, Int(played.is_over()))
+    card.add(edit sheets, throws)
     if played.is_over() {
       expect card.hits == [all_standing]
     } else {

@@ -35,7 +35,7 @@ fn Tally.add(edit self, take part: Part) {
   @page.clear()
   match @detail {
     :nothing => {}
-    :sheets => @card.add(edit @page, part.lines.throws()[..@lane.played], @lane.finished_games)
+    :sheets => @card.add(edit @page, part.lines.throws()[..@lane.played])
     :jams => explanation.add_all(edit @page, jammed)
   }
 
