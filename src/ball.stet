@@ -90,11 +90,16 @@ pub fn Entry.read(line: [u8]) -> Entry? {
   entry
 }
 
+pub inline fn Entry.ball_at(self, standing: Spots) -> Ball {
+  Ball { ..@ball, knocked: if @takes_all { standing } else { @ball.knocked } }
+}
+
 // Fails with the reason if the ball isn't possible.
 pub fn Entry.bowled_at(self, standing: Spots) -> Ball {
   claim if succeeds { result.is_possible(standing) }
+  claim if @ball_at(standing).is_possible(standing) { succeeds and result == @ball_at(standing) }
 
-  ball = Ball { ..@ball, knocked: if @takes_all { standing } else { @ball.knocked } }
+  ball = @ball_at(standing)
   ball.check(standing)
   ball
 }

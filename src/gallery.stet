@@ -17,6 +17,7 @@ pub table Medium | balls_per_page: Size {
 }
 
 type Source { input: Input, lines: Batch, lane: Lane }
+  claim @lane.is_in(@lines)
 
 // Shows every ball of the input.
 pub fn show_all(take input: Input, medium: Medium) {

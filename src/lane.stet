@@ -1,13 +1,17 @@
 // A machine and its scoreboard, which play one game after another. Each ball is one step through
 // the table of turns and one through the table of cycles.
-import ./ball { Ball, Problem }
+must only panic explicitly
+
+part proofs/lane
+
+import ./ball { Ball, Entry, Problem }
 import ./batch { Batch }
-import ./cycles { Kind, Rest, last_ball }
+import ./cycles { Kind, Outcome, Rest, last_ball }
 import ./game { frame_count }
 import ./machine { ticks_per_second }
 import ./spots { Spots }
 import ./throw { Throw, entry_bit }
-import ./turns { Hit, Turn }
+import ./turns { Move, Turn }
 
 // A ball, and all that's needed to show its cycle.
 pub data Play {
@@ -48,14 +52,36 @@ pub type Lane {
   entries_played: Size = 0,
   earlier_lines: Size = 0,
 }
+  // The scoreboard and the deck agree, and the machine is at rest.
+  claim @state.is_sound()
+  claim @entries_played <= @played
 
-pub fn Lane.new() -> Lane { Lane {} }
+pub fn Lane.new() -> Lane {
+  claim result.played == 0
+
+  proof first_state_is_sound()
+  Lane {}
+}
+
+// Says whether the lane is partway through this batch, or at either end of it.
+pub spec fn Lane.is_in(self, lines: Batch) -> Bool {
+  @played <= lines.throws().size and @entries_played == lines.entries_before(@played)
+}
+
+inline fn plus(count: Size, more: Size) -> Size { Size.of(count + more) else too_long() }
+
+fn too_long() -> never { panic("the input is too long to count") }
 
 // Plays the batch's throws up to the index `end`, and notes the balls that jam. It stops before a
 // ball that can't have happened, and `finish` then says why.
 pub simd fn Lane.play(edit self, lines: Batch, end: Size, edit jammed: List<Play>) {
+  proved require @is_in(lines), end <= lines.throws().size
+  claim @is_in(lines)
+
   while @played < end {
-    @play_faultless(lines.throws()[@played..end])
+    invariant @is_in(lines)
+
+    @play_faultless(lines, end)
     if @played == end { return }
     play = @play_one(lines) catch _ { return }
     if play.calls_for_help > 0 { jammed.push(play) }
@@ -64,9 +90,14 @@ pub simd fn Lane.play(edit self, lines: Batch, end: Size, edit jammed: List<Play
 
 // Plays the batch's next balls, but no more than `most`. Like `play`, it stops before a bad one.
 pub simd fn Lane.play_some(edit self, lines: Batch, most: Size) -> List<Play> {
+  proved require @is_in(lines)
+  claim @is_in(lines)
+
   var plays = List<Play>()
   plays.reserve(most)
-  for _ in 0..min(most, lines.throws().size - @played) {
+  for done in 0..min(most, lines.throws().size - @played) {
+    invariant @is_in(lines) and @played == old @played + done
+
     plays.push(@play_one(lines) catch _ { break })
   }
 
@@ -74,47 +105,67 @@ pub simd fn Lane.play_some(edit self, lines: Batch, most: Size) -> List<Play> {
 }
 
 // Stops at a throw that has an entry, or that names a pin that's down.
-fn Lane.play_faultless(edit self, throws: [Throw]) {
+fn Lane.play_faultless(edit self, lines: Batch, end: Size) {
+  proved require @is_in(lines), @played <= end <= lines.throws().size
+  claim @is_in(lines) and @played <= end
+
+  throws = lines.throws()[@played..end]
+
   // Locals stay in registers.
   var turn: Turn = @state.turn, rest: Rest = @state.rest, refused = @state.down | entry_bit
   var games = 0, ticks = 0, at = 0
+  spec var state = @state
   while at < throws.size {
     // This keeps overflow guards out of the loop.
     invariant 0 <= games <= at and 0 <= ticks <= 255 * at
+    invariant at <= throws.size and @entries_played == lines.entries_before(@played + at)
+    invariant refused == state.down | entry_bit and (turn, rest) == (state.turn, state.rest)
+    invariant state.is_sound() and (at == 0 or state.nudged == 0)
 
     next = throws[at]
+    proof lines.throw_agrees_with_entry(@played + at)
     if next.bits & refused != 0 { break }
+    proof plain_throw_is_possible(state, next)
+    proof tables_keep_step(state, next.entry())
+    spec state = state.after(next.entry())
     move = turns.move(turn, next.hit())
-    end = cycles.outcome(rest, move.kind, false, 0)
+    outcome = cycles.outcome(rest, move.kind, false, 0)
     games += Int(move.ends_game)
-    ticks += end.ticks
+    ticks += outcome.ticks
     refused = (next.bits & move.stays_down) | entry_bit
     turn = move.next
-    rest = end.rest
+    rest = outcome.rest
     at += 1
   }
 
   if at > 0 { @state = State { turn, rest, down: refused & spots.all } }
   @played += at
-  @balls += at
-  @finished_games += games
-  @ticks += ticks
+  @balls = plus(@balls, at)
+  @finished_games = plus(@finished_games, games)
+  @ticks = @ticks.checked_add(ticks) else too_long()
 }
 
 // Plays the batch's next throw. If that can't have happened, it fails and changes nothing.
 inline fn Lane.play_one(edit self, lines: Batch) -> Play {
+  proved require @is_in(lines), @played < lines.throws().size
+  claim @is_in(lines)
+  claim if fails { self == old self } else { @played == old @played + 1 }
+  claim if succeeds { result.ball.is_possible((old @state).standing()) }
+
+  proof lines.throw_agrees_with_entry(@played)
   next = lines.throws()[@played]
   entry = if next.has_entry() { lines.entries[@entries_played] } else { next.entry() }
   standing = spots.all & ~@state.down
   ball = entry.bowled_at(standing)
 
+  proof tables_keep_step(@state, entry)
   move = turns.move(@state.turn, next.hit())
   upside_down = ball.upside_down.count_ones()
   end = cycles.outcome(@state.rest, move.kind, ball.early_cam, upside_down)
   table_jams = Int(ball.off_spot != 0) + Int(ball.slip != 0) + Int(ball.early_cam)
   play = Play {
-    number: @balls + 1,
-    game: @finished_games + 1,
+    number: plus(@balls, 1),
+    game: plus(@finished_games, 1),
     turn: @state.turn,
     rest: @state.rest,
     kind: move.kind,
@@ -136,14 +187,19 @@ inline fn Lane.play_one(edit self, lines: Batch) -> Play {
   @entries_played += Int(next.has_entry())
   @balls += 1
   @finished_games += Int(move.ends_game)
-  @calls_for_help += play.calls_for_help
-  @ticks += end.ticks
+  @calls_for_help = plus(@calls_for_help, play.calls_for_help)
+  @ticks = @ticks.checked_add(end.ticks) else too_long()
   play
 }
 
 // A batch that's been played before the ones ahead of it have, so that cores can share the work.
-// `start` and `end` are the lane after the run-up and after as much of the rest as it could play.
-pub type Guess { start: Lane, end: Lane, jammed: List<Play> }
+// `start` is how the run-up left the lane. `end` has played as much of the rest as it could, and
+// counts only that.
+pub type Guess { start: State, end: Lane, jammed: List<Play> }
+
+pub spec fn Guess.is_of(self, lines: Batch) -> Bool {
+  run_up <= lines.throws().size and @end.is_in(lines)
+}
 
 // A lane that starts in the wrong frame soon meets a ball that can't have happened, and conveyors
 // that start in the wrong places soon fall into step. This many balls are usually enough for both.
@@ -152,9 +208,12 @@ pub const run_up = 256
 const most_balls_in_a_game = 21
 
 pub fn Guess.of(lines: Batch) -> Guess? {
+  claim if result is some(made) { made.is_of(lines) }
+
   throws = lines.throws()
   if throws.size <= run_up { return none }
 
+  proof first_state_is_sound()
   var jammed = List<Play>()
   for played in 0..most_balls_in_a_game {
     var start = Lane { played, entries_played: throws[..played].count(next => next.has_entry()) }
@@ -162,9 +221,14 @@ pub fn Guess.of(lines: Batch) -> Guess? {
     jammed.clear()
     if start.played < run_up { continue }
 
-    var end = copy start
+    var end = Lane {
+      state: start.state,
+      played: start.played,
+      entries_played: start.entries_played,
+    }
+
     end.play(lines, throws.size, edit jammed)
-    return Guess { start, end, jammed }
+    return Guess { start: start.state, end, jammed }
   }
 
   none
@@ -173,34 +237,40 @@ pub fn Guess.of(lines: Batch) -> Guess? {
 // Like `play` for a whole batch. If the run-up leaves the lane as the guess had it, the rest of the
 // guess must be right too. A wrong one only costs time.
 pub fn Lane.play_all(edit self, lines: Batch, guess: Guess?, edit jammed: List<Play>) {
+  require @played == 0
+  proved require if guess is some(made) { made.is_of(lines) }
+  claim @is_in(lines)
+
   if guess is some(made) {
     @play(lines, run_up, edit jammed)
-    if @played == run_up and @state == made.start.state { @skip(made, edit jammed) }
+    if @played == run_up and @state == made.start { @skip(made, edit jammed) }
   }
 
   @play(lines, lines.throws().size, edit jammed)
 }
 
 fn Lane.skip(edit self, guess: Guess, edit jammed: List<Play>) {
-  (start, end) = (guess.start, guess.end)
-  more_balls = @balls - start.balls
-  more_games = @finished_games - start.finished_games
   for play in guess.jammed {
-    jammed.push(Play { ..play, number: play.number + more_balls, game: play.game + more_games })
+    (number, game) = (plus(@balls, play.number), plus(@finished_games, play.game))
+    jammed.push(Play { ..play, number, game })
   }
 
+  end = guess.end
   self = Lane {
     ..end,
-    finished_games: end.finished_games + more_games,
-    balls: end.balls + more_balls,
-    calls_for_help: end.calls_for_help + @calls_for_help - start.calls_for_help,
-    ticks: end.ticks + @ticks - start.ticks,
+    finished_games: plus(@finished_games, end.finished_games),
+    balls: plus(@balls, end.balls),
+    calls_for_help: plus(@calls_for_help, end.calls_for_help),
+    ticks: @ticks.checked_add(end.ticks) else too_long(),
     earlier_lines: @earlier_lines,
   }
 }
 
 // Gets ready for the next batch, once this one is played as far as it can be. Fails at a bad line.
 pub fn Lane.finish(edit self, lines: Batch) {
+  proved require @is_in(lines)
+  claim if fails { self == old self } else { @played == 0 }
+
   if @played < lines.throws().size {
     _ = @play_one(lines) catch problem { fail @blame(lines, problem) }
     panic("only a bad ball stops the play")
@@ -208,7 +278,7 @@ pub fn Lane.finish(edit self, lines: Batch) {
 
   if lines.problem is some(problem) { fail @blame(lines, problem) }
   (@played, @entries_played) = (0, 0)
-  @earlier_lines += lines.newlines
+  @earlier_lines = plus(@earlier_lines, lines.newlines)
 }
 
 fn Lane.blame(self, lines: Batch, take problem: Problem) -> BadLine {

@@ -21,7 +21,7 @@ fn expect_same_with_guess(input: Str, cut: Size) -> Bool {
   expect guided == lane and guided_jams == jammed
 
   at_run_up.play(later, run_up, edit jammed)
-  guess?.start.state == at_run_up.state
+  guess?.start == at_run_up.state
 }
 
 test "a guess never changes how a batch is played" (seed: Int, cut: u8, has_bad_ball: Bool) {

@@ -15,7 +15,8 @@ pub type Detail = nothing | sheets | jams
 
 type Tally { detail: Detail, lane: Lane, card: Card, page: Page }
 
-data Part { lines: Batch, guess: Guess? }
+type Part { lines: Batch, guess: Guess? }
+  claim if @guess is some(made) { made.is_of(@lines) }
 
 pub fn print_all(take input: Input, detail: Detail) {
   start = Tally { detail, lane: Lane.new(), card: Card.new(), page: Page.new() }

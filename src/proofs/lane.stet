@@ -1,0 +1,75 @@
+// Why a step through each table keeps the scoreboard and the deck together.
+part of lane
+
+spec fn State.standing(self) -> Spots { spots.all & ~@down }
+
+// The scoreboard, the machine and the lane's own mask all have as many pins standing, and the
+// machine is at rest. Only a rack that's had its first ball has any pins down or nudged.
+spec fn State.is_sound(self) -> Bool {
+  @turn < turns.positions.size
+    and @rest < cycles.rests.size
+    and cycles.rests[@rest].is_at_rest()
+    and cycles.standing_in(@rest) == @standing().count_ones()
+    and turns.positions[@turn].standing() == @standing().count_ones()
+    and @nudged & @down == 0
+    and (turns.positions[@turn].first is not none or @down | @nudged == 0)
+}
+
+proof fn first_state_is_sound() {
+  claim State {}.is_sound()
+
+  turns.first_turn_is_new()
+  cycles.first_rest_is_new()
+}
+
+spec fn State.allows(self, entry: Entry) -> Bool {
+  entry.ball_at(@standing()).is_possible(@standing())
+}
+
+spec fn State.move(self, entry: Entry) -> Move { turns.move(@turn, throw.of_entry(entry).hit()) }
+
+spec fn State.outcome(self, entry: Entry) -> Outcome {
+  ball = entry.ball
+  cycles.outcome(@rest, @move(entry).kind, ball.early_cam, ball.upside_down.count_ones())
+}
+
+spec fn State.after(self, entry: Entry) -> State {
+  (ball, move) = (entry.ball_at(@standing()), @move(entry))
+  State {
+    turn: move.next,
+    rest: @outcome(entry).rest,
+    down: ball.knocked & move.stays_down,
+    nudged: ball.nudged & move.stays_down,
+  }
+}
+
+proof fn tables_keep_step(state: State, entry: Entry) {
+  require state.is_sound(), state.allows(entry)
+  claim state.after(entry).is_sound()
+
+  spec ball = entry.ball_at(state.standing())
+  spec next = state.after(entry)
+  prove ball.nudged & ball.knocked == 0
+  prove next.nudged & next.down == 0
+  spots.removing_lowers_count(state.standing(), ball.knocked)
+  spots.removing_lowers_count(spots.all, ball.knocked)
+  spots.removing_lowers_count(ball.knocked, ball.upside_down)
+  turns.table_is_right(state.turn, throw.of_entry(entry).hit())
+  prove ball.knocked.count_ones() == min(throw.of_entry(entry).hit(), state.standing().count_ones())
+  spec kind = state.move(entry).kind
+  prove next.down == if kind < 10 { ball.knocked } else { 0 }
+  prove next.standing().count_ones() == if kind < 10 { 10 - kind } else { 10 }
+  cycles.table_is_right(state.rest, kind, ball.early_cam, ball.upside_down.count_ones())
+}
+
+proof fn plain_throw_is_possible(state: State, next: Throw) {
+  require state.is_sound(), next.bits & (state.down | entry_bit) == 0
+  require if not next.has_entry() { next == throw.of_entry(next.entry()) }
+  claim not next.has_entry() and state.allows(next.entry())
+  claim state.after(next.entry()).down == next.bits & state.move(next.entry()).stays_down
+
+  prove not next.has_entry() and state.allows(next.entry())
+
+  tables_keep_step(state, next.entry())
+  turns.table_is_right(state.turn, next.hit())
+}
