@@ -60,6 +60,8 @@ pub fn show_one(take input: Input, medium: Medium, wanted: Int) -> Size {
 }
 
 fn Source.next_plays(edit self, most: Size) -> List<Play>? {
+  require most > 0
+
   loop {
     plays = @lane.play_some(@lines, most)
     if not plays.is_empty() { return plays }

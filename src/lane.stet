@@ -6,9 +6,13 @@ part proofs/lane
 
 import ./ball { Ball, Entry, Problem }
 import ./batch { Batch }
+import ./conveyors { Conveyors }
 import ./cycles { Kind, Outcome, Rest, last_ball }
+import ./deck { Rack }
 import ./game { frame_count }
 import ./machine { ticks_per_second }
+import ./model { Account, Model, Scene }
+import ./position { Position }
 import ./spots { Spots }
 import ./throw { Throw, entry_bit }
 import ./turns { Move, Turn }
@@ -29,6 +33,23 @@ pub data Play {
   ticks: u8,
   calls_for_help: Size,
 }
+
+// What a Play stands for.
+pub spec fn Play.account(self) -> Account {
+  Account {
+    number: @number,
+    game: @game,
+    position: position_at(@turn),
+    conveyors: conveyors_at(@rest),
+    ball: @ball,
+    is_last_at_rack: @kind == last_ball,
+    left: Rack { pins: @left, nudged: @nudged & @left },
+    ticks: @ticks,
+    calls_for_help: @calls_for_help,
+  }
+}
+
+pub spec fn accounts(plays: [Play]) -> [Account] { plays.map(play => play.account()) }
 
 pub type BadLine { pub number: Int, pub problem: Problem }
 
@@ -57,10 +78,22 @@ pub type Lane {
   claim @entries_played <= @played
 
 pub fn Lane.new() -> Lane {
-  claim result.played == 0
+  claim result.model() == Model.new()
 
   proof first_state_is_sound()
   Lane {}
+}
+
+// What the lane stands for.
+pub spec fn Lane.model(self) -> Model {
+  Model {
+    scene: @state.scene(),
+    played: @played,
+    balls: @balls,
+    finished_games: @finished_games,
+    calls_for_help: @calls_for_help,
+    ticks: @ticks,
+  }
 }
 
 // Says whether the lane is partway through this batch, or at either end of it.
@@ -78,8 +111,14 @@ pub simd fn Lane.play(edit self, lines: Batch, end: Size, edit jammed: List<Play
   proved require @is_in(lines), end <= lines.throws().size
   claim @is_in(lines)
 
+  spec start = (old self).model()
+  claim @model() == start.until(lines, end)
+  claim accounts(jammed) == accounts(old jammed) + start.jams_until(lines, end)
+
   while @played < end {
-    invariant @is_in(lines)
+    invariant @is_in(lines) and @model().until(lines, end) == start.until(lines, end)
+    invariant accounts(jammed) + @model().jams_until(lines, end)
+      == accounts(old jammed) + start.jams_until(lines, end)
 
     @play_faultless(lines, end)
     if @played == end { return }
@@ -93,10 +132,18 @@ pub simd fn Lane.play_some(edit self, lines: Batch, most: Size) -> List<Play> {
   proved require @is_in(lines)
   claim @is_in(lines)
 
+  spec start = (old self).model()
+  spec end = min(start.played + most, lines.throws().size)
+  claim @model() == start.until(lines, end)
+  claim accounts(result) == start.accounts_until(lines, end)
+
   var plays = List<Play>()
   plays.reserve(most)
   for done in 0..min(most, lines.throws().size - @played) {
     invariant @is_in(lines) and @played == old @played + done
+    invariant @model().until(lines, end) == start.until(lines, end)
+    invariant accounts(plays) + @model().accounts_until(lines, end)
+      == start.accounts_until(lines, end)
 
     plays.push(@play_one(lines) catch _ { break })
   }
@@ -109,24 +156,43 @@ fn Lane.play_faultless(edit self, lines: Batch, end: Size) {
   proved require @is_in(lines), @played <= end <= lines.throws().size
   claim @is_in(lines) and @played <= end
 
+  spec start = (old self).model()
+  claim @model().until(lines, end) == start.until(lines, end)
+  claim @model().jams_until(lines, end) == start.jams_until(lines, end)
+
   throws = lines.throws()[@played..end]
 
   // Locals stay in registers.
   var turn: Turn = @state.turn, rest: Rest = @state.rest, refused = @state.down | entry_bit
   var games = 0, ticks = 0, at = 0
   spec var state = @state
+  spec var now = start
   while at < throws.size {
     // This keeps overflow guards out of the loop.
     invariant 0 <= games <= at and 0 <= ticks <= 255 * at
     invariant at <= throws.size and @entries_played == lines.entries_before(@played + at)
     invariant refused == state.down | entry_bit and (turn, rest) == (state.turn, state.rest)
     invariant state.is_sound() and (at == 0 or state.nudged == 0)
+    invariant now == Model {
+      scene: state.scene(),
+      played: @played + at,
+      balls: @balls + at,
+      finished_games: @finished_games + games,
+      calls_for_help: @calls_for_help,
+      ticks: @ticks + ticks,
+    }
+
+    invariant now.until(lines, end) == start.until(lines, end)
+    invariant now.jams_until(lines, end) == start.jams_until(lines, end)
 
     next = throws[at]
     proof lines.throw_agrees_with_entry(@played + at)
     if next.bits & refused != 0 { break }
     proof plain_throw_is_possible(state, next)
-    proof tables_keep_step(state, next.entry())
+    proof tables_follow_the_scene(state, next.entry())
+    spec ball = next.entry().ball_at(state.standing())
+    prove now.next_ball(lines, end) == ball and now.scene.calls_for(ball) == 0
+    spec now = now.after(ball)
     spec state = state.after(next.entry())
     move = turns.move(turn, next.hit())
     outcome = cycles.outcome(rest, move.kind, false, 0)
@@ -149,7 +215,14 @@ fn Lane.play_faultless(edit self, lines: Batch, end: Size) {
 inline fn Lane.play_one(edit self, lines: Batch) -> Play {
   proved require @is_in(lines), @played < lines.throws().size
   claim @is_in(lines)
-  claim if fails { self == old self } else { @played == old @played + 1 }
+
+  spec start = (old self).model()
+  claim if start.next_ball(lines, start.played + 1) is some(ball) {
+    succeeds and @model() == start.after(ball) and result.account() == start.account(ball)
+  } else {
+    fails and self == old self
+  }
+
   claim if succeeds { result.ball.is_possible((old @state).standing()) }
 
   proof lines.throw_agrees_with_entry(@played)
@@ -158,7 +231,7 @@ inline fn Lane.play_one(edit self, lines: Batch) -> Play {
   standing = spots.all & ~@state.down
   ball = entry.bowled_at(standing)
 
-  proof tables_keep_step(@state, entry)
+  proof tables_follow_the_scene(@state, entry)
   move = turns.move(@state.turn, next.hit())
   upside_down = ball.upside_down.count_ones()
   end = cycles.outcome(@state.rest, move.kind, ball.early_cam, upside_down)
@@ -176,6 +249,10 @@ inline fn Lane.play_one(edit self, lines: Batch) -> Play {
     calls_for_help: upside_down + table_jams * Int(move.kind != last_ball),
   }
 
+  prove ball == entry.ball_at(standing) and start.next_ball(lines, start.played + 1) == ball
+  prove play.account().is_last_at_rack == start.account(ball).is_last_at_rack
+  prove play.account().left == start.account(ball).left
+  prove play.account() == start.account(ball)
   @state = State {
     turn: move.next,
     rest: end.rest,
@@ -239,7 +316,7 @@ pub fn Guess.of(lines: Batch) -> Guess? {
 pub fn Lane.play_all(edit self, lines: Batch, guess: Guess?, edit jammed: List<Play>) {
   require @played == 0
   proved require if guess is some(made) { made.is_of(lines) }
-  claim @is_in(lines)
+  claim @is_in(lines) and @model().next_ball(lines, lines.throws().size) is none
 
   if guess is some(made) {
     @play(lines, run_up, edit jammed)
@@ -269,11 +346,13 @@ fn Lane.skip(edit self, guess: Guess, edit jammed: List<Play>) {
 // Gets ready for the next batch, once this one is played as far as it can be. Fails at a bad line.
 pub fn Lane.finish(edit self, lines: Batch) {
   proved require @is_in(lines)
-  claim if fails { self == old self } else { @played == 0 }
+  proved require @model().next_ball(lines, lines.throws().size) is none
+  claim if fails { self == old self } else { @model() == Model { ..(old self).model(), played: 0 } }
+  claim succeeds == (old @played == lines.throws().size and lines.problem is none)
 
   if @played < lines.throws().size {
     _ = @play_one(lines) catch problem { fail @blame(lines, problem) }
-    panic("only a bad ball stops the play")
+    never
   }
 
   if lines.problem is some(problem) { fail @blame(lines, problem) }

@@ -15,8 +15,22 @@ spec fn State.is_sound(self) -> Bool {
     and (turns.positions[@turn].first is not none or @down | @nudged == 0)
 }
 
+spec fn position_at(turn: Turn) -> Position { turns.positions.get(turn) else Position {} }
+
+spec fn conveyors_at(rest: Rest) -> Conveyors {
+  (cycles.rests.get(rest) else cycles.rests[0]).conveyors
+}
+
+spec fn State.scene(self) -> Scene {
+  Scene {
+    position: position_at(@turn),
+    rack: Rack { pins: @standing(), nudged: @nudged & @standing() },
+    conveyors: conveyors_at(@rest),
+  }
+}
+
 proof fn first_state_is_sound() {
-  claim State {}.is_sound()
+  claim State {}.is_sound() and State {}.scene() == Model.new().scene
 
   turns.first_turn_is_new()
   cycles.first_rest_is_new()
@@ -43,23 +57,36 @@ spec fn State.after(self, entry: Entry) -> State {
   }
 }
 
-proof fn tables_keep_step(state: State, entry: Entry) {
+// One step through each table does what the machine and the rules do.
+proof fn tables_follow_the_scene(state: State, entry: Entry) {
   require state.is_sound(), state.allows(entry)
-  claim state.after(entry).is_sound()
 
   spec ball = entry.ball_at(state.standing())
+  spec count = ball.knocked.count_ones()
+  spec scene = state.scene()
+  spec move = state.move(entry)
   spec next = state.after(entry)
+  claim next.is_sound() and next.scene() == scene.after(ball)
+  claim move.ends_game == scene.position.ends_game(count)
+  claim move.kind == if scene.is_last_at_rack(ball) { last_ball } else { count }
+  claim state.outcome(entry).ticks == scene.timing_of(ball).ticks
+
   prove ball.nudged & ball.knocked == 0
   prove next.nudged & next.down == 0
   spots.removing_lowers_count(state.standing(), ball.knocked)
   spots.removing_lowers_count(spots.all, ball.knocked)
   spots.removing_lowers_count(ball.knocked, ball.upside_down)
   turns.table_is_right(state.turn, throw.of_entry(entry).hit())
-  prove ball.knocked.count_ones() == min(throw.of_entry(entry).hit(), state.standing().count_ones())
-  spec kind = state.move(entry).kind
-  prove next.down == if kind < 10 { ball.knocked } else { 0 }
-  prove next.standing().count_ones() == if kind < 10 { 10 - kind } else { 10 }
-  cycles.table_is_right(state.rest, kind, ball.early_cam, ball.upside_down.count_ones())
+  prove count == min(throw.of_entry(entry).hit(), state.standing().count_ones())
+  prove next.down == if move.kind < 10 { ball.knocked } else { 0 }
+  prove next.nudged == if move.kind < 10 { ball.nudged } else { 0 }
+  prove next.standing().count_ones() == if move.kind < 10 { 10 - move.kind } else { 10 }
+  cycles.table_is_right(state.rest, move.kind, ball.early_cam, ball.upside_down.count_ones())
+  prove (move.kind < 10) == (not scene.is_last_at_rack(ball) and scene.left_by(ball).pins != 0)
+  prove if move.kind < 10 { state.down == 0 and state.nudged == 0 }
+  prove if move.kind < 10 { next.scene().rack == scene.left_by(ball) }
+  prove next.scene().rack == scene.after(ball).rack
+  prove next.scene().conveyors == scene.after(ball).conveyors
 }
 
 proof fn plain_throw_is_possible(state: State, next: Throw) {
@@ -70,6 +97,6 @@ proof fn plain_throw_is_possible(state: State, next: Throw) {
 
   prove not next.has_entry() and state.allows(next.entry())
 
-  tables_keep_step(state, next.entry())
+  tables_follow_the_scene(state, next.entry())
   turns.table_is_right(state.turn, next.hit())
 }

@@ -1,0 +1,132 @@
+// What a run of balls has to come to, with no tables and no guesses. Only claims use it.
+//
+// It's put together from the machine's claims and from Position, which follows the rules.
+import ./ball { Ball }
+import ./batch { Batch }
+import ./conveyors { Conveyors }
+import ./deck { Rack }
+import ./machine { Machine, Report, Timing, gist_of, rack_after, stops_for, timing }
+import ./position { Position }
+
+// How things stand between balls.
+pub spec data Scene { position: Position, rack: Rack, conveyors: Conveyors }
+
+pub spec fn Scene.of(machine: Machine, position: Position) -> Scene {
+  Scene { position, rack: machine.deck.standing, conveyors: machine.conveyors }
+}
+
+pub spec fn Scene.is_last_at_rack(self, ball: Ball) -> Bool {
+  @position.is_last_at_rack(ball.knocked.count_ones())
+}
+
+pub spec fn Scene.left_by(self, ball: Ball) -> Rack {
+  pins = @rack.pins & ~ball.knocked
+  Rack { pins, nudged: (@rack.nudged | ball.nudged) & pins }
+}
+
+pub spec fn Scene.timing_of(self, ball: Ball) -> Timing {
+  timing(@conveyors, gist_of(ball, @left_by(ball).pins, @is_last_at_rack(ball)))
+}
+
+pub spec fn Scene.calls_for(self, ball: Ball) -> Int { stops_for(ball, @is_last_at_rack(ball)) }
+
+pub spec fn Scene.after(self, ball: Ball) -> Scene {
+  Scene {
+    position: @position.after(ball.knocked.count_ones()),
+    rack: rack_after(@left_by(ball), @is_last_at_rack(ball)),
+    conveyors: @timing_of(ball).conveyors,
+  }
+}
+
+// Runs the machine a tick at a time. Nothing calls this: it's here for its claims.
+pub fn run_machine(edit machine: Machine, position: Position, ball: Ball) -> Report {
+  require machine.is_at_rest(), ball.is_possible(machine.deck.standing.pins)
+
+  spec before = Scene.of(old machine, position)
+  claim machine.is_at_rest()
+  claim Scene.of(machine, position.after(ball.knocked.count_ones())) == before.after(ball)
+  claim result.ticks == before.timing_of(ball).ticks
+  claim result.calls_for_help == before.calls_for(ball)
+
+  spec rack = machine.deck.standing
+  prove before.left_by(ball).nudged == (rack.nudged & ~ball.knocked) | ball.nudged
+  machine.cycle(ball, position.is_last_at_rack(ball.knocked.count_ones()), _ => {})
+}
+
+// All that the reports may say about a ball.
+pub spec data Account {
+  number: Int,
+  game: Int,
+  position: Position,
+  conveyors: Conveyors,
+  ball: Ball,
+  is_last_at_rack: Bool,
+  left: Rack,
+  ticks: Int,
+  calls_for_help: Int,
+}
+
+// A lane that has `played` so many of a batch's throws.
+pub spec data Model {
+  scene: Scene,
+  played: Int,
+  balls: Int = 0,
+  finished_games: Int = 0,
+  calls_for_help: Int = 0,
+  ticks: Int = 0,
+}
+
+pub spec fn Model.new() -> Model {
+  Model { scene: Scene.of(Machine.new(), Position {}), played: 0 }
+}
+
+// The next line's ball, unless there's none before `end` or it can't have happened.
+pub spec fn Model.next_ball(self, lines: Batch, end: Int) -> Ball? {
+  if not 0 <= @played < min(end, lines.throws().size) { return none }
+  ball = lines.entry_at(@played).ball_at(@scene.rack.pins)
+  if ball.is_possible(@scene.rack.pins) { ball } else { none }
+}
+
+pub spec fn Model.after(self, ball: Ball) -> Model {
+  Model {
+    scene: @scene.after(ball),
+    played: @played + 1,
+    balls: @balls + 1,
+    finished_games: @finished_games + Int(@scene.position.ends_game(ball.knocked.count_ones())),
+    calls_for_help: @calls_for_help + @scene.calls_for(ball),
+    ticks: @ticks + @scene.timing_of(ball).ticks,
+  }
+}
+
+pub spec fn Model.account(self, ball: Ball) -> Account {
+  Account {
+    number: @balls + 1,
+    game: @finished_games + 1,
+    position: @scene.position,
+    conveyors: @scene.conveyors,
+    ball,
+    is_last_at_rack: @scene.is_last_at_rack(ball),
+    left: @scene.left_by(ball),
+    ticks: @scene.timing_of(ball).ticks,
+    calls_for_help: @scene.calls_for(ball),
+  }
+}
+
+// Plays every ball up to `end`, or up to the first that can't have happened.
+pub spec fn Model.until(self, lines: Batch, end: Int) -> Model {
+  decreases end - @played
+  claim result.next_ball(lines, end) is none
+
+  if @next_ball(lines, end) is some(ball) { @after(ball).until(lines, end) } else { self }
+}
+
+pub spec fn Model.accounts_until(self, lines: Batch, end: Int) -> [Account] {
+  decreases end - @played
+
+  ball = @next_ball(lines, end) else return []
+  [@account(ball)] + @after(ball).accounts_until(lines, end)
+}
+
+pub spec fn Model.jams_until(self, lines: Batch, end: Int) -> [Account] {
+  @accounts_until(lines, end).filter(account => account.calls_for_help > 0)
+}
