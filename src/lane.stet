@@ -275,7 +275,12 @@ inline fn Lane.play_one(edit self, lines: Batch) -> Play {
 pub type Guess { start: State, end: Lane, jammed: List<Play> }
 
 pub spec fn Guess.is_of(self, lines: Batch) -> Bool {
-  run_up <= lines.throws().size and @end.is_in(lines)
+  start = Model { scene: @start.scene(), played: run_up }
+  end = lines.throws().size
+  run_up <= end
+    and @end.is_in(lines)
+    and @end.model() == start.until(lines, end)
+    and accounts(@jammed) == start.jams_until(lines, end)
 }
 
 // A lane that starts in the wrong frame soon meets a ball that can't have happened, and conveyors
@@ -316,18 +321,43 @@ pub fn Guess.of(lines: Batch) -> Guess? {
 pub fn Lane.play_all(edit self, lines: Batch, guess: Guess?, edit jammed: List<Play>) {
   require @played == 0
   proved require if guess is some(made) { made.is_of(lines) }
-  claim @is_in(lines) and @model().next_ball(lines, lines.throws().size) is none
+  claim @is_in(lines)
 
+  // These are the claims of `play`, which say nothing of the guess.
+  spec start = (old self).model()
+  claim @model() == start.until(lines, lines.throws().size)
+  claim accounts(jammed) == accounts(old jammed) + start.jams_until(lines, lines.throws().size)
+
+  spec end = lines.throws().size
   if guess is some(made) {
     @play(lines, run_up, edit jammed)
-    if @played == run_up and @state == made.start { @skip(made, edit jammed) }
+    proof model.runs_join(start, lines, run_up, end)
+    if @played == run_up and @state == made.start {
+      proof model.counts_carry_over(
+        Model { scene: @state.scene(), played: run_up },
+        @model(),
+        lines,
+        end,
+      )
+      @skip(made, edit jammed)
+      return
+    }
   }
 
   @play(lines, lines.throws().size, edit jammed)
 }
 
 fn Lane.skip(edit self, guess: Guess, edit jammed: List<Play>) {
-  for play in guess.jammed {
+  spec earlier = (old self).model()
+  claim @model() == guess.end.model().counted_from(earlier)
+  claim @entries_played == guess.end.entries_played
+  claim accounts(jammed)
+    == accounts(old jammed) + model.numbered_from(accounts(guess.jammed), earlier)
+
+  for at, play in guess.jammed {
+    invariant accounts(jammed)
+      == accounts(old jammed) + model.numbered_from(accounts(guess.jammed[..at]), earlier)
+
     (number, game) = (plus(@balls, play.number), plus(@finished_games, play.game))
     jammed.push(Play { ..play, number, game })
   }

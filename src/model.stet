@@ -115,7 +115,7 @@ pub spec fn Model.account(self, ball: Ball) -> Account {
 // Plays every ball up to `end`, or up to the first that can't have happened.
 pub spec fn Model.until(self, lines: Batch, end: Int) -> Model {
   decreases end - @played
-  claim result.next_ball(lines, end) is none
+  claim result.next_ball(lines, end) is none and result.played <= max(@played, end)
 
   if @next_ball(lines, end) is some(ball) { @after(ball).until(lines, end) } else { self }
 }
@@ -129,4 +129,50 @@ pub spec fn Model.accounts_until(self, lines: Batch, end: Int) -> [Account] {
 
 pub spec fn Model.jams_until(self, lines: Batch, end: Int) -> [Account] {
   @accounts_until(lines, end).filter(account => account.calls_for_help > 0)
+}
+
+// A run can be played in two goes.
+pub proof fn runs_join(start: Model, lines: Batch, middle: Int, end: Int) {
+  require middle <= end
+  decreases middle - start.played
+
+  spec halfway = start.until(lines, middle)
+  claim halfway.until(lines, end) == start.until(lines, end)
+  claim start.jams_until(lines, middle) + halfway.jams_until(lines, end)
+    == start.jams_until(lines, end)
+
+  if start.next_ball(lines, middle) is some(ball) {
+    runs_join(start.after(ball), lines, middle, end)
+  }
+}
+
+pub spec fn Model.counted_from(self, earlier: Model) -> Model {
+  Model {
+    ..self,
+    balls: earlier.balls + @balls,
+    finished_games: earlier.finished_games + @finished_games,
+    calls_for_help: earlier.calls_for_help + @calls_for_help,
+    ticks: earlier.ticks + @ticks,
+  }
+}
+
+pub spec fn numbered_from(accounts: [Account], earlier: Model) -> [Account] {
+  accounts.map(each => Account {
+    ..each,
+    number: earlier.balls + each.number,
+    game: earlier.finished_games + each.game,
+  })
+}
+
+// It makes no difference whether the earlier counts are added before a run or after it.
+pub proof fn counts_carry_over(start: Model, earlier: Model, lines: Batch, end: Int) {
+  decreases end - start.played
+
+  spec later = start.counted_from(earlier)
+  claim later.until(lines, end) == start.until(lines, end).counted_from(earlier)
+  claim later.jams_until(lines, end) == numbered_from(start.jams_until(lines, end), earlier)
+
+  if start.next_ball(lines, end) is some(ball) {
+    counts_carry_over(start.after(ball), earlier, lines, end)
+  }
 }
