@@ -1,12 +1,23 @@
 // One ball's cycle, for the reports to read: its reel, with the ball's own pins and faults put in.
-import ./conveyors { ticks_per_pocket, wheel_pockets }
-import ./cycles { last_ball }
+part proofs/film
+
+import ./ball { Ball }
+import ./conveyors { stock, ticks_per_pocket, wheel_pockets }
+import ./cycles { Kind, Rest, last_ball }
+import ./deck { Rack }
 import ./lane { Play }
 import ./machine { Jam }
 import ./reels { Look, Pose, Reel, Script, Stage, Tick }
+import ./shafts { Shafts }
 import ./spots { Spots }
 
-pub data Film { play: read Play, reel: Reel, script: read Script }
+pub type Film {
+  pub readonly play: read Play,
+  pub readonly reel: Reel,
+  pub readonly script: read Script,
+}
+  claim @reel == reels.find(@play.rest, @play.kind, @play.ball.early_cam)
+    and reels.scripts.get(@reel.script) == @script
 
 // The pins at the front of the machine.
 pub data Racks {
@@ -29,6 +40,9 @@ pub inline fn Film.look(self, tick: Tick) -> Look {
 }
 
 pub inline fn Film.racks(self, stage: Stage) -> Racks {
+  claim result.pin_count() == pins_in_front(@play.rest, @play.kind, stage)
+
+  proof spots.removing_lowers_count(@play.left, @play.ball.slip)
   (ball, left, nudged) = (@play.ball, @play.left, @play.nudged)
   is_respot = @play.kind < 10
   next = if is_respot { left } else { spots.all }
@@ -62,13 +76,54 @@ inline fn Film.wedges_at(self, pin: Size) -> Int { @reel.wedges_at + pin * ticks
 
 // Calls `stop` for each jam, in order.
 pub inline fn Film.each_stop(self, stop: fn(Tick, Jam)) {
+  claim tell.calls.size == @play.calls_for_help except [stop]
+  claim before tell(_, tick, jam) { tick < @play.ticks and has_fault(@play.ball, jam) } except [
+    stop,
+  ]
+
+  proof film_is_right(@play, 0)
   if @play.calls_for_help == 0 { return }
 
   ball = @play.ball
+  proof spots.removing_lowers_count(@play.left, @play.left)
+  prove if @play.kind == 10 { @play.left.count_ones() == 0 }
+  prove if @play.left == 0 { ball.off_spot == 0 and ball.slip == 0 }
   faults = [ball.off_spot != 0, ball.slip != 0, ball.early_cam, false]
-  for jam in Jam.all {
-    if faults[Int(jam)] and @script.stops[Int(jam)] is some(tick) { stop(tick, jam) }
+  for done, jam in Jam.all {
+    invariant tell.calls.size
+      == if @play.kind == last_ball {
+        0
+      } else {
+        Int(done > 0 and faults[0]) + Int(done > 1 and faults[1]) + Int(done > 2 and faults[2])
+      }
+
+    if faults[Int(jam)] and @script.stops[Int(jam)] is some(tick) { tell(stop, tick, jam) }
   }
 
-  for pin in 0..ball.upside_down.count_ones() { stop(Tick(@wedges_at(pin)), :upside_down) }
+  for pin in 0..ball.upside_down.count_ones() {
+    invariant tell.calls.size == @play.calls_for_help - ball.upside_down.count_ones() + pin
+
+    tell(stop, Tick(@wedges_at(pin)), :upside_down)
+  }
+}
+
+// A claim can count the calls of this, though not those of a closure.
+inline fn tell(stop: fn(Tick, Jam), tick: Tick, jam: Jam) { stop(tick, jam) }
+
+pub data Shot { pose: Pose, look: Look, racks: Racks }
+
+// No tick of a ball's film gains or loses a pin, or has the sweep touching the table. The last has
+// the rack that the machine sets. Nothing calls this: it's here for its claims.
+pub fn shot(play: Play, tick: Tick) -> Shot {
+  require tick < play.ticks
+
+  spec rack = machine.rack_after(play.account().left, play.account().is_last_at_rack)
+  claim result.racks.pin_count() + pins_in(result.look) == stock
+  claim not is_collision(result.pose)
+  claim if tick == play.ticks - 1 { result.racks.has_only(rack) }
+
+  proof film_is_right(play, tick)
+  film = Film.new(play)
+  pose = film.script.poses[tick]
+  Shot { pose, look: film.look(tick), racks: film.racks(pose.stage) }
 }

@@ -21,21 +21,8 @@ fn expect_shot(film: Film, tick: Tick, now: Machine) {
 
 fn expect_film(rest: Rest, kind: Kind, ball: Ball) {
   var machine = copy cycles.rests[rest], shots = List<Machine>()
-  left = machine.deck.standing.pins & ~ball.knocked
   report = machine.cycle(ball, kind == last_ball, now => shots.push(now))
-  play = Play {
-    number: 1,
-    game: 1,
-    turn: 0,
-    rest,
-    kind,
-    ball,
-    left,
-    nudged: ball.nudged,
-    ticks: u8(shots.size),
-    calls_for_help: report.calls_for_help,
-  }
-
+  play = lane.sample_play(rest, kind, ball, report)
   film = Film.new(play)
   var jams = List<(Tick, Jam)>(), stops = List<(Tick, Jam)>()
   for tick, now in shots {

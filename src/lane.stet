@@ -18,21 +18,29 @@ import ./throw { Throw, entry_bit }
 import ./turns { Move, Turn }
 
 // A ball, and all that's needed to show its cycle.
-pub data Play {
+pub type Play {
   // These two count from 1.
-  number: Size,
-  game: Size,
-  turn: Turn,
-  rest: Rest,
-  kind: Kind,
-  ball: Ball,
+  pub readonly number: Size,
+  pub readonly game: Size,
+  pub readonly turn: Turn,
+  pub readonly rest: Rest,
+  pub readonly kind: Kind,
+  pub readonly ball: Ball,
   // The pins that the ball left standing.
-  left: Spots,
+  pub readonly left: Spots,
   // Those that were nudged by this ball or the one before, whether or not they've fallen since.
-  nudged: Spots,
-  ticks: u8,
-  calls_for_help: Size,
+  pub readonly nudged: Spots,
+  pub readonly ticks: u8,
+  pub readonly calls_for_help: Size,
 }
+  // The ball is a possible one, and its Rest and Kind pick a cycle that has its pins.
+  claim @ball.is_possible(@left | @ball.knocked) and @left & @ball.knocked == 0
+  claim cycles.can_come(@rest, @kind, @ball.upside_down.count_ones())
+    and @left.count_ones() + @ball.knocked.count_ones() == cycles.standing_in(@rest)
+    and (@kind == last_ball or @kind == @ball.knocked.count_ones())
+  claim @ticks
+    == cycles.outcome(@rest, @kind, @ball.early_cam, @ball.upside_down.count_ones()).ticks
+  claim @calls_for_help == machine.stops_for(@ball, @kind == last_ball)
 
 // What a Play stands for.
 pub spec fn Play.account(self) -> Account {
@@ -228,31 +236,13 @@ inline fn Lane.play_one(edit self, lines: Batch) -> Play {
   proof lines.throw_agrees_with_entry(@played)
   next = lines.throws()[@played]
   entry = if next.has_entry() { lines.entries[@entries_played] } else { next.entry() }
-  standing = spots.all & ~@state.down
-  ball = entry.bowled_at(standing)
+  ball = entry.bowled_at(spots.all & ~@state.down)
 
   proof tables_follow_the_scene(@state, entry)
+  prove start.next_ball(lines, start.played + 1) == ball
   move = turns.move(@state.turn, next.hit())
-  upside_down = ball.upside_down.count_ones()
-  end = cycles.outcome(@state.rest, move.kind, ball.early_cam, upside_down)
-  table_jams = Int(ball.off_spot != 0) + Int(ball.slip != 0) + Int(ball.early_cam)
-  play = Play {
-    number: plus(@balls, 1),
-    game: plus(@finished_games, 1),
-    turn: @state.turn,
-    rest: @state.rest,
-    kind: move.kind,
-    ball,
-    left: standing & ~ball.knocked,
-    nudged: ball.nudged | @state.nudged,
-    ticks: end.ticks,
-    calls_for_help: upside_down + table_jams * Int(move.kind != last_ball),
-  }
-
-  prove ball == entry.ball_at(standing) and start.next_ball(lines, start.played + 1) == ball
-  prove play.account().is_last_at_rack == start.account(ball).is_last_at_rack
-  prove play.account().left == start.account(ball).left
-  prove play.account() == start.account(ball)
+  end = cycles.outcome(@state.rest, move.kind, ball.early_cam, ball.upside_down.count_ones())
+  play = @describe(ball, move.kind, end.ticks)
   @state = State {
     turn: move.next,
     rest: end.rest,
@@ -267,6 +257,30 @@ inline fn Lane.play_one(edit self, lines: Batch) -> Play {
   @calls_for_help = plus(@calls_for_help, play.calls_for_help)
   @ticks = @ticks.checked_add(end.ticks) else too_long()
   play
+}
+
+inline fn Lane.describe(self, ball: Ball, kind: Kind, ticks: u8) -> Play {
+  proved require ball.is_possible(@state.standing()), @state.has_cycle(ball, kind, ticks)
+  claim result.account() == @model().account(ball)
+
+  proof spots.removing_lowers_count(@state.standing(), ball.knocked)
+  table_jams = Int(ball.off_spot != 0) + Int(ball.slip != 0) + Int(ball.early_cam)
+  prove table_jams * Int(kind != last_ball) == if kind == last_ball { 0 } else { table_jams }
+  prove @state.scene().left_by(ball).pins == spots.all & ~@state.down & ~ball.knocked
+  prove @state.scene().left_by(ball).nudged
+    == (ball.nudged | @state.nudged) & (spots.all & ~@state.down & ~ball.knocked)
+  Play {
+    number: plus(@balls, 1),
+    game: plus(@finished_games, 1),
+    turn: @state.turn,
+    rest: @state.rest,
+    kind,
+    ball,
+    left: spots.all & ~@state.down & ~ball.knocked,
+    nudged: ball.nudged | @state.nudged,
+    ticks,
+    calls_for_help: ball.upside_down.count_ones() + table_jams * Int(kind != last_ball),
+  }
 }
 
 // A batch that's been played before the ones ahead of it have, so that cores can share the work.

@@ -1,4 +1,20 @@
 import ./inputs
+import ./machine { Report }
+
+pub fn sample_play(rest: Rest, kind: Kind, ball: Ball, report: Report) -> Play {
+  Play {
+    number: 1,
+    game: 1,
+    turn: 0,
+    rest,
+    kind,
+    ball,
+    left: cycles.rests[rest].deck.standing.pins & ~ball.knocked,
+    nudged: ball.nudged,
+    ticks: u8(report.ticks),
+    calls_for_help: report.calls_for_help,
+  }
+}
 
 fn batch_of(lines: [Str]) -> Batch {
   var whole = Batch.new()

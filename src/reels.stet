@@ -77,6 +77,9 @@ const reels = copy studio.reels
 const rest_count = cycles.rests.size
 
 pub inline fn find(rest: Rest, kind: Kind, is_cam_early: Bool) -> Reel {
+  require rest < rest_count
+  claim never panics
+
   reels[Int(is_cam_early) * rest_count + rest][kind]
 }
 

@@ -57,6 +57,15 @@ spec fn State.after(self, entry: Entry) -> State {
   }
 }
 
+// Says whether these are the ball's Kind and time, both in the table and for the machine.
+spec fn State.has_cycle(self, ball: Ball, kind: Kind, ticks: u8) -> Bool {
+  upside_down = ball.upside_down.count_ones()
+  kind == (if @scene().is_last_at_rack(ball) { last_ball } else { ball.knocked.count_ones() })
+    and cycles.can_come(@rest, kind, upside_down)
+    and ticks == cycles.outcome(@rest, kind, ball.early_cam, upside_down).ticks
+    and ticks == @scene().timing_of(ball).ticks
+}
+
 // One step through each table does what the machine and the rules do.
 proof fn tables_follow_the_scene(state: State, entry: Entry) {
   require state.is_sound(), state.allows(entry)
@@ -68,8 +77,7 @@ proof fn tables_follow_the_scene(state: State, entry: Entry) {
   spec next = state.after(entry)
   claim next.is_sound() and next.scene() == scene.after(ball)
   claim move.ends_game == scene.position.ends_game(count)
-  claim move.kind == if scene.is_last_at_rack(ball) { last_ball } else { count }
-  claim state.outcome(entry).ticks == scene.timing_of(ball).ticks
+  claim state.has_cycle(ball, move.kind, state.outcome(entry).ticks)
 
   prove ball.nudged & ball.knocked == 0
   prove next.nudged & next.down == 0
