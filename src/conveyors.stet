@@ -1,6 +1,8 @@
 // The way back from the pit: the wheel lifts pins to the distributor, whose belt feeds the bin.
 must only panic explicitly
 
+import ./deck { Deck }
+import ./pins { Layout }
 import ./spots { Spot, Spots }
 
 pub const stock = 21
@@ -109,6 +111,7 @@ pub fn Conveyors.tick(edit self) {
 }
 
 fn Conveyors.run_belt(edit self) {
+  claim never panics
   claim @pin_count() == (old self).pin_count()
   claim if (old @belt) == 0 { self == old self }
   claim if (old self).is_bin_full() { @is_bin_full() }
@@ -169,7 +172,7 @@ fn close_up(belt: Belt) -> Belt {
 // Fills the first empty slot that the arm comes to.
 fn with_one_more(bin: Spots) -> Spots {
   require bin != spots.all
-  claim result.count_ones() == bin.count_ones() + 1
+  claim result.count_ones() == bin.count_ones() + 1 and result & bin == bin
 
   for spot in feed_order {
     if not spots.has(bin, spot) { return bin | spots.only(spot) }
@@ -196,6 +199,53 @@ pub spec fn Conveyors.with_more(self, pins: Int, inverted: Int) -> Conveyors {
 }
 
 pub spec fn Conveyors.emptied(self) -> Conveyors { Conveyors { ..self, bin: 0 } }
+
+// Where all the pins are, with this deck at the front.
+pub spec fn Conveyors.layout(self, deck: Deck) -> Layout {
+  Layout {
+    standing: deck.standing.pins,
+    fallen: deck.deadwood,
+    held: deck.held.pins,
+    pit: @pit,
+    wheel: @wheel,
+    belt: @belt,
+    bin: @bin,
+  }
+}
+
+// Says whether a tick takes each pin to a place of its own. The belt moves first, if it moves.
+pub spec fn Conveyors.carries_each_pin(self, deck: Deck) -> Bool {
+  opaque
+
+  before = @layout(deck)
+  middle = @after_belt().layout(deck)
+  after = @ticked().layout(deck)
+  (if @phase % ticks_per_place == 1 {
+    pins.are_kept(:belt, before, middle)
+  } else {
+    middle == before
+  })
+    and if @phase == ticks_per_pocket - 1 {
+      pins.are_kept(:wheel, middle, after)
+    } else {
+      after == middle
+    }
+}
+
+spec fn Conveyors.after_belt(self) -> Conveyors {
+  var next = self
+  if @phase % ticks_per_place == 1 { next.run_belt() }
+  next
+}
+
+pub proof fn Conveyors.tick_carries_each_pin(self, deck: Deck) {
+  require not @is_wedged(), @pit <= stock
+  claim @carries_each_pin(deck)
+
+  spec middle = @after_belt().layout(deck)
+  if @phase % ticks_per_place == 1 { pins.move_keeps_pins(:belt, @layout(deck), middle) }
+  if @phase == ticks_per_pocket - 1 { pins.move_keeps_pins(:wheel, middle, @ticked().layout(deck)) }
+}
 
 // These two go down with each tick, so the machine can't wait for the conveyors forever. Each adds
 // up the pins that are still to come, how far the first has to go, and the wait for its next move.

@@ -6,6 +6,7 @@ part proofs/machine, proofs/timing
 import ./ball { Ball }
 import ./conveyors { Conveyors }
 import ./deck { Deck, Rack }
+import ./pins { Layout, Place }
 import ./sequence { Action, Signal, Step }
 import ./shafts { Shafts }
 import ./spots { Spots }
@@ -38,7 +39,7 @@ pub type Machine {
   is_ball_in_pit: Bool = false,
   is_last_ball: Bool = false,
 }
-  // No pin is ever lost, or in two places.
+  // No pin is ever lost or gained. The claims that use src/pins.stet follow each one.
   claim @deck.pin_count() + @conveyors.pin_count() == conveyors.stock
   // The sweep and the table never enter the same space.
   claim not @shafts.collide()
@@ -63,6 +64,21 @@ pub fn Machine.is_at_rest(self) -> Bool {
     and @deck.deadwood == 0
     and @deck.off_spot == 0
     and @deck.held == Rack {}
+}
+
+pub spec fn Machine.layout(self) -> Layout { @conveyors.layout(@deck) }
+
+// In a new machine, ten pins stand, ten are in the bin and one is on the belt.
+pub proof fn first_ledger() {
+  spec ledger = range_list(0, 21).map(pin => if pin < 10 {
+    Place.standing(pin)
+  } else if pin < 20 {
+    Place.bin(pin - 10)
+  } else {
+    Place.belt(0)
+  })
+
+  claim pins.is_ledger(ledger, Machine.new().layout())
 }
 
 // What a bowler should find on the deck after a ball that left these pins.
@@ -164,6 +180,7 @@ pub fn Machine.cycle(edit self, ball: Ball, is_last_ball: Bool, watch: fn(Machin
 // Lets a tick go by between balls.
 pub fn Machine.wait(edit self) {
   require @is_idle()
+  claim @layout() == (old @conveyors).ticked().layout(old @deck)
 
   @conveyors.tick()
 }
@@ -174,6 +191,9 @@ fn Machine.start(edit self, ball: Ball, is_last_ball: Bool) {
   claim @is_on_course() and not @is_jammed()
   claim @clockwork() == Clockwork.start(old @conveyors, gist_of(ball, @left.pins, is_last_ball))
   claim @all_stops_to_come() == stops_for(ball, is_last_ball)
+  claim pins.are_kept(:front, (old self).layout(), @layout()) by {
+    pins.move_keeps_pins(:front, (old self).layout(), @layout())
+  }
 
   @deck.hit(ball)
   @left = @deck.standing
@@ -195,6 +215,10 @@ fn Machine.tick(edit self) {
   claim @stops_to_come(:upside_down) == (old self).stops_to_come(:upside_down)
   claim 0 <= @work_left() < (old self).work_left()
   claim @clockwork() == (old self).clockwork().ticked()
+
+  // The conveyors carry their pins (`tick_carries_each_pin`), and then the front may move some.
+  spec carried = (old @conveyors).ticked().layout(old @deck)
+  claim pins.are_kept(:front, carried, @layout()) by { tick_keeps_pins(old self, self) }
 
   prove if @step == :rake { @deck.loose_count() == @clockwork().gist.swept }
   prove if @step == :back { @is_on(:pins_held) == @clockwork().gist.is_respot }
@@ -263,6 +287,9 @@ fn Machine.call_for_help(edit self) -> Int {
   claim @all_stops_to_come() == (old self).all_stops_to_come() - result
   claim 0 <= @work_left() <= (old self).work_left()
   claim @clockwork() == (old self).clockwork().repaired()
+  claim pins.are_kept(:front, (old self).layout(), @layout()) by {
+    repair_keeps_pins(old self, self)
+  }
 
   calls = Jam.all.count(jam => @has(jam))
   if @has(:off_spot) { @deck.straighten() }

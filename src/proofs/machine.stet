@@ -139,3 +139,55 @@ spec fn Machine.work_left(self) -> Int {
 
   10_000 * steps_left + within_step
 }
+
+spec fn is_same_cycle(before: Machine, after: Machine) -> Bool {
+  before.is_on_course()
+    and after.is_on_course()
+    and after.left == before.left
+    and after.ball == before.ball
+    and after.is_last_ball == before.is_last_ball
+}
+
+// The pins of the rack that the ball met, wherever the table has them.
+proof fn Machine.rack_is_whole(self) {
+  require @is_on_course()
+  claim @deck.standing.pins & @deck.deadwood == 0
+    and (@deck.standing.pins | @deck.deadwood) & @deck.held.pins == 0
+  claim if @step is :reach | :lift | :rake {
+    @deck.standing.pins | @deck.deadwood | @deck.held.pins == @left.pins | @ball.knocked
+  }
+}
+
+proof fn tick_keeps_pins(before: Machine, after: Machine) {
+  spec carried = before.conveyors.ticked().layout(before.deck)
+  spec is_tick = is_same_cycle(before, after)
+    and not before.is_jammed()
+    and not before.is_idle()
+    and after.clockwork() == before.clockwork().ticked()
+  claim if is_tick { pins.are_kept(:front, carried, after.layout()) }
+
+  if not is_tick { return }
+  before.rack_is_whole()
+  after.rack_is_whole()
+  prove carried.has_one_pin_per_spot()
+  if before.step == :rake and after.step == :back {
+    prove pins.is_sweep(carried, after.layout())
+  } else if before.step != :load or after.step == :load {
+    prove pins.is_shuffle(carried, after.layout()) by { cases before.step }
+  }
+
+  pins.move_keeps_pins(:front, carried, after.layout())
+}
+
+proof fn repair_keeps_pins(before: Machine, after: Machine) {
+  spec is_repair =
+    is_same_cycle(before, after) and after.clockwork() == before.clockwork().repaired()
+  claim if is_repair { pins.are_kept(:front, before.layout(), after.layout()) }
+
+  if not is_repair { return }
+  before.rack_is_whole()
+  after.rack_is_whole()
+  prove before.layout().has_one_pin_per_spot()
+  prove pins.is_shuffle(before.layout(), after.layout()) by { cases before.step }
+  pins.move_keeps_pins(:front, before.layout(), after.layout())
+}
