@@ -118,6 +118,7 @@ fn too_long() -> never { panic("the input is too long to count") }
 pub simd fn Lane.play(edit self, lines: Batch, end: Size, edit jammed: List<Play>) {
   proved require @is_in(lines), end <= lines.throws().size
   claim @is_in(lines)
+  claim terminates
 
   spec start = (old self).model()
   claim @model() == start.until(lines, end)
@@ -127,6 +128,7 @@ pub simd fn Lane.play(edit self, lines: Batch, end: Size, edit jammed: List<Play
     invariant @is_in(lines) and @model().until(lines, end) == start.until(lines, end)
     invariant accounts(jammed) + @model().jams_until(lines, end)
       == accounts(old jammed) + start.jams_until(lines, end)
+    decreases end - @played
 
     @play_faultless(lines, end)
     if @played == end { return }
@@ -139,6 +141,7 @@ pub simd fn Lane.play(edit self, lines: Batch, end: Size, edit jammed: List<Play
 pub simd fn Lane.play_some(edit self, lines: Batch, most: Size) -> List<Play> {
   proved require @is_in(lines)
   claim @is_in(lines)
+  claim terminates
 
   spec start = (old self).model()
   spec end = min(start.played + most, lines.throws().size)
@@ -162,7 +165,7 @@ pub simd fn Lane.play_some(edit self, lines: Batch, most: Size) -> List<Play> {
 // Stops at a throw that has an entry, or that names a pin that's down.
 fn Lane.play_faultless(edit self, lines: Batch, end: Size) {
   proved require @is_in(lines), @played <= end <= lines.throws().size
-  claim @is_in(lines) and @played <= end
+  claim @is_in(lines) and old @played <= @played <= end
 
   spec start = (old self).model()
   claim @model().until(lines, end) == start.until(lines, end)
@@ -305,6 +308,7 @@ const most_balls_in_a_game = 21
 
 pub fn Guess.of(lines: Batch) -> Guess? {
   claim if result is some(made) { made.is_of(lines) }
+  claim terminates
 
   throws = lines.throws()
   if throws.size <= run_up { return none }
@@ -336,6 +340,7 @@ pub fn Lane.play_all(edit self, lines: Batch, guess: Guess?, edit jammed: List<P
   require @played == 0
   proved require if guess is some(made) { made.is_of(lines) }
   claim @is_in(lines)
+  claim terminates
 
   // These are the claims of `play`, which say nothing of the guess.
   spec start = (old self).model()

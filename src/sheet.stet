@@ -157,7 +157,7 @@ spec fn shows_total(out: [u8], game: [u8], frame: Int) -> Bool {
     and out[at + 2] == (if is_scored { '0' + total % 10 } else { ' ' })
 }
 
-inline fn total_start(frame: Int) -> Int {
+inline fn total_start(frame: Size) -> Int {
   totals_start + frame * frame_width + 2 * Int(frame == tenth)
 }
 
