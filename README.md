@@ -78,30 +78,51 @@ AVX-512, `watch` draws half as fast.
 
 ## What's proved
 
-The proofs are about the machine that runs a tick at a time, from which the tables are recorded. For
-any balls and any of those faults:
-- At every tick, the pins in all of the machine's places add up to 21. The masks don't tell one pin
-  from another, so following numbered pins through the conveyors is only tested.
+Each of these holds for any balls and any of those faults.
+
+**The machine,** which runs a tick at a time (src/machine.stet):
+- It always has 21 pins. Each ball, tick and repair takes every pin along the route in src/pins.stet
+  to a place that no other pin has. The pit is a heap, so a pin there has no position.
 - At no tick do the outlines of the sweep and the table touch. The outlines are the tables of
   heights and distances in src/shafts.stet, and there's no motion between ticks.
-- After a first ball the standing pins are back where they stood, nudged or not. If one was out of
-  reach or was dropped, the machine has called for help.
-- After a strike or the last ball at a rack, ten pins stand on their spots. The scoreboard says
-  which ball is the last, and that's only tested.
-- A ball with no fault never causes a call for help, and every cycle ends.
+- After a first ball the standing pins are back where they stood, nudged or not. After a strike or
+  the last ball at a rack, ten pins stand on their spots.
+- It stops once for each upside-down pin. Unless the ball is the last at its rack, it also stops
+  once if any pin is out of reach, once if any is dropped, and once for a slipped cam. It stops for
+  nothing else, and every cycle ends.
 
-In the plain version, src/plain, which runs that machine for every ball, it's also proved that the
-scoreboard and the deck agree on how many pins are standing, and that a ball that can't have
-happened never gets past the parser. For the commands, those two are only tested.
+**The lane that the commands run,** which looks its cycles up (src/lane.stet):
+- It gives each ball the pins left standing, the time and the calls for help that the machine does,
+  and its totals add those up. src/model.stet says what a run of balls has to come to.
+- Between balls the machine is at rest, and has as many pins standing as the scoreboard says.
+- The rules of bowling decide which ball is the last at a rack, and when a game ends.
+- It plays every ball up to the first that can't have happened, and fails there.
+- A batch that's played from a guess ends as it would without one, with the same jams.
+- Playing a batch ends, and the lane's own code panics only if the input is too long to count.
+
+**What the reports are drawn from** (src/film.stet, src/sheet.stet):
+- Every tick of a ball's film has 21 pins, with the sweep clear of the table, and the last has the
+  rack that the machine sets. The film has as many stops as the ball has calls for help, each for a
+  fault that the ball has.
+- The balls are cut into games where the rules say. The digits under each frame of a sheet are the
+  running total that the rules give, and are blank while a bonus is still to come.
+
+The rules of bowling are written out in src/rules.stet. The code that fills the tables isn't proved.
+Instead `stet prove` checks every entry (src/proofs), and the proofs go on from there.
 
 ## What's only tested
 
-That the commands do what that machine does. Every cycle in the tables is compared with it: how it
-ends, for any number of upside-down pins, and each of its ticks, with and without each fault.
-The fast reader is compared with the parser, and each command's whole output with the plain
-version's, on real and generated input.
+The proofs start once a line has been read, and stop before the text is laid out.
+- **Reading.** What a line means, the reason given for a bad one, and its number. The fast reader is
+  compared with the parser. Of that reader it's only proved that its short form of each ball agrees
+  with its full one.
+- **The rest of a film:** where the pins and the shafts are at each tick, and when each stop comes.
+  Every reel is compared with the machine, with and without each fault.
+- **The machine's design:** the order and timing of its steps, and which pin is the upside-down one.
+- **The text:** a sheet's marks and heading, the summary, charts, pictures and explanations.
+- **The commands,** which hand each batch to the lane and the sheets, and print in order from
+  several cores. Their whole output is compared with that of src/plain, a slow version, on real and
+  generated input.
+- **`bowl`,** and the scoreboard that it shares with src/plain (src/game.stet).
 
-The scores, which are compared with a plain version of the rules. The order and timing of the steps,
-and the stops for an upside-down pin and a slipped cam. What a line of input means, and all that's
-printed: sheets, charts, pictures and explanations. That the distributor finds a free slot in a bin
-that isn't full is checked on every call.
+That `score` and `jams` start each batch at its first ball is checked on every call.
