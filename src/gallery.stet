@@ -44,6 +44,8 @@ pub fn show_all(take input: Input, medium: Medium) {
 pub fn show_one(take input: Input, medium: Medium, wanted: Int) -> Size {
   var lane = Lane.new(), lines = Batch.new(), page = Page.new()
   while input.next() is some(text) {
+    invariant lane.played == 0
+
     lines.read(text)
     var jammed = List<Play>()
     if lane.balls < wanted <= lane.balls + lines.throws().size {
