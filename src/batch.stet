@@ -67,11 +67,7 @@ pub proof fn Batch.throw_agrees_with_entry(self, index: Int) {
   claim if short.has_entry() { @entries_before(index) < @entries.size }
   claim @entries_before(index + 1) == @entries_before(index) + Int(short.has_entry())
 
-  if short.has_entry() {
-    entries_come_in_order(@throws(), index)
-  } else {
-    plain_throw_is_its_entry(short)
-  }
+  if short.has_entry() { entries_come_in_order(@throws(), index) }
 }
 
 // How many of the batch's lines come before the throw at this index, or before the `problem`.
@@ -226,9 +222,9 @@ fn drop_blanks(edit slots: [Throw], first: Size, end: Size) -> Size {
 
   var kept = first
   for at in first..end {
-    invariant kept <= at and are_read(slots, kept, false)
-    invariant every i in at..end { slots[i] == (old slots)[i] }
+    // A blank has no entry, so the throws that have one keep their order.
     invariant with_entries(slots[..kept]) == with_entries((old slots)[..at])
+    invariant every i in at..end { slots[i] == (old slots)[i] }
 
     slots[kept] = slots[at]
     kept += Int(slots[at] != no_ball)

@@ -92,11 +92,6 @@ pub proof fn table_is_right(rest: Rest, kind: Kind, is_cam_early: Bool, upside_d
   prove is_count_right(rest, kind, upside_down)
 }
 
-pub proof fn first_rest_is_new() {
-  claim rests.size > 0 and standing_in(0) == 10
-  claim rests[0].is_at_rest() and rests[0].conveyors == Machine.new().conveyors
-}
-
 // The kinds of ball that can come next.
 pub fn kinds_after(machine: Machine) -> List<Kind> {
   is_full_rack = machine.deck.standing.pins == spots.all

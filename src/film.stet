@@ -44,6 +44,10 @@ pub inline fn Film.racks(self, stage: Stage) -> Racks {
 
   proof spots.removing_lowers_count(@play.left, @play.ball.slip)
   (ball, left, nudged) = (@play.ball, @play.left, @play.nudged)
+
+  // This step keeps the search short.
+  prove (ball.knocked | ball.slip).count_ones()
+    == ball.knocked.count_ones() + ball.slip.count_ones()
   is_respot = @play.kind < 10
   next = if is_respot { left } else { spots.all }
   next_nudged = if is_respot { nudged } else { 0 }

@@ -88,7 +88,6 @@ pub type Lane {
 pub fn Lane.new() -> Lane {
   claim result.model() == Model.new()
 
-  proof first_state_is_sound()
   Lane {}
 }
 
@@ -313,7 +312,6 @@ pub fn Guess.of(lines: Batch) -> Guess? {
   throws = lines.throws()
   if throws.size <= run_up { return none }
 
-  proof first_state_is_sound()
   var jammed = List<Play>()
   for played in 0..most_balls_in_a_game {
     var start = Lane { played, entries_played: throws[..played].count(next => next.has_entry()) }

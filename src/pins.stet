@@ -132,12 +132,4 @@ pub spec fn is_ledger(ledger: [Place], layout: Layout) -> Bool {
 pub proof fn ledger_is_kept(ledger: [Place], mover: Mover, before: Layout, after: Layout) {
   require is_ledger(ledger, before), are_kept(mover, before, after)
   claim is_ledger(ledger.map(place => next_place(place, mover, before, after)), after)
-
-  prove every pin in 0..21 {
-    every other in 0..21 {
-      are_both_kept(ledger[pin], ledger[other], mover, before, after)
-    }
-  } by {
-    unfold are_kept(mover, before, after)
-  }
 }

@@ -54,6 +54,8 @@ pub proof fn follows_the_rules(hits: [u8], ball: Int) {
   if now.frame < tenth { rules.frames_come_in_order(hits, now.frame + 1, tenth) }
 }
 
+// The prover can do without this, but it says why the two agree: ball by ball, a Position stays in
+// the frame and at the rack that the rules give.
 proof fn keeps_track(hits: [u8], ball: Int) {
   require 0 <= ball < rules.game_size(hits)
   decreases ball

@@ -70,7 +70,6 @@ pub simd fn Card.add(edit self, edit page: Page, throws: [Throw]) {
   var used = 0
   while size - used >= most_balls
       or is_whole_game(@hits[used..used + window], proof_only(all[used..])) {
-    invariant 0 <= used <= size and @hits == all + repeated_byte(unbowled, window)
     invariant @printed + rules.games_in(all[used..]) == old @printed + rules.games_in(all)
     invariant rules.last_game(all[used..]) == rules.last_game(all)
 
@@ -104,7 +103,6 @@ fn is_whole_game(hits: [u8], game: ProofOnly<List<u8>>) -> Bool {
   for frame in 0..tenth {
     invariant is_frame_start(game, frame, ball)
 
-    proof box_follows_the_rules(game, hits, frame, ball)
     ball += if hits[ball] is 10 | 11 { 1 } else { 2 }
   }
 

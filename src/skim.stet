@@ -60,8 +60,6 @@ pub simd fn add_up(text: [u8], edit sums: Sums) {
     (late_front, late_back) = (pairs_at(text, 2 * at + 1), pairs_at(text, 2 * at + 3))
     var row: Row = [0; lanes]
     for k in 0..lanes {
-      invariant every i in 0..k { row[i] == word_at(text, at + i) }
-
       // If a pair starts with a space or a newline, its word starts at its second byte.
       is_late = (front[k] & 0xff == ' ') | (front[k] & 0xff == '\n')
       row[k] = read_word(
@@ -73,7 +71,6 @@ pub simd fn add_up(text: [u8], edit sums: Sums) {
     for k in 0..lanes { sums[at + k] = row[k] }
   }
 
-  prove every i in 0..sums_size { sums[i] == word_at(text, i) }
   prove are_chained(sums, sums_size, 1) by { words_are_chained(text, sums) }
 
   // Three words and then nine. A line that names all ten pins is left unfinished.

@@ -77,10 +77,7 @@ pub proof fn table_is_right(turn: Turn, hit: Hit) {
   claim is_right(turn, hit)
 
   prove check.has_passed
-  prove is_turn_right(turn)
 }
-
-pub proof fn first_turn_is_new() { claim positions.size > 0 and positions[0] == Position {} }
 
 fn Survey.of_game() -> Survey {
   var found = Survey {}, done = 0

@@ -23,18 +23,9 @@ proof fn finished_throws_have_no_entries(slots: [Throw], start: Int, end: Int) {
   if start < end { finished_throws_have_no_entries(slots, start, end - 1) }
 }
 
-proof fn plain_throw_is_its_entry(short: Throw) {
-  require short.adds_up(), not short.is_unfinished()
-  claim short == throw.of_entry(short.entry())
-}
-
 proof fn entries_come_in_order(throws: [Throw], index: Int) {
   require 0 <= index < throws.size, throws[index].has_entry()
 
   spec before = throws[..index].count(ball => ball.has_entry())
   claim before < with_entries(throws).size and with_entries(throws)[before] == throws[index]
-
-  prove throws == throws[..index] + [throws[index]] + throws[index + 1..]
-  prove with_entries(throws)
-    == with_entries(throws[..index]) + [throws[index]] + with_entries(throws[index + 1..])
 }

@@ -35,8 +35,6 @@ fn check_rest(rest: Rest) -> Bool {
   claim if result { is_rest_right(rest) }
 
   for kind in 0..last_ball + 1 {
-    invariant every done in 0..kind { is_kind_right(rest, Kind(done)) }
-
     if not check_kind(rest, Kind(kind)) { return false }
   }
 
@@ -53,8 +51,6 @@ fn check_kind(rest: Rest, kind: Kind) -> Bool {
   claim if result { is_kind_right(rest, kind) }
 
   for upside_down in 0..11 {
-    invariant every done in 0..upside_down { is_count_right(rest, kind, done) }
-
     if not check_count(rest, kind, upside_down) { return false }
   }
 

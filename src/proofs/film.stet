@@ -103,8 +103,6 @@ fn check_reel(rest: Rest, kind: Kind, is_cam_early: Bool) -> Bool {
   }
 
   for count in 0..11 {
-    invariant every done in 0..count { are_stops_right(rest, kind, is_cam_early, done) }
-
     if not are_stops_right(rest, kind, is_cam_early, count) { return false }
   }
 

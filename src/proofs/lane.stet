@@ -29,13 +29,6 @@ spec fn State.scene(self) -> Scene {
   }
 }
 
-proof fn first_state_is_sound() {
-  claim State {}.is_sound() and State {}.scene() == Model.new().scene
-
-  turns.first_turn_is_new()
-  cycles.first_rest_is_new()
-}
-
 spec fn State.allows(self, entry: Entry) -> Bool {
   entry.ball_at(@standing()).is_possible(@standing())
 }
@@ -103,8 +96,5 @@ proof fn plain_throw_is_possible(state: State, next: Throw) {
   claim not next.has_entry() and state.allows(next.entry())
   claim state.after(next.entry()).down == next.bits & state.move(next.entry()).stays_down
 
-  prove not next.has_entry() and state.allows(next.entry())
-
   tables_follow_the_scene(state, next.entry())
-  turns.table_is_right(state.turn, next.hit())
 }

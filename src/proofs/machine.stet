@@ -169,11 +169,10 @@ proof fn tick_keeps_pins(before: Machine, after: Machine) {
   if not is_tick { return }
   before.rack_is_whole()
   after.rack_is_whole()
-  prove carried.has_one_pin_per_spot()
   if before.step == :rake and after.step == :back {
     prove pins.is_sweep(carried, after.layout())
   } else if before.step != :load or after.step == :load {
-    prove pins.is_shuffle(carried, after.layout()) by { cases before.step }
+    prove pins.is_shuffle(carried, after.layout())
   }
 
   pins.move_keeps_pins(:front, carried, after.layout())
@@ -187,7 +186,6 @@ proof fn repair_keeps_pins(before: Machine, after: Machine) {
   if not is_repair { return }
   before.rack_is_whole()
   after.rack_is_whole()
-  prove before.layout().has_one_pin_per_spot()
-  prove pins.is_shuffle(before.layout(), after.layout()) by { cases before.step }
+  prove pins.is_shuffle(before.layout(), after.layout())
   pins.move_keeps_pins(:front, before.layout(), after.layout())
 }

@@ -52,7 +52,6 @@ proof fn words_are_chained(text: [u8], sums: Sums) {
 
   prove every i in 0..sums_size { adds_up(sums[i]) } by {
     word_adds_up(text.load_le16(2 * i), text.load_le16(2 * i + 2))
-    word_adds_up(text.load_le16(2 * i + 1), text.load_le16(2 * i + 3))
   }
 
   prove every i in 0..sums_size - 1 { may_follow(sums[i], sums[i + 1]) } by {
@@ -103,7 +102,6 @@ proof fn threes_are_chained(before: Sums, sums: Sums, size: Int, stride: Int) {
     (a, b, c) = (before[i], before[i + stride], before[i + 2 * stride])
     join_adds_up(b, c)
     join_may_follow(a, b, c)
-    join_adds_up(a, join(b, c))
   }
 
   prove every i in 0..size - 3 * stride { may_follow(sums[i], sums[i + 3 * stride]) } by {

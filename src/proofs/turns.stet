@@ -29,8 +29,6 @@ fn check_turn(turn: Turn) -> Bool {
   claim if result { is_turn_right(turn) }
 
   for hit in 0..16 {
-    invariant every done in 0..hit { not can_come(turn, Hit(done)) or is_right(turn, Hit(done)) }
-
     if not check_move(turn, Hit(hit)) { return false }
   }
 
