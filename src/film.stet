@@ -129,5 +129,12 @@ pub fn shot(play: Play, tick: Tick) -> Shot {
   proof film_is_right(play, tick)
   film = Film.new(play)
   pose = film.script.poses[tick]
+
+  // These steps keep the search short.
+  prove if tick == play.ticks - 1 { pose.stage == :set }
+  prove (play.kind < 10) == (play.kind != last_ball and play.left != 0) by {
+    spots.removing_lowers_count(play.left, play.left)
+  }
+
   Shot { pose, look: film.look(tick), racks: film.racks(pose.stage) }
 }
