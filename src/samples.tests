@@ -1,0 +1,32 @@
+// A ball for each entry in the table of cycles, as the machine plays it a tick at a time.
+import ./ball { Ball }
+import ./cycles { Rest, last_ball }
+import ./lane { Play }
+import ./machine { Machine }
+import ./spots
+
+// Calls `check` with the machine after each tick. Any pins that are left standing have faults too.
+pub fn each_cycle(check: fn(Play, [Machine])) {
+  for rest, start in cycles.rests {
+    for kind in cycles.kinds_after(start) {
+      knocked = cycles.sample_ball(start, kind, false).knocked
+      left = start.deck.standing.pins & ~knocked
+      for count in 0..=knocked.count_ones() {
+        for early_cam in [false, true] {
+          ball = Ball {
+            knocked,
+            nudged: left & 0x0ff,
+            off_spot: left & 0x200,
+            slip: left & 0x2aa,
+            upside_down: spots.of(spots.numbers(knocked).last_items(count)),
+            early_cam,
+          }
+
+          var machine = copy start, shots = List<Machine>()
+          report = machine.cycle(ball, kind == last_ball, now => shots.push(now))
+          check(lane.sample_play(Rest(rest), kind, ball, report), shots)
+        }
+      }
+    }
+  }
+}
