@@ -185,7 +185,8 @@ fn draw_strip(script_number: Size, start: Size) -> Strip {
   poses = script.poses[start..].first_items(strip_ticks)
   var signals: [Row; 10] = [[0; row_room]; 10]
   signals[0] = row_of("sweep motor", poses.map(at => level(shafts.turns(at.sweep, at.step.sweep))))
-  signals[1] = row_of("table motor", poses.map(at => level(shafts.turns(at.table, at.step.table))))
+  signals[1] =
+    row_of("table motor", poses.map(at => level(shafts_of(at).is_table_driven(at.step.table))))
   for row, cam in Cam.all {
     signals[2 + row] = row_of(cam.name, poses.map(pose => level(shafts_of(pose).is_closed(cam))))
   }

@@ -64,6 +64,12 @@ pub fn Shafts.is_closed(self, cam: Cam) -> Bool {
 // before its part can be in the way, which leaves room to stop.
 pub fn Shafts.is_interlocked(self) -> Bool { @is_closed(:sweep_zone) and @is_closed(:table_zone) }
 
+// Says whether the table's motor runs in the next tick. It doesn't start again after the interlock,
+// since the mechanic cranks the table home.
+pub fn Shafts.is_table_driven(self, drive: Drive) -> Bool {
+  turns(@table, drive) and not @is_interlocked()
+}
+
 // The linkages, in centimeters. The controller knows nothing of these, and goes by the cams.
 
 // How far the sweep is behind the head pin. It drops in front of the deck, goes to the pit and

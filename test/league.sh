@@ -1,6 +1,6 @@
 #!/bin/sh
-# Runs a million frames through the built program, on one core and on all of them. The checksums are
-# of what it printed when it ran the machine a tick at a time for every ball.
+# Runs a million frames through the built program, on one core and on all of them. Change a checksum
+# only when the output is meant to change, and after comparing the old output with the new.
 set -eu
 
 check() {
@@ -18,7 +18,7 @@ check() {
 check "665881682 20888989" score year
 check "1138361388 105" score -q year
 check "3602910609 24248898" jams year
-check "1177575149 307339307" chart month
+check "4157629000 307339307" chart month
 check "902708594 1097564608" watch month
 
 # A pipe cuts the input in other places. A bad line comes after all that's before it.

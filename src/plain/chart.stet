@@ -37,7 +37,7 @@ fn add_strip(edit out: Text, start: Size, shots: [Machine]) {
     edit out,
     "table motor",
     shots,
-    now => level(shafts.turns(now.shafts.table, now.step.table)),
+    now => level(now.shafts.is_table_driven(now.step.table)),
   )
   for cam in Cam.all {
     add_trace(edit out, cam.name, shots, now => level(now.is_on(:cam(cam))))
