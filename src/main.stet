@@ -61,8 +61,13 @@ fn print_games(options: BowlOptions) {
   )
 }
 
-fn main() -> u8 {
-  options = cli.read<Options>("pinsetter") catch e { return cli.report(e) }
+fn run() {
+  // If std/cli printed the help, a failed write would exit with 101.
+  options = cli.read<Options>("pinsetter", prints_help: false) catch e {
+    if e.reason != :help { fail e }
+    return print(e.help.map(line => "{line}\n").join(""))
+  }
+
   match options.command {
     :score(file, score) =>
       tally.print_all(Input.open(file?.path()), if score.quiet { :nothing } else { :sheets })
@@ -76,11 +81,16 @@ fn main() -> u8 {
     }
     :jams(file) => tally.print_all(Input.open(file?.path()), :jams)
     :bowl(bowl) => print_games(bowl)
-  } catch e {
+  }
+}
+
+fn main() -> u8 {
+  run() catch e {
     return match e {
       BadLine(bad) => io.report(1, "pinsetter: line {bad.number}: {bad.problem}")
       NoSuchBall(no) =>
         io.report(2, "pinsetter: there's no ball {no.wanted}: the input has {no.balls}")
+      cli.Error(usage) => cli.report(usage)
       io.Error(cause) => io.report(2, "pinsetter: {cause}")
     }
   }

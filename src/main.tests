@@ -51,6 +51,14 @@ test "a bad ball exits with 1, and a bad command line or file with 2" with scena
   })
 }
 
+test "the help is printed, for the program or for a command" with scenarios {
+  with_tool(() => {
+    help = run_command("--help")
+    expect help.exit_code == 0 and help.stdout.starts_with("usage: pinsetter COMMAND\n")
+    expect run_command("chart -h").stdout.contains("\n  -b, --ball N  show only this ball")
+  })
+}
+
 test "chart draws every ball, or the one that's asked for" with scenarios {
   with_tool(() => {
     expect run_command("chart perfect").stdout.count("Ball ") == 12
