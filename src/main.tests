@@ -152,6 +152,14 @@ test "a ball that's asked for is shown as the plain version shows it" (seed: Int
   )
 }
 
+test "a ball that's asked for is found in any read of a long input" with scenarios {
+  input = inputs.any_input(3, 12).replace("\n", " #{"-".repeat(30_000)}\n")
+  wanted = each(1..=12)
+  with_tool(() => {
+    expect run_command("chart -b {wanted}", input: input) == commands.run(:chart, input, wanted)
+  })
+}
+
 test "the input may start with a byte-order mark, and end without a newline" with scenarios {
   with_tool(() => {
     expect run_command("score -q", input: "\u{feff}X\n7") == commands.run(:summary, "X\n7\n")

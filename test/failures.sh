@@ -1,11 +1,11 @@
 #!/bin/sh
-# Gives everything that prints an output that can't be written. Each has to exit with 2 and say why.
+# Makes the built program's writes and reads fail. It has to exit with 2, and say which file it was.
 set -eu
 
 failed=0
 
 check() {
-  [ "$2" = 2 ] && grep -q '^pinsetter: "standard output": ' complaint && return
+  [ "$2" = 2 ] && grep -q "^pinsetter: \"$3\": " complaint && return
   echo "$1: exited with $2: $(cat complaint)"
   failed=1
 }
@@ -13,11 +13,11 @@ check() {
 try() {
   status=0
   "$PROGRAM" "$@" > /dev/full 2> complaint || status=$?
-  check "$* to a full disk" "$status"
+  check "$* to a full disk" "$status" "standard output"
 
   status=0
   "$PROGRAM" "$@" >&- 2> complaint || status=$?
-  check "$* with no output" "$status"
+  check "$* with no output" "$status" "standard output"
 }
 
 try --help
@@ -33,5 +33,16 @@ for input in season empty; do
 done
 
 for command in chart watch; do try "$command" season --ball 50000; done
+
+# The input is cut short while the output waits for its reader. That mustn't pass for its end.
+# Each core reads a little ahead.
+export STET_CORES=4
+"$PROGRAM" bowl --games 100000 --faults 20 > year
+for command in score jams chart watch; do
+  cp year shrinking
+  { "$PROGRAM" "$command" shrinking 2> complaint && echo 0 > status || echo $? > status; } |
+    { read -r _; : > shrinking; cat > /dev/null; }
+  check "$command of a file that shrinks" "$(cat status)" shrinking
+done
 
 exit "$failed"
