@@ -8,6 +8,10 @@
   that the explanation describes and the cycle carries on, so one input can hold many jams.
 - **Which machine is it?** The spec names no make, stock or timings. This one has 21 pins, and its
   angles, sizes and speeds are invented. They aren't service data for a real pinsetter.
+- **Should a stop show in a chart's motor rows?** Repairs take no time, so those rows show what runs
+  in the 0.2 s after the restart, and only the `!` marks the stop. They could be off in that column.
+- **Does a carriage return by itself end a line?** Here it counts as a space. So a file with only
+  those is one line, and may be scored as one ball or one comment. It could be refused, or split.
 
 ## Rules that must always hold
 1. Every pin is in exactly one place: none is lost, and none appears from nowhere.
@@ -24,9 +28,12 @@
 - The bowler also waits for any upside-down pin to reach the top of the wheel, so every jam comes
   during the ball whose line has the fault.
 - Only an upside-down pin can jam the last ball at a rack. Other faults are accepted there and do no
-  harm, since the table doesn't pick anything up.
+  harm, since the table doesn't pick anything up. A strike isn't such a ball unless it ends the
+  game: the table still comes down to feel for pins, so a slipped cam jams it.
 - A slipped cam is back in its place for the next ball, even if it caused no jam.
 - The mechanic stands an off-spot pin on its own spot. A dropped pin goes back where it stood.
 - `X`, `x` and `/` all mean "every pin that's standing", on either ball. The scoreboard decides
   whether that's a strike or a spare.
+- The score "so far" leaves out any frame that's unfinished or waiting for a bonus.
 - A bad line ends the run. What was printed for the lines before it stays printed.
+- If the output's reader goes away, as after `| head`, the run ends quietly with 141.

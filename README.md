@@ -85,8 +85,9 @@ Each of these holds for any balls and any of those faults.
   to a place that no other pin has. The pit is a heap, so a pin there has no position.
 - At no tick do the outlines of the sweep and the table touch. The outlines are the tables of
   heights and distances in src/shafts.stet, and there's no motion between ticks.
-- After a first ball the standing pins are back where they stood, nudged or not. After a strike or
-  the last ball at a rack, ten pins stand on their spots.
+- After a first ball the standing pins are back where they stood, nudged or not, except that one
+  that was out of reach is on its spot. After a strike or the last ball at a rack, ten pins stand on
+  their spots. The last ball at a rack is its second, or the one that ends the game.
 - It stops once for each upside-down pin. Unless the ball is the last at its rack, it also stops
   once if any pin is out of reach, once if any is dropped, and once for a slipped cam. It stops for
   nothing else, and every cycle ends.
@@ -96,7 +97,8 @@ Each of these holds for any balls and any of those faults.
   and its totals add those up. src/model.stet says what a run of balls has to come to.
 - Between balls the machine is at rest, and has as many pins standing as the scoreboard says.
 - The rules of bowling decide which ball is the last at a rack, and when a game ends.
-- It plays every ball up to the first that can't have happened, and fails there.
+- It plays every ball up to the first that can't have happened, and fails there. Which balls can
+  happen is taken from `Ball.is_possible`, which the code uses too.
 - A batch that's played from a guess ends as it would without one, with the same jams.
 - Playing a batch ends, and the lane's own code panics only if the input is too long to count.
 
@@ -104,8 +106,9 @@ Each of these holds for any balls and any of those faults.
 - Every tick of a ball's film has 21 pins, with the sweep clear of the table, and the last has the
   rack that the machine sets. The film has as many stops as the ball has calls for help, each for a
   fault that the ball has.
-- The balls are cut into games where the rules say. The digits under each frame of a sheet are the
-  running total that the rules give, and are blank while a bonus is still to come.
+- The balls are cut into games where the rules say. The digits that are written for each frame are
+  the running total that the rules give, and are blank while a bonus is still to come. That they end
+  up under their frame is only tested.
 
 The rules of bowling are written out in src/rules.stet. The code that fills the tables isn't proved.
 Instead `stet prove` checks every entry (src/proofs), and the proofs go on from there.
@@ -118,11 +121,14 @@ The proofs start once a line has been read, and stop before the text is laid out
   with its full one.
 - **The rest of a film:** where the pins and the shafts are at each tick, and when each stop comes.
   Every reel is compared with the machine, with and without each fault.
-- **The machine's design:** the order and timing of its steps, and which pin is the upside-down one.
-- **The text:** a sheet's marks and heading, the summary, charts, pictures and explanations.
+- **The machine's design:** the order and timing of its steps, which pin is the upside-down one, and
+  that the outlines do touch when the sweep is over the deck and the table is low.
+- **The text:** a sheet's layout, marks and heading, the summary, charts, pictures and explanations.
+  A chart has its own tables of pin counts, which the proof of a film's 21 pins doesn't cover. Each
+  cycle's chart and pictures are compared with those of src/plain.
 - **The commands,** which hand each batch to the lane and the sheets, and print in order from
   several cores. Their whole output is compared with that of src/plain, a slow version, on real and
-  generated input.
+  generated input. A script makes their reads and writes fail.
 - **`bowl`,** and the scoreboard that it shares with src/plain (src/game.stet).
 
 That `score` and `jams` start each batch at its first ball is checked on every call.
