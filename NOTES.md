@@ -1,17 +1,7 @@
 # Notes
 
 ## Open questions about the spec
-- **Is the last ball of a game a "first ball"?** A bonus ball in the tenth frame can be the first
-  at its rack and leave pins standing. Nobody will bowl at those, so the machine clears them and
-  sets ten for the next game.
-- **What happens after a call for help?** The spec stops there. Here a mechanic makes the repair
-  that the explanation describes and the cycle carries on, so one input can hold many jams.
-- **Which machine is it?** The spec names no make, stock or timings. This one has 21 pins, and its
-  angles, sizes and speeds are invented. They aren't service data for a real pinsetter.
-- **Should a stop show in a chart's motor rows?** Repairs take no time, so those rows show what runs
-  in the 0.2 s after the restart, and only the `!` marks the stop. They could be off in that column.
-- **Does a carriage return by itself end a line?** Here it counts as a space. So a file with only
-  those is one line, and may be scored as one ball or one comment. It could be refused, or split.
+None.
 
 ## Rules that must always hold
 1. Every pin is in exactly one place: none is lost, and none appears from nowhere.
@@ -21,8 +11,21 @@
 4. After a strike or a second ball, I get ten pins, each on its spot.
 5. The machine never calls for help when nothing is wrong, and never hangs.
 6. The scoreboard shows the score that the rules of ten-pin bowling give.
+7. What a foul knocks over never changes any score.
+8. After any foul, ten pins stand. Unless it was the last ball at its rack, the pins that it left
+   are put back as after any first ball, and never swept away.
+9. Through a foul cycle too, every pin is in exactly one place, and the sweep never meets the table.
 
 ## Other rules
+- The ball that ends a game is the last at its rack, even if it's also the first. The machine clears
+  what it leaves, and sets ten for the next game.
+- After a call for help, a mechanic makes the repair that the explanation describes and the cycle
+  carries on, so one input can hold many jams.
+- The machine has 21 pins. Its angles, sizes and speeds are invented, and aren't service data for a
+  real pinsetter.
+- Only the `!` marks a stop in a chart. The motor rows show what runs in the 0.2 s after the restart.
+- Only a line feed ends a line. A carriage return counts as a space.
+- Upside-down pins leave the pit first.
 - The next ball is bowled as soon as the machine is ready, and repairs take no time, so the running
   time is the machine's own.
 - The bowler also waits for any upside-down pin to reach the top of the wheel, so every jam comes
@@ -37,3 +40,20 @@
 - The score "so far" leaves out any frame that's unfinished or waiting for a bonus.
 - A bad line ends the run. What was printed for the lines before it stays printed.
 - If the output's reader goes away, as after `| head`, the run ends quietly with 141.
+
+### Fouls
+- `foul` may stand anywhere on a line, any number of times. The line must still say what fell, and is
+  checked as any other is. A foul isn't a fault, and never calls for help by itself.
+- A foul scores as a ball that took no pins, also as a bonus, and is marked `F`. Unless it's the last
+  at its rack, the next ball is that rack's second, at ten pins, and taking them all is a spare.
+- A foul on the last ball at a rack has the cycle that it would have had anyway. Any other has a
+  miss's if no pin fell, and a strike's if all did.
+- Otherwise its cycle is a first ball's until `back` ends. Then `load` waits for a full bin, and
+  takes only the pins for the table's empty grippers. A nudged pin stays nudged, and the new pins
+  stand on their spots. Faults stop it as they do any first ball.
+- The distributor fills the empty slots in its usual order. Pictures show just which are empty, also
+  during the next ball.
+- A foul's title names the pins that fell, and ends `, and is a foul`. `watch` has other words for a
+  `load` that begins with pins in the table. The summary counts fouls only if there were any.
+- `bowl --fouls N` makes about N percent of the balls fouls, whether or not they have a fault. With
+  0, a seed gives the games that it gave before there were fouls.

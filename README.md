@@ -42,7 +42,8 @@ This is one of the jams in that lesson:
 
 Each line is a ball: the numbers of the pins that fell, `X` or `/` for all that were standing, or
 `-` for none. `#` starts a comment. When one game ends, the next begins. A line can also have
-faults, and a fault can name several pins, as in `slip:7,10`.
+faults, and a fault can name several pins, as in `slip:7,10`. Only a line feed ends a line, and a
+carriage return counts as a space.
 
 | Fault | What happens | What the machine does |
 |-|-|-|
