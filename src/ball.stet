@@ -15,6 +15,8 @@ pub data Ball {
   upside_down: Spots = 0,
   // The table_clear cam closes too soon, for this ball's cycle.
   early_cam: Bool = false,
+  // The bowler stepped over the line, so the pins that fell don't count.
+  foul: Bool = false,
 }
 
 // Says whether the ball could have done all this to the `standing` pins.
@@ -26,7 +28,7 @@ pub fn Ball.is_possible(self, standing: Spots) -> Bool {
     and @upside_down & ~@knocked == 0
 }
 
-// A nudged pin isn't a fault, since the machine has to cope with it.
+// A nudged pin isn't a fault, since the machine has to cope with it. Nor is a foul.
 pub fn Ball.has_fault(self) -> Bool { @off_spot | @slip | @upside_down != 0 or @early_cam }
 
 pub type Problem =

@@ -84,11 +84,14 @@ pub fn Conveyors.receive(edit self, pins: Spots, inverted: Spots = 0) {
   @inverted_in_pit += inverted.count_ones()
 }
 
-pub fn Conveyors.empty_bin(edit self) -> Spots {
-  claim result == old @bin
+// Returns the pins that were in these slots. The others stay where they are.
+pub fn Conveyors.empty_slots(edit self, slots: Spots) -> Spots {
+  claim result == (old @bin) & slots
   claim @pin_count() == (old self).pin_count() - result.count_ones()
 
-  replace(edit @bin, 0)
+  taken = @bin & slots
+  @bin &= ~slots
+  taken
 }
 
 pub fn Conveyors.tick(edit self) {
@@ -198,7 +201,9 @@ pub spec fn Conveyors.with_more(self, pins: Int, inverted: Int) -> Conveyors {
   Conveyors { ..self, pit: @pit + pins, inverted_in_pit: @inverted_in_pit + inverted }
 }
 
-pub spec fn Conveyors.emptied(self) -> Conveyors { Conveyors { ..self, bin: 0 } }
+pub spec fn Conveyors.emptied_except(self, kept: Spots) -> Conveyors {
+  Conveyors { ..self, bin: @bin & kept }
+}
 
 // Where all the pins are, with this deck at the front.
 pub spec fn Conveyors.layout(self, deck: Deck) -> Layout {

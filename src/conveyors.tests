@@ -7,7 +7,7 @@ test close_up {
 
 test "a pin takes ten seconds or so to get from the pit to the bin" {
   var conveyors = Conveyors.new()
-  expect conveyors.empty_bin() == spots.all
+  expect conveyors.empty_slots(spots.all) == spots.all
   conveyors.receive(spots.of([7]))
   for _ in 0..47 { conveyors.tick() }
   expect conveyors.bin == spots.of([1])  // This is the spare.
@@ -80,7 +80,7 @@ test "the masks agree with a plain version that numbers its pins" (events: List<
         plain.pit.append(plain.elsewhere.split_off(plain.elsewhere.size - pins.count_ones()))
       }
       :load => {
-        _ = conveyors.empty_bin()
+        _ = conveyors.empty_slots(spots.all)
         plain.elsewhere.append(plain.bin.split_off(0))
       }
       :run(ticks) => for _ in 0..ticks {

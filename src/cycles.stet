@@ -70,6 +70,7 @@ pub spec fn is_right(rest: Rest, kind: Kind, is_cam_early: Bool, upside_down: Si
     is_last_ball: kind == last_ball,
     is_respot: kind < 10,
     swept: min(kind, standing_in(rest)),
+    kept: 0,
     upside_down,
     is_cam_early,
   }

@@ -70,10 +70,13 @@ pub fn Deck.sweep(edit self) -> Spots {
   replace(edit @standing, Rack {}).pins | replace(edit @deadwood, 0)
 }
 
-pub fn Deck.load_table(edit self, pins: Spots) {
-  require @held.pins == 0
+pub fn Deck.empty_grippers(self) -> Spots { spots.all & ~@held.pins }
 
-  @held = Rack { pins }
+pub fn Deck.load_table(edit self, pins: Spots) {
+  require @held.pins & pins == 0
+  claim @pin_count() == (old self).pin_count() + pins.count_ones()
+
+  @held.pins |= pins
 }
 
 pub fn Deck.release(edit self) {

@@ -121,7 +121,8 @@ pub data Shot { pose: Pose, look: Look, racks: Racks }
 pub fn shot(play: Play, tick: Tick) -> Shot {
   require tick < play.ticks
 
-  spec rack = machine.rack_after(play.account().left, play.account().is_last_at_rack)
+  spec rack =
+    machine.rack_after(play.account().left, play.account().is_last_at_rack, play.ball.foul)
   claim result.racks.pin_count() + pins_in(result.look) == stock
   claim not is_collision(result.pose)
   claim if tick == play.ticks - 1 { result.racks.has_only(rack) }

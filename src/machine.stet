@@ -82,8 +82,9 @@ pub proof fn first_ledger() {
 }
 
 // What a bowler should find on the deck after a ball that left these pins.
-pub spec fn rack_after(left: Rack, is_last_ball: Bool) -> Rack {
-  if is_last_ball or left.pins == 0 { Rack { pins: spots.all } } else { left }
+pub spec fn rack_after(left: Rack, is_last_ball: Bool, is_foul: Bool) -> Rack {
+  if is_last_ball or left.pins == 0 { return Rack { pins: spots.all } }
+  if is_foul { Rack { pins: spots.all, nudged: left.nudged } } else { left }
 }
 
 // How many times a ball has to stop the machine: once for each upside-down pin, and once for each
@@ -93,22 +94,26 @@ pub spec fn stops_for(ball: Ball, is_last_ball: Bool) -> Int {
   ball.upside_down.count_ones() + if is_last_ball { 0 } else { others }
 }
 
-// All of a ball that its cycle's timing depends on. It makes no difference which pins fell or
-// turned over, or whether any were nudged, out of reach or dropped.
+// All of a ball that its cycle's Timing depends on. It makes no difference which pins turned over,
+// or whether any were nudged, out of reach or dropped. Only a foul's fallen pins are told apart.
 pub spec data Gist {
   is_last_ball: Bool,
-  // Whether any pins have to be put back, and how many go to the pit.
+  // Whether the table only puts pins back, with no load, and how many go to the pit.
   is_respot: Bool,
   swept: Int,
+  // The bin's slots that the load leaves full, since the table has those pins already.
+  kept: Spots,
   upside_down: Int,
   is_cam_early: Bool,
 }
 
 pub spec fn gist_of(ball: Ball, left: Spots, is_last_ball: Bool) -> Gist {
+  is_respot = not is_last_ball and if ball.foul { left == spots.all } else { left != 0 }
   Gist {
     is_last_ball,
-    is_respot: not is_last_ball and left != 0,
+    is_respot,
     swept: ball.knocked.count_ones() + if is_last_ball { left.count_ones() } else { 0 },
+    kept: if is_last_ball or is_respot { 0 } else { left },
     upside_down: ball.upside_down.count_ones(),
     is_cam_early: ball.early_cam,
   }
@@ -132,12 +137,14 @@ pub fn Machine.cycle(edit self, ball: Ball, is_last_ball: Bool, watch: fn(Machin
   claim terminates
 
   // The pins that the ball left go back where they stood, or else ten are set on their spots.
+  // After a foul, new pins fill the gaps between those that go back.
   claim @deck.standing == rack_after(
     Rack {
       pins: (old @deck.standing.pins) & ~ball.knocked,
       nudged: ((old @deck.standing.nudged) & ~ball.knocked) | ball.nudged,
     },
     is_last_ball,
+    ball.foul,
   )
 
   // It calls for help if it can't put a pin back by itself, and never if nothing is wrong.
@@ -221,7 +228,7 @@ fn Machine.tick(edit self) {
   claim pins.are_kept(:front, carried, @layout()) by { tick_keeps_pins(old self, self) }
 
   prove if @step == :rake { @deck.loose_count() == @clockwork().gist.swept }
-  prove if @step == :back { @is_on(:pins_held) == @clockwork().gist.is_respot }
+  prove if @step == :back { @is_on(:rack_held) == @clockwork().gist.is_respot }
   step = @step
   @conveyors.tick()
   @shafts.turn(step.sweep, step.table)
@@ -243,7 +250,7 @@ pub fn Machine.is_on(self, signal: Signal) -> Bool {
     :ball => @is_ball_in_pit
     :timer => @timer == 0
     :last_ball => @is_last_ball
-    :pins_held => @deck.held.pins != 0
+    :rack_held => if @ball.foul { @deck.held.pins == spots.all } else { @deck.held.pins != 0 }
     :bin_full => @conveyors.is_bin_full()
   }
 }
@@ -261,7 +268,7 @@ fn Machine.perform(edit self, action: Action) {
     :start_timer => @timer = settle_ticks
     :grip => @deck.grip()
     :clear_deck => @conveyors.receive(@deck.sweep(), @ball.upside_down)
-    :load_table => @deck.load_table(@conveyors.empty_bin())
+    :load_table => @deck.load_table(@conveyors.empty_slots(@deck.empty_grippers()))
     :release => @deck.release()
   }
 }

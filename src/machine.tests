@@ -1,9 +1,14 @@
 import ./spots
 
 // Runs one cycle, and returns each step that it went through, with the ticks that it spent there.
-fn timeline(edit machine: Machine, knocked: spots.Spots, is_last_ball: Bool) -> Text {
+fn timeline(
+  edit machine: Machine,
+  knocked: spots.Spots,
+  is_last_ball: Bool,
+  foul: Bool = false,
+) -> Text {
   var steps = List<Step>()
-  _ = machine.cycle(Ball { knocked }, is_last_ball, now => steps.push(now.step))
+  _ = machine.cycle(Ball { knocked, foul }, is_last_ball, now => steps.push(now.step))
   steps.chunks_by(step => step).map(run => "{run[0].name} {run.size}").join(", ")
 }
 
@@ -108,6 +113,52 @@ test "a ball with every fault stops the machine for each in turn" {
     == [:off_spot, :dropped_pin, :interlock, :upside_down, :upside_down]
 }
 
+test "after a foul the table keeps its pins, and takes only the missing ones from the bin" {
+  var machine = Machine.new(), shots = List<Machine>()
+  ball = Ball { knocked: spots.of([5, 9, 10]), nudged: spots.of([7]), foul: true }
+  expect machine.cycle(ball, false, now => shots.push(now)).calls_for_help == 0
+
+  loaded = shots.first_where(now => now.step == :set) else panic("nothing was set")
+  expect loaded.conveyors.bin == spots.all & ~ball.knocked
+  expect machine.deck.standing == Rack { pins: spots.all, nudged: ball.nudged }
+
+  // The spare has gone to the first empty slot that the distributor came to.
+  expect machine.conveyors.bin == spots.all & ~spots.of([9, 10])
+}
+
+test "a foul has a strike's steps if any pin fell" {
+  var machine = Machine.new(), other = Machine.new()
+  expect timeline(edit machine, each(1, leaves_split, spots.all), false, foul: true)
+    == timeline(edit other, spots.all, false)
+}
+
+test "a foul doesn't change the cycle of a miss, a strike or a last ball" {
+  cases: [(Spots, Bool); 4] = [(0, false), (spots.all, false), (0, true), (split, true)]
+  for (knocked, is_last_ball) in cases {
+    var machine = Machine.new(), other = Machine.new()
+    expect timeline(edit machine, knocked, is_last_ball, foul: true)
+      == timeline(edit other, knocked, is_last_ball)
+    expect machine.deck == other.deck and machine.conveyors == other.conveyors
+  }
+}
+
+test "every fault stops a foul's cycle as it does any first ball's" {
+  var machine = Machine.new()
+  ball = Ball {
+    knocked: leaves_split,
+    nudged: spots.of([7]),
+    off_spot: spots.of([10]),
+    slip: split,
+    upside_down: spots.of([1]),
+    early_cam: true,
+    foul: true,
+  }
+
+  expect jams_of(edit machine, ball)
+    == [(:off_spot, :reach), (:dropped_pin, :lift), (:interlock, :rake), (:upside_down, :ready)]
+  expect machine.deck.standing == Rack { pins: spots.all, nudged: ball.nudged }
+}
+
 // Drops the parts of a generated ball that the parser would refuse.
 fn fitted(ball: Ball, standing: spots.Spots) -> Ball {
   left = standing & ~ball.knocked
@@ -118,6 +169,7 @@ fn fitted(ball: Ball, standing: spots.Spots) -> Ball {
     slip: ball.slip & left,
     upside_down: ball.upside_down & ball.knocked & standing,
     early_cam: ball.early_cam,
+    foul: ball.foul,
   }
 }
 
@@ -130,6 +182,7 @@ test "the rules hold at every tick of any run of balls" (balls: List<(Ball, Bool
       expect now.deck.pin_count() + now.conveyors.pin_count() == 21 and not now.shafts.collide()
     })
 
-    expect machine.deck.standing.pins == if is_last_ball or left == 0 { spots.all } else { left }
+    gets_ten = is_last_ball or left == 0 or ball.foul
+    expect machine.deck.standing.pins == if gets_ten { spots.all } else { left }
   }
 }

@@ -33,7 +33,7 @@ pub spec fn Scene.calls_for(self, ball: Ball) -> Int { stops_for(ball, @is_last_
 pub spec fn Scene.after(self, ball: Ball) -> Scene {
   Scene {
     position: @position.after(ball.knocked.count_ones()),
-    rack: rack_after(@left_by(ball), @is_last_at_rack(ball)),
+    rack: rack_after(@left_by(ball), @is_last_at_rack(ball), ball.foul),
     conveyors: @timing_of(ball).conveyors,
   }
 }

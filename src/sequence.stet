@@ -7,7 +7,7 @@ pub type Signal =
   | ball       // The ball has hit the cushion.
   | timer      // The pins have had time to stop rocking.
   | last_ball  // The scoreboard says that this rack is finished.
-  | pins_held  // A gripper has a pin in it.
+  | rack_held  // The table has the next ball's pins: any at all, or after a foul, all ten.
   | bin_full
 
 pub type Action = nothing | return_ball | start_timer | grip | clear_deck | load_table | release
@@ -29,6 +29,6 @@ pub table Step | sweep: Drive | table: Drive | until: Signal       | action: Act
 // If this signal is on as the step ends, the controller goes to this step in place of the next.
 pub table shortcut(step: Step) -> (Signal, Step)? {
   :settle => (:last_ball, :rake)
-  :back   => (:pins_held, :set)
+  :back   => (:rack_held, :set)
   else    => none
 }

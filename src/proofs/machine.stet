@@ -54,7 +54,7 @@ spec fn Machine.is_cam_on_course(self) -> Bool {
 spec fn Machine.are_pins_on_course(self) -> Bool {
   none_up = Rack {}
   lifted = if @is_last_ball { none_up } else { @left }
-  wanted = rack_after(@left, @is_last_ball)
+  wanted = rack_after(@left, @is_last_ball, @ball.foul)
   is_untouched =
     @deck.standing == @left and @deck.held == none_up and @deck.deadwood == @ball.knocked
   is_swept = @deck.deadwood == 0 and @deck.off_spot == 0

@@ -34,7 +34,7 @@ spec fn Clockwork.is_on(self, signal: Signal) -> Bool {
     :ball => @is_ball_in_pit
     :timer => @timer == 0
     :last_ball => @gist.is_last_ball
-    :pins_held => @gist.is_respot
+    :rack_held => @gist.is_respot
     :bin_full => @conveyors.is_bin_full()
   }
 }
@@ -51,7 +51,7 @@ spec fn Clockwork.ticked(self) -> Clockwork {
     :return_ball => next.is_ball_in_pit = false
     :start_timer => next.timer = settle_ticks
     :clear_deck => next.conveyors = next.conveyors.with_more(@gist.swept, @gist.upside_down)
-    :load_table => next.conveyors = next.conveyors.emptied()
+    :load_table => next.conveyors = next.conveyors.emptied_except(@gist.kept)
   }
 
   next.step = if sequence.shortcut(@step) is some((signal, to)) and @is_on(signal) {
