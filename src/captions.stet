@@ -40,6 +40,7 @@ pub inline fn put_title(edit out: [u8], start: Size, play: Play) -> Size {
   at = put_number(edit out, at, play.game)
   at = put(edit out, at, frames[play.turn])
   at = put_pins(edit out, at, play.ball.knocked)
+  if play.ball.foul { at = put_text(edit out, at, ", and is a foul") }
   put_text(edit out, at, "\n")
 }
 

@@ -192,7 +192,7 @@ fn draw_strip(script_number: Size, start: Size) -> Strip {
   }
 
   is_respot = script.poses.all(pose => pose.step != :load)
-  counts = poses.map(pose => counts_at(pose.stage, is_respot))
+  counts = poses.map(pose => counts_at(pose.stage, is_respot, script.is_top_up))
   Strip {
     steps: phrase<192>(draw_steps(poses)),
     signals,
@@ -207,14 +207,15 @@ fn shafts_of(pose: Pose) -> Shafts {
 }
 
 // The cells for the pins that are standing, fallen and in the table, unless some were dropped.
-table counts_at(stage: Stage, is_respot: Bool) -> Str {
-  :hit or :straightened | _     => "??."
-  :lifted or :dropped   | _     => ".??"
-  :swept or :loaded     | true  => "..?"
-  :swept                | false => "..."
-  :loaded               | false => "..X"
-  :set                  | true  => "?.."
-  :set                  | false => "X.."
+table counts_at(stage: Stage, is_respot: Bool, is_top_up: Bool) -> Str {
+  :hit or :straightened | _     | _     => "??."
+  :lifted or :dropped   | _     | _     => ".??"
+  :swept or :loaded     | true  | _     => "..?"
+  :swept                | false | true  => "..?"
+  :swept                | false | false => "..."
+  :loaded               | false | _     => "..X"
+  :set                  | true  | _     => "?.."
+  :set                  | false | _     => "X.."
 }
 
 // The names take turns on two rows, since a step can be narrower than its name.

@@ -16,7 +16,7 @@ const top_pocket: u8 = 1 << (wheel_pockets - 1)
 const belt_tail: u8 = 1 << (belt_places - 1)
 
 // The order in which the distributor's arm visits the bin's slots.
-pub const feed_order: [Spot; 10] = [1, 3, 2, 4, 7, 8, 5, 6, 10, 9]
+const feed_order: [Spot; 10] = [1, 3, 2, 4, 7, 8, 5, 6, 10, 9]
 
 // Bit 0 is the head of the belt, next to the bin.
 type Belt = u8 where it < 1 << belt_places
@@ -182,6 +182,21 @@ fn with_one_more(bin: Spots) -> Spots {
   }
 
   never
+}
+
+// The bin when it has `count` pins, if its last load left the `kept` slots full.
+pub fn refilled(kept: Spots, count: Size) -> Spots {
+  var bin: Spots = kept
+  for spot in feed_order {
+    if bin.count_ones() < count { bin |= spots.only(spot) }
+  }
+
+  bin
+}
+
+// The same conveyors, if the bin's last load had left the `kept` slots full.
+pub fn Conveyors.rearranged(self, kept: Spots) -> Conveyors {
+  Conveyors { ..self, bin: refilled(kept, @bin.count_ones()) }
 }
 
 // What each of the changes above comes to, for the machine's proofs.

@@ -32,6 +32,22 @@ test "an upside-down pin wedges in the top pocket, and goes on once it's turned 
   expect conveyors.belt == 0b111 and not conveyors.has_inverted_pin()
 }
 
+test "whichever slots are emptied, they're filled in the usual order" {
+  for taken in 0..=spots.all {
+    var conveyors = Conveyors.new(), filled = List<Spot>()
+    conveyors.receive(conveyors.empty_slots(taken))
+    while not conveyors.is_bin_full() {
+      before = conveyors.bin
+      conveyors.tick()
+      filled.append(spots.numbers(conveyors.bin & ~before))
+      expect conveyors.bin == refilled(spots.all & ~taken, conveyors.bin.count_ones())
+    }
+
+    order: [Spot; 10] = [1, 3, 2, 4, 7, 8, 5, 6, 10, 9]
+    expect filled == order.filter(spot => spots.has(taken, spot))
+  }
+}
+
 // The plain version paints a number on each pin, and moves them one at a time.
 type Plain {
   pit: List<Int> = [],

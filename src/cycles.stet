@@ -1,33 +1,55 @@
 // Every cycle that the machine can go through, found by running it when the program is built.
 //
 // There are few of them. The conveyors only count pins, so a cycle's timing depends on how they
-// stood, how many pins fell, whether the ball was the last at its rack, and two of the faults.
+// stood, how many pins fell, whether the ball was a foul or the last at its rack, and two of the
+// faults.
 part proofs/cycles
 
 import ./ball { Ball }
 import ./conveyors { Fingerprint, ticks_per_pocket }
+import ./game { Count }
 import ./machine { Gist, Machine, Timing, timing }
-import ./spots
+import ./spots { Spots }
 
-// One of the ways that the conveyors can stand between balls, by its place in `rests`.
+// One of the ways that the conveyors can stand between balls, by its place in `rests`. It says how
+// many pins the bin has. After a foul, they may be in other slots than that machine's.
 pub type Rest = u8
 
 // How many pins a first ball knocked over, or `last_ball`, after which they all go to the pit.
-pub type Kind = u8 where it <= last_ball
+// Above that are the top-ups: fouls that knocked over one to nine pins, which have to be replaced.
+pub type Kind = u8 where it < kind_count
 
 pub const last_ball = 11
+pub const kind_count = last_ball + 10
+
+// For a foul that isn't the last ball at its rack.
+pub fn kind_of_foul(fallen: Count) -> Kind {
+  Kind(if 0 < fallen < 10 { last_ball + fallen } else { fallen })
+}
+
+pub fn is_top_up(kind: Kind) -> Bool { kind > last_ball }
+
+// How many of the `standing` pins go to the pit.
+pub fn swept(kind: Kind, standing: Size) -> Size {
+  if is_top_up(kind) { Int(kind) - last_ball } else { min(Int(kind), standing) }
+}
+
+// The bin's slots that a cycle's load leaves full, if its ball left these pins standing.
+pub fn kept_by(kind: Kind, left: Spots) -> Spots {
+  if is_top_up(kind) { left } else { 0 }
+}
 
 // What a cycle comes to.
 pub data Outcome { rest: Rest = 0, ticks: u8 = 0 }
 
 // By Kind and then Rest, which leaves just one load between a ball's Rest and the next ball's.
-type Outcomes = [[Outcome; 256]; last_ball + 1]
+type Outcomes = [[Outcome; 256]; kind_count]
 
 type Survey {
   rests: List<Machine> = [],
   numbers: Map<Fingerprint, Rest> = Map(),
   // By `faults_index`.
-  outcomes: List<Outcomes> = List.filled(22, [[Outcome {}; 256]; last_ball + 1]),
+  outcomes: List<Outcomes> = List.filled(22, [[Outcome {}; 256]; kind_count]),
 }
 
 const survey = Survey.of_machine()
@@ -58,7 +80,7 @@ pub spec fn standing_in(rest: Rest) -> Int {
 pub spec fn can_come(rest: Rest, kind: Kind, upside_down: Int) -> Bool {
   rest < rests.size
     and (kind == last_ball or standing_in(rest) == 10)
-    and 0 <= upside_down <= min(kind, standing_in(rest))
+    and 0 <= upside_down <= swept(kind, standing_in(rest))
 }
 
 // Says whether the table has what the machine does with every such ball.
@@ -69,8 +91,8 @@ pub spec fn is_right(rest: Rest, kind: Kind, is_cam_early: Bool, upside_down: Si
   gist = Gist {
     is_last_ball: kind == last_ball,
     is_respot: kind < 10,
-    swept: min(kind, standing_in(rest)),
-    kept: 0,
+    swept: swept(kind, standing_in(rest)),
+    kept: sample_kept(kind),
     upside_down,
     is_cam_early,
   }
@@ -96,13 +118,23 @@ pub proof fn table_is_right(rest: Rest, kind: Kind, is_cam_early: Bool, upside_d
 // The kinds of ball that can come next.
 pub fn kinds_after(machine: Machine) -> List<Kind> {
   is_full_rack = machine.deck.standing.pins == spots.all
-  if is_full_rack { List.filled_by(last_ball + 1, kind => Kind(kind)) } else { [last_ball] }
+  if is_full_rack { List.filled_by(kind_count, kind => Kind(kind)) } else { [last_ball] }
 }
 
 // A ball of this kind, which stands for all the others.
 pub fn sample_ball(machine: Machine, kind: Kind, is_cam_early: Bool) -> Ball {
+  if is_top_up(kind) {
+    return Ball { knocked: spots.all & ~sample_kept(kind), early_cam: is_cam_early, foul: true }
+  }
+
   knocked = if kind == last_ball { machine.deck.standing.pins } else { (u16(1) << kind) - 1 }
   Ball { knocked, early_cam: is_cam_early }
+}
+
+// A sample foul leaves the pins whose slots are filled first. So bins that have as many pins have
+// them in the same slots, which keeps the Rests few.
+pub fn sample_kept(kind: Kind) -> Spots {
+  if is_top_up(kind) { conveyors.refilled(0, 10 - swept(kind, 10)) } else { 0 }
 }
 
 fn Survey.of_machine() -> Survey {

@@ -3,7 +3,7 @@ part proofs/film
 
 import ./ball { Ball }
 import ./conveyors { stock, ticks_per_pocket, wheel_pockets }
-import ./cycles { Kind, Rest, last_ball }
+import ./cycles { Kind, Rest, kind_count, last_ball }
 import ./deck { Rack }
 import ./lane { Play }
 import ./machine { Jam }
@@ -39,6 +39,22 @@ pub inline fn Film.look(self, tick: Tick) -> Look {
   reels.tape[Int(@reel.legs[leg]) + tick - @script.leg_starts[leg]]
 }
 
+// By the slots that the last load left full, and then by a count of pins.
+const bins = List.filled_by(spots.all + 1, kept => bins_after(Spots(kept)))
+
+fn bins_after(kept: Spots) -> [Spots; 11] {
+  var row: [Spots; 11] = [0; 11]
+  for count in 0..=10 { row[count] = conveyors.refilled(kept, count) }
+  row
+}
+
+// The bin's slots that have a pin. The last leg begins with the cycle's own load.
+pub inline fn Film.bin(self, tick: Tick) -> Spots {
+  is_loaded = @script.poses[tick].leg == 2
+  kept = if is_loaded { cycles.kept_by(@play.kind, @play.left) } else { @play.kept }
+  bins[kept][@look(tick).bin]
+}
+
 pub inline fn Film.racks(self, stage: Stage) -> Racks {
   claim result.pin_count() == pins_in_front(@play.rest, @play.kind, stage)
 
@@ -48,15 +64,15 @@ pub inline fn Film.racks(self, stage: Stage) -> Racks {
   // This step keeps the search short.
   prove (ball.knocked | ball.slip).count_ones()
     == ball.knocked.count_ones() + ball.slip.count_ones()
-  is_respot = @play.kind < 10
-  next = if is_respot { left } else { spots.all }
-  next_nudged = if is_respot { nudged } else { 0 }
+  lifted = if @play.kind == last_ball { 0 } else { left }
+  next = if @play.kind < 10 { left } else { spots.all }
+  next_nudged = nudged & lifted
   match stage {
     :hit => Racks { standing: left, off_spot: ball.off_spot, deadwood: ball.knocked, nudged }
     :straightened => Racks { standing: left, deadwood: ball.knocked, nudged }
     :lifted => Racks { held: left, deadwood: ball.knocked, nudged }
     :dropped => Racks { held: left & ~ball.slip, deadwood: ball.knocked | ball.slip, nudged }
-    :swept => Racks { held: if is_respot { left } else { 0 }, nudged }
+    :swept => Racks { held: lifted, nudged }
     :loaded => Racks { held: next, nudged: next_nudged }
     :set => Racks { standing: next, nudged: next_nudged }
   }

@@ -10,6 +10,7 @@ fn expect_shot(film: Film, tick: Tick, now: Machine) {
   look = film.look(tick)
   expect (look.wheel, look.belt) == (now.conveyors.wheel, now.conveyors.belt)
   expect look.pit == now.conveyors.pit and look.bin == now.conveyors.bin.count_ones()
+  expect film.bin(tick) == now.conveyors.bin
   expect film.inverted_in_wheel(tick) == now.conveyors.inverted_in_wheel
 
   racks = film.racks(pose.stage)
@@ -47,7 +48,7 @@ test "every reel shows what the machine does at every tick, with and without eac
 
         knocked = if kind == last_ball { standing & 0b11_0101_0101 } else { most.knocked }
         left = standing & ~knocked
-        ball = Ball { knocked, early_cam }
+        ball = Ball { ..most, knocked }
         expect_film(Rest(rest), kind, ball)
         expect_film(Rest(rest), kind, Ball {
           ..ball,

@@ -14,7 +14,8 @@ fn drawn(play: Play, medium: Medium) -> Text {
 test "every cycle has the plain version's chart and story" {
   set_time_limit(120s)
   samples.each_cycle((play, shots) => {
-    title = "Ball 1 (game 1, frame 1) knocks over {spots.describe(play.ball.knocked)}"
+    ending = if play.ball.foul { ", and is a foul" } else { "" }
+    title = "Ball 1 (game 1, frame 1) knocks over {spots.describe(play.ball.knocked)}{ending}"
     cycle = Film { title, shots }
     expect drawn(play, :charts) == plain_chart.draw(cycle)
     expect drawn(play, :stories) == plain_story.tell(cycle)

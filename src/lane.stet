@@ -30,6 +30,8 @@ pub type Play {
   pub readonly left: Spots,
   // Those that were nudged by this ball or the one before, whether or not they've fallen since.
   pub readonly nudged: Spots,
+  // The bin's slots that the last load before this ball left full. Only a foul's leaves any.
+  pub readonly kept: Spots = 0,
   pub readonly ticks: u8,
   pub readonly calls_for_help: Size,
 }
@@ -37,7 +39,7 @@ pub type Play {
   claim @ball.is_possible(@left | @ball.knocked) and @left & @ball.knocked == 0
   claim cycles.can_come(@rest, @kind, @ball.upside_down.count_ones())
     and @left.count_ones() + @ball.knocked.count_ones() == cycles.standing_in(@rest)
-    and (@kind == last_ball or @kind == @ball.knocked.count_ones())
+    and (@kind == last_ball or cycles.swept(@kind, 10) == @ball.knocked.count_ones())
   claim @ticks
     == cycles.outcome(@rest, @kind, @ball.early_cam, @ball.upside_down.count_ones()).ticks
   claim @calls_for_help == machine.stops_for(@ball, @kind == last_ball)

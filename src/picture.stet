@@ -63,7 +63,6 @@ const backdrop_numbers = List.filled_by(
 const occupied_rows = List.filled_by(spots.all + 1, pins => rows_of(Spots(pins)))
 
 // By a count of pins.
-const bins = List.filled_by(11, count => u64(spots.of(conveyors.feed_order[..count])) << bin_cells)
 const bin_counts = List.filled_by(11, count => pair_of("{count}".pad_start(2)))
 const pit_counts = List.filled_by(conveyors.stock + 1, count => pair_of("{count}".pad_end(2)))
 
@@ -91,7 +90,8 @@ pub inline fn draw(edit out: [u8], film: Film, tick: Tick, front: Front) -> Size
 
   pose = film.script.poses[tick]
   look = film.look(tick)
-  pins = front.pins | bins[look.bin] | (u64(look.belt) << belt_cells) | look.wheel
+  bin = u64(film.bin(tick)) << bin_cells
+  pins = front.pins | bin | (u64(look.belt) << belt_cells) | look.wheel
   var symbols = [u8(0); 64]
   for k in 0..64 {
     symbols[k] = if (pins >> k) & 1 == 1 { full[k] } else { empty[k] }

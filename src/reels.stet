@@ -2,10 +2,10 @@
 //
 // A recording has two parts, which many cycles share. A Script says what the front of the machine
 // does, whichever pins are there. The conveyors run by themselves, except when the sweep fills the
-// pit and when the table empties the bin, so their part is up to three legs of one long tape.
+// pit and when the table is loaded, so their part is up to three legs of one long tape.
 import ./ball { Ball }
 import ./conveyors { Conveyors, Fingerprint }
-import ./cycles { Kind, Rest, last_ball }
+import ./cycles { Kind, Rest, kind_count, last_ball }
 import ./machine { Jam, Machine }
 import ./sequence { Step }
 
@@ -44,6 +44,8 @@ pub data Script {
   leg_starts: [u8; 3],
   // By Jam, when the machine stops if the ball has that fault, apart from an upside-down pin.
   stops: [Tick?; 4],
+  // Whether the table still holds pins when `load` begins.
+  is_top_up: Bool,
 }
 
 // The conveyors, as they're shown. `bin` is a count.
@@ -64,7 +66,7 @@ type Studio {
   tape: List<Look> = [],
   leg_places: Map<Fingerprint, u16> = Map(),
   // By Rest and Kind, for a cam that's in its place and then for one that's early.
-  reels: List<[Reel; last_ball + 1]> = [],
+  reels: List<[Reel; kind_count]> = [],
 }
 
 // Recording in two goes keeps each within what the compiler likes to work out at once.
@@ -85,7 +87,7 @@ pub inline fn find(rest: Rest, kind: Kind, is_cam_early: Bool) -> Reel {
 
 fn Studio.record_all(take self, is_cam_early: Bool) -> Studio {
   for start in cycles.rests {
-    var row = [Reel {}; last_ball + 1]
+    var row = [Reel {}; kind_count]
     for kind in cycles.kinds_after(start) { row[kind] = @record(start, kind, is_cam_early) }
     @reels.push(row)
   }
@@ -108,8 +110,15 @@ fn Studio.record(edit self, start: Machine, kind: Kind, is_cam_early: Bool) -> R
     ticks += 1
   })
 
-  // All the first balls that leave a pin take the same steps.
-  like = if kind < 10 { Kind(0) } else { kind }
+  // All the first balls that leave a pin take the same steps, and so do all the top-ups.
+  like = if kind < 10 {
+    Kind(0)
+  } else if cycles.is_top_up(kind) {
+    cycles.kind_of_foul(1)
+  } else {
+    kind
+  }
+
   reel.script = @script_numbers.get_or_insert((like, is_cam_early, ticks), u8(@scripts.size))
   if reel.script == @scripts.size { @scripts.push(write_script(start, like, is_cam_early)) }
   reel
@@ -152,6 +161,7 @@ fn write_script(start: Machine, kind: Kind, is_cam_early: Bool) -> Script {
     step_count: 0,
     leg_starts: [most_ticks; 3],
     stops: [none; 4],
+    is_top_up: cycles.is_top_up(kind),
   }
 
   _ = machine.cycle(Ball { ..sample, off_spot: left, slip: left }, kind == last_ball, now => {

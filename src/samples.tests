@@ -9,7 +9,10 @@ import ./spots
 pub fn each_cycle(check: fn(Play, [Machine])) {
   for rest, start in cycles.rests {
     for kind in cycles.kinds_after(start) {
-      knocked = cycles.sample_ball(start, kind, false).knocked
+      // A foul takes other pins than the one that its cycle was recorded with.
+      foul = cycles.is_top_up(kind)
+      knocked =
+        spots.of(spots.numbers(start.deck.standing.pins).first_items(cycles.swept(kind, 10)))
       left = start.deck.standing.pins & ~knocked
       for count in 0..=knocked.count_ones() {
         for early_cam in [false, true] {
@@ -20,6 +23,7 @@ pub fn each_cycle(check: fn(Play, [Machine])) {
             slip: left & 0x2aa,
             upside_down: spots.of(spots.numbers(knocked).last_items(count)),
             early_cam,
+            foul,
           }
 
           var machine = copy start, shots = List<Machine>()

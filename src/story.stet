@@ -23,6 +23,10 @@ table purpose(step: Step) -> Str {
 }
 
 const headings = Step.all.map(step => phrase<80>("{step.name}: {purpose(step)}.\n"))
+
+const top_up_heading =
+  phrase<80>("load: the table keeps its pins, and waits for the rest from the bin.\n")
+
 const heading_room = 96
 
 // Shows the machine as each step of each ball's cycle begins, and whenever it stops.
@@ -59,7 +63,9 @@ simd fn add_steps(edit page: Page, film: Film, starts: [Tick]) {
   for tick in starts {
     pose = film.script.poses[tick]
     page.add(heading_room + picture.room, (edit out) => {
-      at = put(edit out, put_time(edit out, 0, tick), headings[Int(pose.step)])
+      keeps_pins = film.script.is_top_up and pose.step == :load
+      heading = if keeps_pins { top_up_heading } else { headings[Int(pose.step)] }
+      at = put(edit out, put_time(edit out, 0, tick), heading)
       at + picture.draw(edit out[at..at + picture.room], film, tick, fronts[Int(pose.stage)])
     })
   }

@@ -10,7 +10,8 @@ pub data Film { title: Text, shots: List<Machine> }
 // Plays the ball on the lane.
 pub fn record(edit lane: Lane, ball: Ball) -> Film {
   place = "game {lane.finished_games + 1}, frame {lane.game.current + 1}"
-  title = "Ball {lane.balls + 1} ({place}) knocks over {spots.describe(ball.knocked)}"
+  ending = if ball.foul { ", and is a foul" } else { "" }
+  title = "Ball {lane.balls + 1} ({place}) knocks over {spots.describe(ball.knocked)}{ending}"
   var shots = List<Machine>()
   _ = lane.play(ball, now => shots.push(now))
   Film { title, shots }

@@ -28,13 +28,13 @@ fn check_rests() -> Bool {
 spec fn is_rest_right(rest: Rest) -> Bool {
   opaque
 
-  every kind in 0..=last_ball { is_kind_right(rest, Kind(kind)) }
+  every kind in 0..kind_count { is_kind_right(rest, Kind(kind)) }
 }
 
 fn check_rest(rest: Rest) -> Bool {
   claim if result { is_rest_right(rest) }
 
-  for kind in 0..last_ball + 1 {
+  for kind in 0..kind_count {
     if not check_kind(rest, Kind(kind)) { return false }
   }
 
@@ -69,7 +69,7 @@ fn check_count(rest: Rest, kind: Kind, upside_down: Size) -> Bool {
 
   start = rests.get(rest) else return true
   standing = start.deck.standing.pins.count_ones()
-  if (kind != last_ball and standing != 10) or upside_down > min(kind, standing) { return true }
+  if (kind != last_ball and standing != 10) or upside_down > swept(kind, standing) { return true }
   check_entry(rest, kind, false, upside_down) and check_entry(rest, kind, true, upside_down)
 }
 
@@ -86,7 +86,7 @@ fn check_entry(rest: Rest, kind: Kind, is_cam_early: Bool, upside_down: Size) ->
   }
 
   is_sample = ball.is_possible(standing)
-    and ball.knocked.count_ones() == min(kind, standing.count_ones())
+    and ball.knocked.count_ones() == swept(kind, standing.count_ones())
     and ball.upside_down.count_ones() == upside_down
   if not now.is_at_rest() or not is_sample { return false }
 

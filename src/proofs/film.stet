@@ -34,7 +34,7 @@ fn is_collision(pose: Pose) -> Bool {
 fn pins_in_front(rest: Rest, kind: Kind, stage: Stage) -> Int {
   match stage {
     :hit | :straightened | :lifted | :dropped => standing_in(rest)
-    :swept => if kind < 10 { 10 - kind } else { 0 }
+    :swept => if kind == last_ball { 0 } else { 10 - cycles.swept(kind, 10) }
     :loaded | :set => if kind < 10 { 10 - kind } else { 10 }
   }
 }
@@ -45,7 +45,7 @@ fn standing_in(rest: Rest) -> Size {
 
 // How long the cycle is if every pin that goes to the pit is upside down.
 fn longest(rest: Rest, kind: Kind, is_cam_early: Bool) -> Int {
-  cycles.outcome(rest, kind, is_cam_early, min(Int(kind), standing_in(rest))).ticks
+  cycles.outcome(rest, kind, is_cam_early, cycles.swept(kind, standing_in(rest))).ticks
 }
 
 fn is_shot_right(rest: Rest, kind: Kind, is_cam_early: Bool, tick: Tick) -> Bool {
@@ -69,7 +69,7 @@ fn are_stops_right(rest: Rest, kind: Kind, is_cam_early: Bool, upside_down: Size
   require rest < cycles.rests.size, upside_down <= 10
   claim never panics
 
-  if upside_down > min(Int(kind), standing_in(rest)) { return true }
+  if upside_down > cycles.swept(kind, standing_in(rest)) { return true }
   reel = reels.find(rest, kind, is_cam_early)
   script = reels.scripts.get(reel.script) else return false
   ticks = Int(cycles.outcome(rest, kind, is_cam_early, upside_down).ticks)
@@ -112,7 +112,7 @@ fn check_reel(rest: Rest, kind: Kind, is_cam_early: Bool) -> Bool {
 spec fn is_rest_right(rest: Rest) -> Bool {
   opaque
 
-  every kind in 0..=last_ball {
+  every kind in 0..kind_count {
     is_reel_right(rest, Kind(kind), false) and is_reel_right(rest, Kind(kind), true)
   }
 }
@@ -120,7 +120,7 @@ spec fn is_rest_right(rest: Rest) -> Bool {
 fn check_rest(rest: Rest) -> Bool {
   claim if result { is_rest_right(rest) }
 
-  for kind in 0..last_ball + 1 {
+  for kind in 0..kind_count {
     invariant every done in 0..kind {
       is_reel_right(rest, Kind(done), false) and is_reel_right(rest, Kind(done), true)
     }
