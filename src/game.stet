@@ -8,16 +8,20 @@ type FrameIndex = Int where 0 <= it <= frame_count
 
 // A frame is scored by its first two balls, or by three if it's a strike or a spare. Those balls
 // can belong to later frames.
-pub type Frame { pub readonly counts: [Count; 3] = [0; 3], pub readonly size: Size = 0 }
-  where size <= 3
+pub type Frame {
+  pub readonly counts: [Count; 3] = [0; 3],
+  pub readonly fouls: [Bool; 3] = [false; 3],
+  pub readonly size: Size = 0,
+} where size <= 3
 
 fn Frame.is_scored(self) -> Bool { @size == 3 or (@size == 2 and @counts[0] + @counts[1] < 10) }
 
 fn Frame.points(self) -> Int { @counts[0] + @counts[1] + @counts[2] }
 
-fn Frame.add(edit self, count: Count) {
+fn Frame.add(edit self, count: Count, is_foul: Bool) {
   if @is_scored() { return }
   @counts[@size] = count
+  @fouls[@size] = is_foul
   @size += 1
 }
 
@@ -29,6 +33,7 @@ pub type Game {
   pub readonly standing: Count = 10,
   pub readonly is_second_at_rack: Bool = false,
 }
+  claim @is_second_at_rack or @standing == 10
 
 pub fn Game.new() -> Game { Game {} }
 
@@ -37,13 +42,17 @@ pub fn Game.is_started(self) -> Bool { @frames[0].size > 0 }
 pub fn Game.is_over(self) -> Bool { @current == frame_count }
 
 // Scores a ball. Returns true if no other ball may be bowled at this rack, whatever it left.
-pub fn Game.roll(edit self, count: Count) -> Bool {
-  require not @is_over(), count <= @standing
-  claim @standing == if result or count == old @standing { 10 } else { (old @standing) - count }
-  claim if @is_over() { @standing == 10 }
+pub fn Game.roll(edit self, fallen: Count, is_foul: Bool = false) -> Bool {
+  require not @is_over(), fallen <= @standing
+
+  spec left = (old @standing) - if is_foul { 0 } else { fallen }
+  claim @standing == if result or left == 0 { 10 } else { left }
+  claim if @is_over() or is_foul { @standing == 10 }
+
+  count: Count = if is_foul { 0 } else { fallen }
 
   // Only the two frames before this one can still be waiting for a bonus.
-  for at in max(@current - 2, 0)..=@current { @frames[at].add(count) }
+  for at in max(@current - 2, 0)..=@current { @frames[at].add(count, is_foul) }
 
   is_tenth = @current == frame_count - 1
   ends_game = is_tenth and @frames[@current].is_scored()

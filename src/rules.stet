@@ -1,11 +1,16 @@
 // The rules of ten-pin bowling, for claims to use. No command runs them.
 //
 // `hits` starts with a game's first ball, and may stop short of its last or go on past it. Each is
-// how many pins fell, and a number above ten means all that were standing. Balls and frames count
-// from 0.
+// how many pins fell, or `foul`. Any other number above ten means all that were standing. Balls and
+// frames count from 0.
 pub const tenth = 9
+pub const foul = 12
 
-spec fn hit(hits: [u8], ball: Int) -> Int { hits.get(ball) else 0 }
+// A foul counts as a ball that took no pins.
+spec fn hit(hits: [u8], ball: Int) -> Int {
+  written = hits.get(ball) else 0
+  if written == foul { 0 } else { written }
+}
 
 // Unless a rack's first ball is a strike, it gets one more.
 pub spec fn is_second_at_rack(hits: [u8], ball: Int) -> Bool {
@@ -89,9 +94,13 @@ const mixed_game: [u8] = [11, 7, 11, 9, 0, 10, 0, 8, 8, 2, 0, 6, 10, 10, 10, 8, 
 // The third frame is a spare, whose bonus is still to come.
 const unfinished_game: [u8] = [10, 3, 4, 0, 10]
 
+// X, F /, F 7 and 8 F.
+const game_with_fouls: [u8] = [11, foul, 11, foul, 7, 8, foul]
+
 // These hold the rules above to games that were scored by hand.
 pub proof fn known_games() {
   claim total(perfect_game, 10) == 300 and game_size(perfect_game) == 12
   claim total(mixed_game, 10) == 167 and game_size(mixed_game) == 17
   claim total(unfinished_game, 10) == 24
+  claim total(game_with_fouls, 10) == 45
 }

@@ -5,9 +5,8 @@ part proofs/sheet
 import masks
 import ./game { frame_count }
 import ./page { Page, numeral, phrase, put, put_number, put_text }
-import ./rules { tenth }
+import ./rules { foul, tenth }
 import ./throw { Throw }
-import ./turns { all_standing }
 
 // This stands in for the Hit of a ball that the game has yet to see.
 const unbowled = 15
@@ -57,7 +56,7 @@ pub fn Card.new() -> Card { Card {} }
 // Takes more balls, and adds the sheets of the games that they finish.
 pub simd fn Card.add(edit self, edit page: Page, throws: [Throw]) {
   spec all = old @hits + throws.map(ball => ball.hit())
-  proved require every ball in throws { ball.hit() <= all_standing }
+  proved require every ball in throws { ball.hit() <= foul }
 
   // The balls are cut into games just where the rules say.
   claim @printed == old @printed + rules.games_in(all) and @hits == rules.last_game(all)
@@ -210,9 +209,16 @@ inline fn fill_in(
 fn box_of(hits: [Int; 3]) -> Box {
   var marks = [u8(' '); 3], points = 0, balls = 3, standing = 10, is_second = false
   for at, hit in hits {
-    if hit > all_standing or at == balls { break }
-    count = min(hit, standing)
-    marks[at] = if is_second and count == standing { '/' } else { "-123456789X"[count] }
+    if hit > foul or at == balls { break }
+    count = if hit == foul { 0 } else { min(hit, standing) }
+    marks[at] = if hit == foul {
+      'F'
+    } else if is_second and count == standing {
+      '/'
+    } else {
+      "-123456789X"[count]
+    }
+
     points += count
     if at == 1 and points < 10 { balls = 2 }
     is_second = not is_second and count < 10

@@ -1,19 +1,27 @@
 import ./game { Count, Game }
 import ./plain/sheet as plain
 import ./spots
+import ./turns { all_standing }
 
 // If `names_all`, a ball that takes every standing pin is written by their numbers, and not as X.
-fn expect_plain_sheets(aims: [Count], names_all: Bool) {
+// A ball with no aim is a foul, and takes them all.
+fn expect_plain_sheets(aims: [Count?], names_all: Bool) {
   var played = Game.new(), card = Card.new()
   for aim in aims {
     if played.is_over() { break }
-    count = min(aim, played.standing)
+    count = min(aim else 10, played.standing)
     is_x = count == played.standing and not names_all
     var throws: List<Throw> = [
-      if is_x { throw.takes_all } else { throw.of_pins(spots.all >> (10 - count)) },
+      if aim is none {
+        throw.foul
+      } else if is_x {
+        throw.takes_all
+      } else {
+        throw.of_pins(spots.all >> (10 - count))
+      },
     ]
 
-    _ = played.roll(count)
+    _ = played.roll(count, aim is none)
 
     // The next game's first ball mustn't count as a bonus.
     if played.is_over() { throws.push(throw.takes_all) }
@@ -30,13 +38,17 @@ fn expect_plain_sheets(aims: [Count], names_all: Bool) {
 }
 
 test "a game has the plain version's sheet after every ball" (aims: [Count; 21], names_all: Bool) {
+  expect_plain_sheets(aims.map(aim => some(aim)), names_all)
+}
+
+test "a game with fouls has the plain version's sheets" (aims: [Count?; 21], names_all: Bool) {
   expect_plain_sheets(aims, names_all)
 }
 
 test "every tenth frame has the plain version's sheet" {
   names_all = each(false, true)
-  for ending in 0..11 * 11 * 11 {
-    aims: List<Count> = [ending % 11, ending / 11 % 11, ending / 121]
-    expect_plain_sheets(List.filled(9, Count(10)) + aims, names_all)
+  for ending in 0..12 * 12 * 12 {
+    aims = List.filled(9, 10) + [ending % 12, ending / 12 % 12, ending / 144]
+    expect_plain_sheets(aims.map(aim => Count.of(aim)), names_all)
   }
 }

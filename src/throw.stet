@@ -1,7 +1,8 @@
-// A line of input in 16 bits, which is enough for a ball with no faults.
+// A line of input in 16 bits, which is enough for a ball with no faults and no foul.
 must only panic explicitly
 
 import ./ball { Ball, Entry }
+import ./rules
 import ./spots { Spots }
 import ./turns { Hit, all_standing }
 
@@ -19,6 +20,9 @@ pub const linked_bit: u16 = 1 << 11
 
 pub const takes_all = Throw { bits: all_standing << hit_shift }
 
+// Only a foul's entry says what fell.
+pub const foul = Throw { bits: (rules.foul << hit_shift) | entry_bit }
+
 pub fn of_pins(named: Spots) -> Throw {
   Throw { bits: named | (u16(named.count_ones()) << hit_shift) }
 }
@@ -26,6 +30,10 @@ pub fn of_pins(named: Spots) -> Throw {
 pub fn of_entry(entry: Entry) -> Throw {
   claim result.adds_up() and result.bits & linked_bit == 0
 
+  // The sheets see only throws, so what a foul knocks over can't change a score.
+  claim (result == foul) == entry.ball.foul and (result.hit() == rules.foul) == entry.ball.foul
+
+  if entry.ball.foul { return foul }
   pins = if entry.takes_all { takes_all } else { of_pins(entry.ball.knocked) }
   has_more = entry.ball.has_fault() or entry.ball.nudged != 0
   Throw { bits: pins.bits | if has_more { entry_bit } else { 0 } }
@@ -43,7 +51,7 @@ pub inline fn Throw.entry(self) -> Entry {
   Entry { ball: Ball { knocked: @named() }, takes_all: @hit() == all_standing }
 }
 
-// Its Hit counts the pins that it names, or else it names none and takes all.
+// Its Hit counts the pins that it names, or else it names none, and takes all or is a foul.
 pub spec fn Throw.adds_up(self) -> Bool {
-  @hit() == @named().count_ones() or (@hit() == all_standing and @named() == 0)
+  @hit() == @named().count_ones() or (@hit() == all_standing and @named() == 0) or self == foul
 }

@@ -4,17 +4,19 @@ part proofs/turns
 import ./cycles { Kind, last_ball }
 import ./game { Count, Frame, Game }
 import ./position { Position }
+import ./rules { foul }
 import ./spots { Spots }
 
 // A frame, and the balls that have been bowled in it, by its place in `games`.
 pub type Turn = u8
 
-// How many pins a line names, or `all_standing` for X and /. It has four bits.
+// How many pins a line names, `all_standing` for X and /, or `foul`. It has four bits.
 pub type Hit = u8 where it < 16
 
 pub const all_standing = 11
 
-// What a ball does to the game.
+// What a ball does to the game. A foul has a miss's Move, so its Kind is only right for a last
+// ball.
 pub data Move {
   next: Turn = 0,
   kind: Kind = 0,
@@ -54,7 +56,8 @@ fn position_of(game: Game) -> Position {
 }
 
 pub spec fn can_come(turn: Turn, hit: Hit) -> Bool {
-  turn < positions.size and (hit <= positions[turn].standing() or hit == all_standing)
+  turn < positions.size
+    and (hit <= positions[turn].standing() or hit == all_standing or hit == foul)
 }
 
 // Says whether the table has the move that the rules give.
@@ -62,7 +65,7 @@ pub spec fn is_right(turn: Turn, hit: Hit) -> Bool {
   require can_come(turn, hit)
 
   now = positions[turn]
-  count = Count(min(hit, now.standing()))
+  count = Count(if hit == foul { 0 } else { min(hit, now.standing()) })
   made = move(turn, hit)
   made.next < positions.size
     and positions[made.next] == now.after(count)
@@ -86,6 +89,7 @@ fn Survey.of_game() -> Survey {
     standing = found.games[done].standing
     for count in 0..=standing { found.moves[count][done] = found.try_ball(done, count) }
     found.moves[all_standing][done] = found.moves[standing][done]
+    found.moves[foul][done] = found.moves[0][done]
     done += 1
   }
 

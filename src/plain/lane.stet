@@ -11,6 +11,7 @@ pub type Lane {
   pub readonly game: Game,
   pub readonly finished_games: Int = 0,
   pub readonly balls: Int = 0,
+  pub readonly fouls: Int = 0,
   pub readonly calls_for_help: Int = 0,
   pub readonly ticks: Int = 0,
 }
@@ -27,13 +28,14 @@ pub fn Lane.play(edit self, ball: Ball, watch: fn(Machine)) -> Game? {
   require ball.is_possible(@standing())
 
   proof spots.removing_lowers_count(@standing(), ball.knocked)
-  is_last_ball = @game.roll(ball.knocked.count_ones())
+  is_last_ball = @game.roll(ball.knocked.count_ones(), ball.foul)
   report = @machine.cycle(ball, is_last_ball, now => {
     @ticks += 1
     watch(now)
   })
 
   @balls += 1
+  if ball.foul { @fouls += 1 }
   @calls_for_help =
     @calls_for_help.checked_add(report.calls_for_help) else panic("no input is that long")
   if not @game.is_over() { return none }

@@ -23,9 +23,9 @@ pub fn score_sheet(number: Int, game: Game) -> Text {
 // Only the tenth frame shows its bonus balls. The others' are marked in the frames that follow.
 fn marks(frame: Frame, is_tenth: Bool) -> Text {
   var text = "", first_count: Count? = none
-  for count in frame.counts[..frame.size] {
+  for at, count in frame.counts[..frame.size] {
     if not text.is_empty() { text.push(' ') }
-    text.push(mark(first_count, count))
+    text.push(if frame.fouls[at] { 'F' } else { mark(first_count, count) })
     first_count = if first_count is none and count < 10 { count } else { none }
     if first_count is none and not is_tenth { break }
   }
@@ -43,8 +43,10 @@ pub fn summary(lane: Lane) -> Text {
   games = lane.finished_games.with_noun("game", "games")
   frames = (lane.finished_games * frame_count + lane.game.current).with_noun("frame", "frames")
   balls = lane.balls.with_noun("ball", "balls")
+  fouls = if lane.fouls > 0 { ", {lane.fouls.with_noun("foul", "fouls")}" } else { "" }
   calls = lane.calls_for_help.with_noun("call", "calls")
-  "{games}, {frames}, {balls}, {calls} for help. The machine ran for {running_time(lane.ticks)}.\n"
+  time = running_time(lane.ticks)
+  "{games}, {frames}, {balls}{fouls}, {calls} for help. The machine ran for {time}.\n"
 }
 
 fn running_time(ticks: Int) -> Text {

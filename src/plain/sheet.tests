@@ -36,4 +36,24 @@ test "the tenth frame's marks" {
   }
 }
 
+test "a foul is marked F, and scores nothing in its own frame or as a bonus" {
+  // None is a foul that takes every pin.
+  cases: [(List<Count?>, Str, Int); 6] = [
+    ([10, none, 10], "X F /", 20),
+    ([10, 10, none], "X X F", 20),
+    ([10, 3, none], "X 3 F", 13),
+    ([none, 10, 10], "F / X", 20),
+    ([9, none], "9 F  ", 9),
+    ([none, none], "F F  ", 0),
+  ]
+
+  for (counts, expected, score) in cases {
+    var game = Game.new()
+    for _ in 0..18 { _ = game.roll(0) }
+    for count in counts { _ = game.roll(count else game.standing, count is none) }
+    expect game.is_over() and game.score() == score
+    expect score_sheet(1, game).contains("| - - | {expected} |\n")
+  }
+}
+
 expect running_time(5 * 3725 + 4) == "1:02:05"

@@ -2,7 +2,7 @@
 part of sheet
 
 spec fn are_hits(game: [u8]) -> Bool {
-  every hit in game { hit <= all_standing }
+  every hit in game { hit <= foul }
 }
 
 // `hits` has the start of the game, padded if that's too short.
@@ -68,17 +68,21 @@ fn Check.run() -> Check {
   }
 }
 
+fn counted(hit: Size) -> Size {
+  if hit == foul { 0 } else { hit }
+}
+
 fn is_box_right(place: Size) -> Bool {
   require place < boxes.size
 
-  (first, second, third) = (place % 16, place / 256, place / 16 % 16)
+  (first, second, third) = (counted(place % 16), counted(place / 256), counted(place / 16 % 16))
   box = boxes[place]
-  if first > all_standing or second > all_standing { return box.balls == 3 }
+  if first > foul or second > foul { return box.balls == 3 }
 
   two = if first >= 10 { 10 + min(second, 10) } else { min(first + second, 10) }
   bonus = min(third, if first >= 10 and second < 10 { 10 - second } else { 10 })
   if two < 10 { return box.balls == 2 and box.points == two }
-  box.balls == 3 and (third > all_standing or box.points == two + bonus)
+  box.balls == 3 and (third > foul or box.points == two + bonus)
 }
 
 fn is_total_right(total: Size) -> Bool {

@@ -39,9 +39,9 @@ fn check_move(turn: Turn, hit: Hit) -> Bool {
   claim if result and can_come(turn, hit) { is_right(turn, hit) }
 
   now = positions.get(turn) else return true
-  if hit > now.standing() and hit != all_standing { return true }
+  if hit > now.standing() and hit != all_standing and hit != foul { return true }
 
-  count = Count(min(Int(hit), now.standing()))
+  count = Count(if hit == foul { 0 } else { min(Int(hit), now.standing()) })
   made = move(turn, hit)
   next = positions.get(made.next) else return false
   next == now.after(count)
