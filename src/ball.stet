@@ -83,7 +83,7 @@ pub fn Entry.read(line: [u8]) -> Entry? {
       add_pin(edit entry.ball.knocked, word)
       has_numbers = true
     } else {
-      entry.ball.add_fault(word)
+      entry.ball.add_fault_or_foul(word)
     }
   }
 
@@ -106,13 +106,14 @@ pub fn Entry.bowled_at(self, standing: Spots) -> Ball {
   ball
 }
 
-pub fn Ball.add_fault(edit self, word: [u8]) {
+pub fn Ball.add_fault_or_foul(edit self, word: [u8]) {
   match word.cut(':') {
     ("nudged", some(list)) => add_pins(edit @nudged, list)
     ("off-spot", some(list)) => add_pins(edit @off_spot, list)
     ("slip", some(list)) => add_pins(edit @slip, list)
     ("upside-down", some(list)) => add_pins(edit @upside_down, list)
     ("early-cam", none) => @early_cam = true
+    ("foul", none) => @foul = true
     else => fail Problem.unknown_word(word.utf8_lossy())
   }
 }
@@ -155,5 +156,6 @@ pub fn Ball.line(self) -> Text {
   if @slip != 0 { line.add(" slip:{spots.join(@slip, ",")}") }
   if @upside_down != 0 { line.add(" upside-down:{spots.join(@upside_down, ",")}") }
   if @early_cam { line.add(" early-cam") }
+  if @foul { line.add(" foul") }
   line
 }

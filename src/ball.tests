@@ -42,11 +42,25 @@ test "a fault that's misspelled is refused" {
   expect Ball.parse(each("- slip:", "- slip:7,", "- slip:x"), split) fails :no_such_pin(_)
 }
 
+test "foul can go anywhere on the line, any number of times, and isn't a fault" {
+  ball = Ball { knocked: split, foul: true }
+  expect Ball.parse(each("7 10 foul", "7 foul 10", "foul X", "foul / foul"), split) == ball
+  expect not ball.has_fault()
+  expect Ball.parse("- # foul", split) == Ball {}
+}
+
+test "a foul's line is checked as any other is" {
+  expect Ball.parse(each("foul", "foul slip:7"), split) fails :only_faults
+  expect Ball.parse("8 foul", split) fails :already_down(8)
+  expect Ball.parse("7 foul nudged:7", split) fails :not_left_standing(7)
+  expect Ball.parse(each("- foul:7", "- fouls", "- Foul", "F"), split) fails :unknown_word(_)
+}
+
 // Hardly any generated Ball is possible, so these are built from what happens to each pin.
 type Fate = stands | falls | nudged | off_spot | slips | inverts
 
-test "a ball's line reads back as that ball" (fates: [Fate; 10], early_cam: Bool) {
-  var ball = Ball { early_cam }
+test "a ball's line reads back as that ball" (fates: [Fate; 10], early_cam: Bool, foul: Bool) {
+  var ball = Ball { early_cam, foul }
   for at, fate in fates {
     pin = spots.only(at + 1)
     if fate is :falls | :inverts { ball.knocked |= pin }

@@ -233,7 +233,7 @@ fn drop_blanks(edit slots: [Throw], first: Size, end: Size) -> Size {
   kept
 }
 
-// What follows the skimmed words is nearly always one fault, or a carriage return.
+// What follows the skimmed words is nearly always one fault, a foul or a carriage return.
 inline fn finish(line: [u8], skimmed: Throw) -> Entry? {
   var entry = skimmed.entry()
   named = entry.ball.knocked
@@ -243,6 +243,6 @@ inline fn finish(line: [u8], skimmed: Throw) -> Entry? {
   rest = line[size..].strip_suffix("\r") else line[size..]
   if rest.is_empty() { return entry }
   word = rest.strip_prefix(" ") else return Entry.read(line)
-  entry.ball.add_fault(word) catch _ { return Entry.read(line) }
+  entry.ball.add_fault_or_foul(word) catch _ { return Entry.read(line) }
   entry
 }

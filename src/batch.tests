@@ -85,6 +85,13 @@ test "lines that are nearly usual are read as the parser reads them" {
     "10 nudged:7 slip:8",
     "x/",
     "1slip:7",
+    "1 2 foul",
+    "X foul\r",
+    "- foul",
+    "foul 7 foul",
+    "1 foul 2",
+    "1foul",
+    "foul",
     "1 2 3 4 5 6 7 8 9 10 1",
   ]
 

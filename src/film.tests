@@ -21,9 +21,14 @@ fn expect_shot(film: Film, tick: Tick, now: Machine) {
 }
 
 fn expect_film(rest: Rest, kind: Kind, ball: Ball) {
-  var machine = copy cycles.rests[rest], shots = List<Machine>()
+  var machine = copy cycles.rests[rest]
+  expect_film_of(edit machine, rest, 0, kind, ball)
+}
+
+fn expect_film_of(edit machine: Machine, rest: Rest, kept: Spots, kind: Kind, ball: Ball) {
+  var shots = List<Machine>()
   report = machine.cycle(ball, kind == last_ball, now => shots.push(now))
-  play = lane.sample_play(rest, kind, ball, report)
+  play = lane.sample_play(rest, kind, ball, report, kept)
   film = Film.new(play)
   var jams = List<(Tick, Jam)>(), stops = List<(Tick, Jam)>()
   for tick, now in shots {
@@ -58,5 +63,22 @@ test "every reel shows what the machine does at every tick, with and without eac
         })
       }
     }
+  }
+}
+
+fn expect_foul_and_next(rest: Rest, knocked: Spots) {
+  var machine = copy cycles.rests[rest]
+  kind = cycles.kind_of_foul(knocked.count_ones())
+  expect_film_of(edit machine, rest, 0, kind, Ball { knocked, foul: true })
+  next = cycles.outcome(rest, kind, false, 0).rest
+  expect_film_of(edit machine, next, spots.all & ~knocked, last_ball, Ball { knocked })
+}
+
+test "whichever pins a foul takes, its film and the next ball's have the machine's empty slots" {
+  set_time_limit(120s)
+  for knocked in 1..spots.all { expect_foul_and_next(0, knocked) }
+  for rest, start in cycles.rests {
+    if start.deck.standing.pins != spots.all { continue }
+    for left in 1..10 { expect_foul_and_next(Rest(rest), spots.all >> left) }
   }
 }

@@ -8,10 +8,11 @@ import ./spots { Spots }
 pub fn any_input(seed: Int, balls: Size) -> Text {
   var rng = random.new(seed), game = Game.new(), standing: Spots = spots.all, input = ""
   for _ in 0..balls {
-    ball = any_ball(edit rng, standing)
+    ball = Ball { ..any_ball(edit rng, standing), foul: rng.chance(0.15) }
     input.add(any_spelling(edit rng, ball, standing))
     left = standing & ~ball.knocked
-    standing = if game.roll(ball.knocked.count_ones()) or left == 0 { spots.all } else { left }
+    is_last_ball = game.roll(ball.knocked.count_ones(), ball.foul)
+    standing = if is_last_ball or ball.foul or left == 0 { spots.all } else { left }
     if game.is_over() { game = Game.new() }
   }
 

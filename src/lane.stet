@@ -31,7 +31,7 @@ pub type Play {
   // Those that were nudged by this ball or the one before, whether or not they've fallen since.
   pub readonly nudged: Spots,
   // The bin's slots that the last load before this ball left full. Only a foul's leaves any.
-  pub readonly kept: Spots = 0,
+  pub readonly kept: Spots,
   pub readonly ticks: u8,
   pub readonly calls_for_help: Size,
 }
@@ -70,12 +70,15 @@ data State {
   // The pins that this rack has lost, and those that its first ball nudged.
   down: Spots = 0,
   nudged: Spots = 0,
+  // The bin's slots that the last load left full.
+  kept: Spots = 0,
 }
 
 pub type Lane {
   state: State = State {},
   pub readonly finished_games: Size = 0,
   pub readonly balls: Size = 0,
+  fouls: Size = 0,
   pub readonly calls_for_help: Size = 0,
   ticks: Int = 0,
   // How many of this batch's throws and entries it has played, and how many lines came before it.
@@ -99,6 +102,7 @@ pub spec fn Lane.model(self) -> Model {
     scene: @state.scene(),
     played: @played,
     balls: @balls,
+    fouls: @fouls,
     finished_games: @finished_games,
     calls_for_help: @calls_for_help,
     ticks: @ticks,
@@ -189,6 +193,7 @@ fn Lane.play_faultless(edit self, lines: Batch, end: Size) {
       scene: state.scene(),
       played: @played + at,
       balls: @balls + at,
+      fouls: @fouls,
       finished_games: @finished_games + games,
       calls_for_help: @calls_for_help,
       ticks: @ticks + ticks,
@@ -245,22 +250,30 @@ inline fn Lane.play_one(edit self, lines: Batch) -> Play {
   proof tables_follow_the_scene(@state, entry)
   prove start.next_ball(lines, start.played + 1) == ball
   move = turns.move(@state.turn, next.hit())
-  end = cycles.outcome(@state.rest, move.kind, ball.early_cam, ball.upside_down.count_ones())
-  play = @describe(ball, move.kind, end.ticks)
+  kind = kind_of(ball, move)
+  end = cycles.outcome(@state.rest, kind, ball.early_cam, ball.upside_down.count_ones())
+  play = @describe(ball, kind, end.ticks)
   @state = State {
     turn: move.next,
     rest: end.rest,
-    down: ball.knocked & move.stays_down,
+    down: if ball.foul { 0 } else { ball.knocked & move.stays_down },
     nudged: ball.nudged & move.stays_down,
+    kept: cycles.kept_by(kind, play.left),
   }
 
   @played += 1
   @entries_played += Int(next.has_entry())
   @balls += 1
+  @fouls += Int(ball.foul)
   @finished_games += Int(move.ends_game)
   @calls_for_help = plus(@calls_for_help, play.calls_for_help)
   @ticks = @ticks.checked_add(end.ticks) else too_long()
   play
+}
+
+inline fn kind_of(ball: Ball, move: Move) -> Kind {
+  if not ball.foul or move.kind == last_ball { return move.kind }
+  cycles.kind_of_foul(ball.knocked.count_ones())
 }
 
 inline fn Lane.describe(self, ball: Ball, kind: Kind, ticks: u8) -> Play {
@@ -282,6 +295,7 @@ inline fn Lane.describe(self, ball: Ball, kind: Kind, ticks: u8) -> Play {
     ball,
     left: spots.all & ~@state.down & ~ball.knocked,
     nudged: ball.nudged | @state.nudged,
+    kept: @state.kept,
     ticks,
     calls_for_help: ball.upside_down.count_ones() + table_jams * Int(kind != last_ball),
   }
@@ -386,6 +400,7 @@ fn Lane.skip(edit self, guess: Guess, edit jammed: List<Play>) {
     ..end,
     finished_games: plus(@finished_games, end.finished_games),
     balls: plus(@balls, end.balls),
+    fouls: plus(@fouls, end.fouls),
     calls_for_help: plus(@calls_for_help, end.calls_for_help),
     ticks: @ticks.checked_add(end.ticks) else too_long(),
     earlier_lines: @earlier_lines,
@@ -420,8 +435,9 @@ pub fn Lane.summary(self) -> Text {
     "frames",
   )
   balls = @balls.with_noun("ball", "balls")
+  fouls = if @fouls > 0 { ", {@fouls.with_noun("foul", "fouls")}" } else { "" }
   calls = @calls_for_help.with_noun("call", "calls")
   seconds = @ticks / ticks_per_second
   time = "{seconds / 3600}:{(seconds / 60 % 60).zero_pad(2)}:{(seconds % 60).zero_pad(2)}"
-  "{games}, {frames}, {balls}, {calls} for help. The machine ran for {time}.\n"
+  "{games}, {frames}, {balls}{fouls}, {calls} for help. The machine ran for {time}.\n"
 }

@@ -1,7 +1,7 @@
 import ./inputs
 import ./machine { Report }
 
-pub fn sample_play(rest: Rest, kind: Kind, ball: Ball, report: Report) -> Play {
+pub fn sample_play(rest: Rest, kind: Kind, ball: Ball, report: Report, kept: Spots = 0) -> Play {
   Play {
     number: 1,
     game: 1,
@@ -11,6 +11,7 @@ pub fn sample_play(rest: Rest, kind: Kind, ball: Ball, report: Report) -> Play {
     ball,
     left: cycles.rests[rest].deck.standing.pins & ~ball.knocked,
     nudged: ball.nudged,
+    kept,
     ticks: u8(report.ticks),
     calls_for_help: report.calls_for_help,
   }

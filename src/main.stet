@@ -14,7 +14,7 @@ import ./tally
 
 // Simulates a bowling pinsetter. FILE, or standard input, has a line for each ball: the pins that
 // fell, X for all or - for none, and any of the faults nudged:N, off-spot:N, slip:N, upside-down:N
-// and early-cam.
+// and early-cam. Add the word foul if the bowler stepped over the line.
 data Options { command: Command }
 
 type Command =

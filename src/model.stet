@@ -5,6 +5,7 @@ import ./ball { Ball }
 import ./batch { Batch }
 import ./conveyors { Conveyors }
 import ./deck { Rack }
+import ./game { Count }
 import ./machine { Machine, Report, Timing, gist_of, rack_after, stops_for, timing }
 import ./position { Position }
 
@@ -15,8 +16,13 @@ pub spec fn Scene.of(machine: Machine, position: Position) -> Scene {
   Scene { position, rack: machine.deck.standing, conveyors: machine.conveyors }
 }
 
+// How many pins the ball scores.
+pub fn count_of(ball: Ball) -> Count {
+  if ball.foul { 0 } else { ball.knocked.count_ones() }
+}
+
 pub spec fn Scene.is_last_at_rack(self, ball: Ball) -> Bool {
-  @position.is_last_at_rack(ball.knocked.count_ones())
+  @position.is_last_at_rack(count_of(ball))
 }
 
 pub spec fn Scene.left_by(self, ball: Ball) -> Rack {
@@ -32,7 +38,7 @@ pub spec fn Scene.calls_for(self, ball: Ball) -> Int { stops_for(ball, @is_last_
 
 pub spec fn Scene.after(self, ball: Ball) -> Scene {
   Scene {
-    position: @position.after(ball.knocked.count_ones()),
+    position: @position.after(count_of(ball)),
     rack: rack_after(@left_by(ball), @is_last_at_rack(ball), ball.foul),
     conveyors: @timing_of(ball).conveyors,
   }
@@ -44,13 +50,13 @@ pub fn run_machine(edit machine: Machine, position: Position, ball: Ball) -> Rep
 
   spec before = Scene.of(old machine, position)
   claim machine.is_at_rest()
-  claim Scene.of(machine, position.after(ball.knocked.count_ones())) == before.after(ball)
+  claim Scene.of(machine, position.after(count_of(ball))) == before.after(ball)
   claim result.ticks == before.timing_of(ball).ticks
   claim result.calls_for_help == before.calls_for(ball)
 
   spec rack = machine.deck.standing
   prove before.left_by(ball).nudged == (rack.nudged & ~ball.knocked) | ball.nudged
-  machine.cycle(ball, position.is_last_at_rack(ball.knocked.count_ones()), _ => {})
+  machine.cycle(ball, position.is_last_at_rack(count_of(ball)), _ => {})
 }
 
 // All that the reports may say about a ball.
@@ -71,6 +77,7 @@ pub spec data Model {
   scene: Scene,
   played: Int,
   balls: Int = 0,
+  fouls: Int = 0,
   finished_games: Int = 0,
   calls_for_help: Int = 0,
   ticks: Int = 0,
@@ -92,7 +99,8 @@ pub spec fn Model.after(self, ball: Ball) -> Model {
     scene: @scene.after(ball),
     played: @played + 1,
     balls: @balls + 1,
-    finished_games: @finished_games + Int(@scene.position.ends_game(ball.knocked.count_ones())),
+    fouls: @fouls + Int(ball.foul),
+    finished_games: @finished_games + Int(@scene.position.ends_game(count_of(ball))),
     calls_for_help: @calls_for_help + @scene.calls_for(ball),
     ticks: @ticks + @scene.timing_of(ball).ticks,
   }
@@ -150,6 +158,7 @@ pub spec fn Model.counted_from(self, earlier: Model) -> Model {
   Model {
     ..self,
     balls: earlier.balls + @balls,
+    fouls: earlier.fouls + @fouls,
     finished_games: earlier.finished_games + @finished_games,
     calls_for_help: earlier.calls_for_help + @calls_for_help,
     ticks: earlier.ticks + @ticks,
