@@ -12,10 +12,10 @@ const spare_chance = 0.4
 // The chance that each pin falls to any other ball. The corners are the hardest.
 const fall_chances: [F64; 10] = [0.9, 0.8, 0.85, 0.7, 0.8, 0.7, 0.55, 0.75, 0.75, 0.5]
 
-pub type Bowler { rng: random.Rng, fault_percent: Percent }
+pub type Bowler { rng: random.Rng, fault_percent: Percent, foul_percent: Percent }
 
-pub fn Bowler.new(seed: Int, fault_percent: Percent) -> Bowler {
-  Bowler { rng: random.new(seed), fault_percent }
+pub fn Bowler.new(seed: Int, fault_percent: Percent, foul_percent: Percent) -> Bowler {
+  Bowler { rng: random.new(seed), fault_percent, foul_percent }
 }
 
 // Returns a line for each ball of one whole game.
@@ -25,9 +25,12 @@ pub fn Bowler.bowl_game(edit self) -> Text {
     var ball = Ball { knocked: @aim(standing) }
     left = standing & ~ball.knocked
     if @rng.below(100) < @fault_percent { @add_fault(edit ball, left) }
+
+    // With no fouls it draws no number, so that a seed keeps the games that it has always given.
+    ball.foul = @foul_percent > 0 and @rng.below(100) < @foul_percent
     lines.add("{ball.line()}\n")
-    is_last_ball = game.roll(ball.knocked.count_ones())
-    standing = if is_last_ball or left == 0 { spots.all } else { left }
+    is_last_ball = game.roll(ball.knocked.count_ones(), ball.foul)
+    standing = if is_last_ball or ball.foul or left == 0 { spots.all } else { left }
   }
 
   lines

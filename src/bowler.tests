@@ -1,7 +1,11 @@
 import ./plain/lane { Lane }
 
-test "every game is whole, and every ball is possible" (seed: Int, fault_percent: Percent) {
-  var bowler = Bowler.new(seed, fault_percent), lane = Lane.new()
+test "every game is whole, and every ball is possible" (
+  seed: Int,
+  faults: Percent,
+  fouls: Percent,
+) {
+  var bowler = Bowler.new(seed, faults, fouls), lane = Lane.new()
   for line in bowler.bowl_game().lines() {
     expect lane.finished_games == 0
     ball = Ball.parse(line, lane.standing()) else panic("a blank line")
@@ -14,7 +18,24 @@ test "every game is whole, and every ball is possible" (seed: Int, fault_percent
 fn has_fault(line: Str) -> Bool { line.contains(":") or line.contains("early-cam") }
 
 test "the share of balls with faults goes from none to all" (seed: Int) {
-  var careful = Bowler.new(seed, 0), unlucky = Bowler.new(seed, 100)
+  var careful = Bowler.new(seed, 0, 0), unlucky = Bowler.new(seed, 100, 0)
   expect not careful.bowl_game().lines().any(has_fault)
   expect unlucky.bowl_game().lines().all(has_fault)
+}
+
+fn is_foul(line: Str) -> Bool { line.contains("foul") }
+
+test "the share of fouls goes from none to all, whatever the faults" (seed: Int, faults: Percent) {
+  var careful = Bowler.new(seed, faults, 0), careless = Bowler.new(seed, faults, 100)
+  expect not careful.bowl_game().lines().any(is_foul)
+  expect careless.bowl_game().lines().all(is_foul)
+}
+
+test "balls with a fault and without are fouls about as often as was asked" {
+  var bowler = Bowler.new(1, 50, 20), games = ""
+  for _ in 0..300 { games.add(bowler.bowl_game()) }
+  for is_faulty in [false, true] {
+    lines = games.lines().filter(line => has_fault(line) == is_faulty)
+    expect 17 <= 100 * lines.count(is_foul) / lines.size <= 22
+  }
 }

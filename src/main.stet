@@ -35,6 +35,7 @@ data Choice {
 data BowlOptions {
   games: Size = 1,      // how many games
   faults: Percent = 2,  // the percentage of balls that have a fault
+  fouls: Percent = 0,   // the percentage of balls that are fouls
   seed: Int = 1,        // the same seed gives the same games
 }
 
@@ -55,7 +56,7 @@ fn print_cycles(file: cli.FileOrDash?, choice: Choice, medium: Medium) {
 }
 
 fn print_games(options: BowlOptions) {
-  var player = Bowler.new(options.seed, options.faults)
+  var player = Bowler.new(options.seed, options.faults, options.fouls)
   io.with_stdout(
     add => for number in 1..=options.games { add("# game {number}\n{player.bowl_game()}") }
   )

@@ -187,6 +187,8 @@ test "bowl writes games that score reads" with scenarios {
     expect run_command("bowl --games 3 --faults 0 --seed 7").stdout == games
     expect run_command("bowl --games 3 --faults 0 --seed 8").stdout != games
     expect run_command("bowl --faults 101").exit_code == 2
+    expect run_command("bowl --games 3 --faults 0 --fouls 0 --seed 7").stdout == games
+    expect run_command("bowl --fouls 101").exit_code == 2
   })
 }
 
@@ -213,6 +215,7 @@ test "the lesson and bowl's games get the plain version's answers" with scenario
   with_tool(() => {
     expect_plain_answers(lesson)
     expect_plain_answers(run_command("bowl --games 3 --faults 30").stdout)
+    expect_plain_answers(run_command("bowl --games 3 --faults 30 --fouls 30").stdout)
   })
 }
 

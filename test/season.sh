@@ -26,3 +26,13 @@ check "charts" "$("$PROGRAM" chart season | grep -c '^Ball')" "$balls"
 sed -E 's/ [a-z][^ ]*//g' season | "$PROGRAM" score > clean
 check "scores" "$(sed '$d' clean | cksum)" "$(sed '$d' sheets | cksum)"
 grep -q ' 0 calls for help' clean
+
+# A foul scores as a miss does, whatever it knocked over, and needs no help.
+"$PROGRAM" bowl --games 2000 --faults 0 --fouls 20 > careless
+"$PROGRAM" score careless > fouled
+sed 's/.*foul/-/' careless | "$PROGRAM" score > missed
+check "fouls' scores" "$(sed '$d' fouled | tr F - | cksum)" "$(sed '$d' missed | cksum)"
+fouls=$(tail -n 1 fouled | sed 's/.* \([0-9],[0-9]*\) fouls, 0 calls.*/\1/' | tr -d ,)
+check "fouls" "$fouls" "$(grep -c foul careless)"
+check "fouls charted" "$("$PROGRAM" chart careless | grep -c ', and is a foul$')" "$fouls"
+check "fouls watched" "$("$PROGRAM" watch careless | grep -c ', and is a foul$')" "$fouls"
