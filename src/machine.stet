@@ -43,6 +43,13 @@ pub type Machine {
   claim @deck.pin_count() + @conveyors.pin_count() == conveyors.stock
   // The sweep and the table never enter the same space.
   claim not @shafts.collide()
+  // The pins that a first ball leaves are never swept away, even if it's a foul.
+  claim @is_last_ball or @left.pins & ~@pins_in_hand() == 0
+
+// The pins that are standing or held, and any that are lying down before the sweep has started.
+spec fn Machine.pins_in_hand(self) -> Spots {
+  @deck.standing.pins | @deck.held.pins | if @step == :lift { @deck.deadwood } else { 0 }
+}
 
 pub fn Machine.new() -> Machine {
   claim result.is_at_rest()
@@ -147,6 +154,8 @@ pub fn Machine.cycle(edit self, ball: Ball, is_last_ball: Bool, watch: fn(Machin
     ball.foul,
   )
 
+  claim if ball.foul { @deck.standing.pins == spots.all }
+
   // It calls for help if it can't put a pin back by itself, and never if nothing is wrong.
   claim if not is_last_ball and (ball.off_spot != 0 or ball.slip != 0) { result.calls_for_help > 0 }
   claim if not ball.has_fault() { result.calls_for_help == 0 }
@@ -229,6 +238,7 @@ fn Machine.tick(edit self) {
 
   prove if @step == :rake { @deck.loose_count() == @clockwork().gist.swept }
   prove if @step == :back { @is_on(:rack_held) == @clockwork().gist.is_respot }
+  prove if @step == :load { @deck.held.pins == @clockwork().gist.kept }
   step = @step
   @conveyors.tick()
   @shafts.turn(step.sweep, step.table)
@@ -260,6 +270,10 @@ fn Machine.perform(edit self, action: Action) {
   claim if action == :clear_deck {
     @conveyors
       == (old @conveyors).with_more((old @deck).loose_count(), @ball.upside_down.count_ones())
+  }
+
+  claim if action == :load_table {
+    @conveyors == (old @conveyors).emptied_except(old @deck.held.pins)
   }
 
   match action {

@@ -75,7 +75,10 @@ spec fn Machine.are_pins_on_course(self) -> Bool {
         and @deck.off_spot == 0
     }
     :back => is_swept and @deck.standing == none_up and @deck.held == lifted
-    :load => is_swept and @deck.standing == none_up and @deck.held == none_up and lifted.pins == 0
+    :load => is_swept
+      and @deck.standing == none_up
+      and @deck.held == lifted
+      and not @clockwork().gist.is_respot
     :set => is_swept and @deck.standing == none_up and @deck.held == wanted
     :rise | :park => is_set
   }
@@ -91,13 +94,14 @@ spec fn Machine.is_lifting_left(self) -> Bool {
       and @deck.deadwood == @ball.knocked | dropped)
 }
 
-// An action never puts a pin where there's one already.
+// An action never puts a pin where there's one already, or sweeps one that has to go back.
 spec fn Machine.can_perform(self, action: Action) -> Bool {
   match action {
-    :nothing | :return_ball | :start_timer => true
-    :grip | :load_table => @deck.held.pins == 0
-    :clear_deck =>
-      @deck.standing.pins & @deck.deadwood == 0 and @ball.upside_down & ~@deck.deadwood == 0
+    :nothing | :return_ball | :start_timer | :load_table => true
+    :grip => @deck.held.pins == 0
+    :clear_deck => @deck.standing.pins & @deck.deadwood == 0
+      and @ball.upside_down & ~@deck.deadwood == 0
+      and (@is_last_ball or @deck.held == @left)
     :release => @deck.standing.pins == 0
   }
 }

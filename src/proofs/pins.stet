@@ -34,7 +34,8 @@ proof fn wheel_keeps_both(one: Place, other: Place, before: Layout, after: Layou
 }
 
 pub spec fn is_front_move(before: Layout, after: Layout) -> Bool {
-  is_load = before.held == 0 and after == Layout { ..before, held: before.bin, bin: 0 }
+  is_load = after
+    == Layout { ..before, held: before.held | before.bin, bin: before.bin & before.held }
   before.has_one_pin_per_spot()
     and (is_shuffle(before, after) or is_sweep(before, after) or is_load)
 }
