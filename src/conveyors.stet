@@ -186,12 +186,26 @@ fn with_one_more(bin: Spots) -> Spots {
 
 // The bin when it has `count` pins, if its last load left the `kept` slots full.
 pub fn refilled(kept: Spots, count: Size) -> Spots {
+  require count <= 10
+  claim never panics
+  claim result == filled_to(kept, count)
+
   var bin: Spots = kept
-  for spot in feed_order {
-    if bin.count_ones() < count { bin |= spots.only(spot) }
+  for done in 0..count {
+    invariant bin == filled_to(kept, done)
+
+    if bin.count_ones() == done { bin = with_one_more(bin) }
   }
 
   bin
+}
+
+spec fn filled_to(kept: Spots, count: Int) -> Spots {
+  require count <= 10
+  decreases count
+  claim result.count_ones() == max(kept.count_ones(), count)
+
+  if count <= kept.count_ones() { kept } else { with_one_more(filled_to(kept, count - 1)) }
 }
 
 // The same conveyors, if the bin's last load had left the `kept` slots full.
@@ -265,6 +279,24 @@ pub proof fn Conveyors.tick_carries_each_pin(self, deck: Deck) {
   spec middle = @after_belt().layout(deck)
   if @phase % ticks_per_place == 1 { pins.move_keeps_pins(:belt, @layout(deck), middle) }
   if @phase == ticks_per_pocket - 1 { pins.move_keeps_pins(:wheel, middle, @ticked().layout(deck)) }
+}
+
+// The conveyors run alike whichever slots are empty, and fill those in order.
+pub proof fn Conveyors.tick_ignores_slots(self, kept: Spots) {
+  require kept.count_ones() <= @bin.count_ones()
+  claim @rearranged(kept).ticked() == @ticked().rearranged(kept)
+  claim @bin.count_ones() <= @ticked().bin.count_ones()
+
+  @is_as_full(kept)
+  spec count = @bin.count_ones()
+  prove if count < 10 {
+    filled_to(kept, count + 1) == with_one_more(filled_to(kept, count))
+  }
+}
+
+pub proof fn Conveyors.is_as_full(self, kept: Spots) {
+  require kept.count_ones() <= @bin.count_ones()
+  claim @rearranged(kept).is_bin_full() == @is_bin_full()
 }
 
 // These two go down with each tick, so the machine can't wait for the conveyors forever. Each adds

@@ -135,6 +135,21 @@ pub spec fn timing(conveyors: Conveyors, gist: Gist) -> Timing {
   Clockwork.start(conveyors, gist).finish(0)
 }
 
+// It makes no difference which slots the load before this cycle left full, or which its own does,
+// so long as they're as many. This is what lets one foul stand for all that take as many pins.
+pub proof fn timing_ignores_slots(start: Conveyors, gist: Gist, earlier: Spots, kept: Spots) {
+  require earlier.count_ones() <= start.bin.count_ones(),
+    kept.count_ones() == gist.kept.count_ones()
+  require not gist.is_respot or kept == earlier, timing(start, gist).ticks < most_work
+
+  spec end = timing(start, gist)
+  claim timing(start.rearranged(earlier), Gist { ..gist, kept })
+    == Timing { ticks: end.ticks, conveyors: end.conveyors.rearranged(kept) }
+  claim kept.count_ones() <= end.conveyors.bin.count_ones()
+
+  Clockwork.start(start, gist).finish_ignores_slots(earlier, kept, 0)
+}
+
 // Takes a ball, and runs until the lane is ready for another. It calls `watch` after each tick,
 // before any repair.
 pub fn Machine.cycle(edit self, ball: Ball, is_last_ball: Bool, watch: fn(Machine)) -> Report {

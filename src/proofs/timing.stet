@@ -70,14 +70,69 @@ spec fn Clockwork.repaired(self) -> Clockwork {
   Clockwork { ..self, shafts, conveyors: @conveyors.unwedged() }
 }
 
+spec fn Clockwork.is_idle(self) -> Bool {
+  @step == :ready and not @is_ball_in_pit and not @conveyors.has_inverted_pin()
+}
+
 // Runs to the end of the cycle, with `ticks` done so far.
 spec fn Clockwork.finish(self, ticks: Int) -> Timing {
   decreases most_work - ticks
 
-  is_idle = @step == :ready and not @is_ball_in_pit and not @conveyors.has_inverted_pin()
-  if is_idle or ticks >= most_work { return Timing { ticks, conveyors: @conveyors } }
+  if @is_idle() or ticks >= most_work { return Timing { ticks, conveyors: @conveyors } }
   @ticked().repaired().finish(ticks + 1)
 }
 
 // `work_left` starts below this.
 const most_work = 120_000
+
+// The slots that the latest load left full: `earlier` until this cycle's load, and then `kept`.
+spec fn Clockwork.latest(self, earlier: Spots, kept: Spots) -> Spots {
+  if @step is :set | :rise | :park | :ready and not @is_ball_in_pit { kept } else { earlier }
+}
+
+spec fn Clockwork.rearranged(self, earlier: Spots, kept: Spots) -> Clockwork {
+  Clockwork {
+    ..self,
+    gist: Gist { ..@gist, kept },
+    conveyors: @conveyors.rearranged(@latest(earlier, kept)),
+  }
+}
+
+spec fn Clockwork.can_rearrange(self, earlier: Spots, kept: Spots) -> Bool {
+  @latest(earlier, kept).count_ones() <= @conveyors.bin.count_ones()
+    and kept.count_ones() == @gist.kept.count_ones()
+    and (not @gist.is_respot or kept == earlier)
+    and (not @is_ball_in_pit or @step == :ready)
+}
+
+proof fn Clockwork.tick_ignores_slots(self, earlier: Spots, kept: Spots) {
+  require @can_rearrange(earlier, kept)
+  claim @ticked().can_rearrange(earlier, kept)
+  claim @rearranged(earlier, kept).ticked() == @ticked().rearranged(earlier, kept) by {
+    cases @step
+  }
+
+  @conveyors.tick_ignores_slots(@latest(earlier, kept))
+  @conveyors.ticked().is_as_full(@latest(earlier, kept))
+}
+
+proof fn Clockwork.repair_ignores_slots(self, earlier: Spots, kept: Spots) {
+  require @can_rearrange(earlier, kept)
+  claim @repaired().can_rearrange(earlier, kept)
+  claim @rearranged(earlier, kept).repaired() == @repaired().rearranged(earlier, kept)
+}
+
+proof fn Clockwork.finish_ignores_slots(self, earlier: Spots, kept: Spots, ticks: Int) {
+  require @can_rearrange(earlier, kept), @finish(ticks).ticks < most_work
+  decreases most_work - ticks
+
+  spec end = @finish(ticks)
+  claim @rearranged(earlier, kept).finish(ticks)
+    == Timing { ticks: end.ticks, conveyors: end.conveyors.rearranged(kept) }
+  claim kept.count_ones() <= end.conveyors.bin.count_ones()
+
+  if @is_idle() or ticks >= most_work { return }
+  @tick_ignores_slots(earlier, kept)
+  @ticked().repair_ignores_slots(earlier, kept)
+  @ticked().repaired().finish_ignores_slots(earlier, kept, ticks + 1)
+}
