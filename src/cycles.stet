@@ -83,12 +83,10 @@ pub spec fn can_come(rest: Rest, kind: Kind, upside_down: Int) -> Bool {
     and 0 <= upside_down <= swept(kind, standing_in(rest))
 }
 
-// Says whether the table has what the machine does with every such ball.
-pub spec fn is_right(rest: Rest, kind: Kind, is_cam_early: Bool, upside_down: Size) -> Bool {
-  require can_come(rest, kind, upside_down)
+pub spec fn sample_gist(rest: Rest, kind: Kind, is_cam_early: Bool, upside_down: Size) -> Gist {
+  require rest < rests.size
 
-  end = outcome(rest, kind, is_cam_early, upside_down)
-  gist = Gist {
+  Gist {
     is_last_ball: kind == last_ball,
     is_respot: kind < 10,
     swept: swept(kind, standing_in(rest)),
@@ -96,7 +94,14 @@ pub spec fn is_right(rest: Rest, kind: Kind, is_cam_early: Bool, upside_down: Si
     upside_down,
     is_cam_early,
   }
+}
 
+// Says whether the table has what the machine does with every such ball.
+pub spec fn is_right(rest: Rest, kind: Kind, is_cam_early: Bool, upside_down: Size) -> Bool {
+  require can_come(rest, kind, upside_down)
+
+  end = outcome(rest, kind, is_cam_early, upside_down)
+  gist = sample_gist(rest, kind, is_cam_early, upside_down)
   end.rest < rests.size
     and rests[end.rest].is_at_rest()
     and standing_in(end.rest) == (if kind < 10 { 10 - kind } else { 10 })
@@ -112,6 +117,7 @@ pub proof fn table_is_right(rest: Rest, kind: Kind, is_cam_early: Bool, upside_d
   prove check.has_passed
   prove is_rest_right(rest)
   prove is_kind_right(rest, kind)
+  prove upside_down <= standing_in(rest) <= 10
   prove is_count_right(rest, kind, upside_down)
 }
 

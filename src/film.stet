@@ -105,9 +105,12 @@ pub inline fn Film.each_stop(self, stop: fn(Tick, Jam)) {
   if @play.calls_for_help == 0 { return }
 
   ball = @play.ball
-  proof spots.removing_lowers_count(@play.left, @play.left)
-  prove if @play.kind == 10 { @play.left.count_ones() == 0 }
+  proof kind_fits_the_pins(@play)
   prove if @play.left == 0 { ball.off_spot == 0 and ball.slip == 0 }
+  spec lifts_pins = @play.kind != last_ball and @play.left != 0
+  prove (@script.stops[0] is not none) == lifts_pins
+    and (@script.stops[1] is not none) == lifts_pins
+  prove (@script.stops[2] is not none) == (ball.early_cam and @play.kind != last_ball)
   faults = [ball.off_spot != 0, ball.slip != 0, ball.early_cam, false]
   for done, jam in Jam.all {
     invariant tell.calls.size
@@ -149,9 +152,9 @@ pub fn shot(play: Play, tick: Tick) -> Shot {
 
   // These steps keep the search short.
   prove if tick == play.ticks - 1 { pose.stage == :set }
-  prove (play.kind < 10) == (play.kind != last_ball and play.left != 0) by {
-    spots.removing_lowers_count(play.left, play.left)
-  }
+  proof kind_fits_the_pins(play)
+  prove rack.pins == if play.kind < 10 { play.left } else { spots.all }
+  prove rack.nudged == if play.kind == last_ball { 0 } else { play.nudged & play.left }
 
   Shot { pose, look: film.look(tick), racks: film.racks(pose.stage) }
 }

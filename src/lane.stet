@@ -39,7 +39,7 @@ pub type Play {
   claim @ball.is_possible(@left | @ball.knocked) and @left & @ball.knocked == 0
   claim cycles.can_come(@rest, @kind, @ball.upside_down.count_ones())
     and @left.count_ones() + @ball.knocked.count_ones() == cycles.standing_in(@rest)
-    and (@kind == last_ball or cycles.swept(@kind, 10) == @ball.knocked.count_ones())
+    and (@kind == last_ball or @kind == first_kind(@ball))
   claim @ticks
     == cycles.outcome(@rest, @kind, @ball.early_cam, @ball.upside_down.count_ones()).ticks
   claim @calls_for_help == machine.stops_for(@ball, @kind == last_ball)
@@ -50,7 +50,7 @@ pub spec fn Play.account(self) -> Account {
     number: @number,
     game: @game,
     position: position_at(@turn),
-    conveyors: conveyors_at(@rest),
+    conveyors: conveyors_at(@rest, @kept),
     ball: @ball,
     is_last_at_rack: @kind == last_ball,
     left: Rack { pins: @left, nudged: @nudged & @left },
@@ -188,7 +188,7 @@ fn Lane.play_faultless(edit self, lines: Batch, end: Size) {
     invariant 0 <= games <= at and 0 <= ticks <= 255 * at
     invariant at <= throws.size and @entries_played == lines.entries_before(@played + at)
     invariant refused == state.down | entry_bit and (turn, rest) == (state.turn, state.rest)
-    invariant state.is_sound() and (at == 0 or state.nudged == 0)
+    invariant state.is_sound() and (at == 0 or (state.nudged == 0 and state.kept == 0))
     invariant now == Model {
       scene: state.scene(),
       played: @played + at,
@@ -264,7 +264,7 @@ inline fn Lane.play_one(edit self, lines: Batch) -> Play {
   @played += 1
   @entries_played += Int(next.has_entry())
   @balls += 1
-  @fouls += Int(ball.foul)
+  if ball.foul { @fouls += 1 }
   @finished_games += Int(move.ends_game)
   @calls_for_help = plus(@calls_for_help, play.calls_for_help)
   @ticks = @ticks.checked_add(end.ticks) else too_long()

@@ -8,6 +8,7 @@ import ./deck { Rack }
 import ./game { Count }
 import ./machine { Machine, Report, Timing, gist_of, rack_after, stops_for, timing }
 import ./position { Position }
+import ./spots
 
 // How things stand between balls.
 pub spec data Scene { position: Position, rack: Rack, conveyors: Conveyors }
@@ -42,6 +43,13 @@ pub spec fn Scene.after(self, ball: Ball) -> Scene {
     rack: rack_after(@left_by(ball), @is_last_at_rack(ball), ball.foul),
     conveyors: @timing_of(ball).conveyors,
   }
+}
+
+// Whatever a foul knocks over, the game goes on as it does after a miss, and ten pins stand.
+pub proof fn foul_is_like_a_miss(scene: Scene, ball: Ball) {
+  require ball.foul
+  claim scene.after(ball).position == scene.after(Ball {}).position
+  claim scene.after(ball).rack.pins == spots.all
 }
 
 // Runs the machine a tick at a time. Nothing calls this: it's here for its claims.

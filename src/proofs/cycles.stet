@@ -88,6 +88,7 @@ fn check_entry(rest: Rest, kind: Kind, is_cam_early: Bool, upside_down: Size) ->
   is_sample = ball.is_possible(standing)
     and ball.knocked.count_ones() == swept(kind, standing.count_ones())
     and ball.upside_down.count_ones() == upside_down
+    and kept_by(kind, standing & ~ball.knocked) == sample_kept(kind)
   if not now.is_at_rest() or not is_sample { return false }
 
   proof spots.removing_lowers_count(standing, ball.knocked)

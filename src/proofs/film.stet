@@ -72,10 +72,11 @@ fn are_stops_right(rest: Rest, kind: Kind, is_cam_early: Bool, upside_down: Size
   if upside_down > cycles.swept(kind, standing_in(rest)) { return true }
   reel = reels.find(rest, kind, is_cam_early)
   script = reels.scripts.get(reel.script) else return false
+  lifts_pins = kind < 10 or cycles.is_top_up(kind)
   ticks = Int(cycles.outcome(rest, kind, is_cam_early, upside_down).ticks)
   cycles.outcome(rest, kind, is_cam_early, 0).ticks <= ticks <= longest(rest, kind, is_cam_early)
-    and is_stop_right(script.stops[Int(Jam.off_spot)], kind < 10, ticks)
-    and is_stop_right(script.stops[Int(Jam.dropped_pin)], kind < 10, ticks)
+    and is_stop_right(script.stops[Int(Jam.off_spot)], lifts_pins, ticks)
+    and is_stop_right(script.stops[Int(Jam.dropped_pin)], lifts_pins, ticks)
     and is_stop_right(script.stops[Int(Jam.interlock)], is_cam_early and kind != last_ball, ticks)
     and (upside_down == 0 or Int(reel.wedges_at) + (upside_down - 1) * ticks_per_pocket < ticks)
 }
@@ -162,4 +163,15 @@ proof fn film_is_right(play: Play, tick: Tick) {
   prove check.has_passed
   prove is_rest_right(play.rest)
   prove is_reel_right(play.rest, play.kind, play.ball.early_cam)
+}
+
+// What a Play's Kind says of the pins that its ball left.
+proof fn kind_fits_the_pins(play: Play) {
+  claim (play.kind < 10 or cycles.is_top_up(play.kind))
+    == (play.kind != last_ball and play.left != 0)
+  claim not cycles.is_top_up(play.kind) or play.ball.foul
+  claim if play.kind < 10 and play.ball.foul { play.left == spots.all }
+
+  spots.removing_lowers_count(play.left, play.left)
+  prove (play.left == spots.all) == (play.left.count_ones() == 10) by bits
 }

@@ -4,7 +4,8 @@ part of lane
 spec fn State.standing(self) -> Spots { spots.all & ~@down }
 
 // The scoreboard, the machine and the lane's own mask all have as many pins standing, and the
-// machine is at rest. Only a rack that's had its first ball has any pins down or nudged.
+// machine is at rest. Only a rack that's had its first ball has any pins down or nudged, or
+// can have had a top-up.
 spec fn State.is_sound(self) -> Bool {
   @turn < turns.positions.size
     and @rest < cycles.rests.size
@@ -12,20 +13,21 @@ spec fn State.is_sound(self) -> Bool {
     and cycles.standing_in(@rest) == @standing().count_ones()
     and turns.positions[@turn].standing() == @standing().count_ones()
     and @nudged & @down == 0
-    and (turns.positions[@turn].first is not none or @down | @nudged == 0)
+    and (turns.positions[@turn].first is not none or @down | @nudged | @kept == 0)
+    and @kept.count_ones() <= cycles.rests[@rest].conveyors.bin.count_ones()
 }
 
 spec fn position_at(turn: Turn) -> Position { turns.positions.get(turn) else Position {} }
 
-spec fn conveyors_at(rest: Rest) -> Conveyors {
-  (cycles.rests.get(rest) else cycles.rests[0]).conveyors
+spec fn conveyors_at(rest: Rest, kept: Spots) -> Conveyors {
+  (cycles.rests.get(rest) else cycles.rests[0]).conveyors.rearranged(kept)
 }
 
 spec fn State.scene(self) -> Scene {
   Scene {
     position: position_at(@turn),
     rack: Rack { pins: @standing(), nudged: @nudged & @standing() },
-    conveyors: conveyors_at(@rest),
+    conveyors: conveyors_at(@rest, @kept),
   }
 }
 
@@ -35,9 +37,11 @@ spec fn State.allows(self, entry: Entry) -> Bool {
 
 spec fn State.move(self, entry: Entry) -> Move { turns.move(@turn, throw.of_entry(entry).hit()) }
 
+spec fn State.kind(self, entry: Entry) -> Kind { kind_of(entry.ball_at(@standing()), @move(entry)) }
+
 spec fn State.outcome(self, entry: Entry) -> Outcome {
   ball = entry.ball
-  cycles.outcome(@rest, @move(entry).kind, ball.early_cam, ball.upside_down.count_ones())
+  cycles.outcome(@rest, @kind(entry), ball.early_cam, ball.upside_down.count_ones())
 }
 
 spec fn State.after(self, entry: Entry) -> State {
@@ -45,15 +49,22 @@ spec fn State.after(self, entry: Entry) -> State {
   State {
     turn: move.next,
     rest: @outcome(entry).rest,
-    down: ball.knocked & move.stays_down,
+    down: if ball.foul { 0 } else { ball.knocked & move.stays_down },
     nudged: ball.nudged & move.stays_down,
+    kept: cycles.kept_by(@kind(entry), @standing() & ~ball.knocked),
   }
+}
+
+// The Kind of a ball that isn't the last at its rack.
+spec fn first_kind(ball: Ball) -> Int {
+  fallen = ball.knocked.count_ones()
+  if ball.foul { Int(cycles.kind_of_foul(fallen)) } else { fallen }
 }
 
 // Says whether these are the ball's Kind and time, both in the table and for the machine.
 spec fn State.has_cycle(self, ball: Ball, kind: Kind, ticks: u8) -> Bool {
   upside_down = ball.upside_down.count_ones()
-  kind == (if @scene().is_last_at_rack(ball) { last_ball } else { ball.knocked.count_ones() })
+  kind == (if @scene().is_last_at_rack(ball) { last_ball } else { first_kind(ball) })
     and cycles.can_come(@rest, kind, upside_down)
     and ticks == cycles.outcome(@rest, kind, ball.early_cam, upside_down).ticks
     and ticks == @scene().timing_of(ball).ticks
@@ -64,13 +75,14 @@ proof fn tables_follow_the_scene(state: State, entry: Entry) {
   require state.is_sound(), state.allows(entry)
 
   spec ball = entry.ball_at(state.standing())
-  spec count = ball.knocked.count_ones()
+  spec count = model.count_of(ball)
   spec scene = state.scene()
   spec move = state.move(entry)
+  spec kind = state.kind(entry)
   spec next = state.after(entry)
   claim next.is_sound() and next.scene() == scene.after(ball)
   claim move.ends_game == scene.position.ends_game(count)
-  claim state.has_cycle(ball, move.kind, state.outcome(entry).ticks)
+  claim state.has_cycle(ball, kind, state.outcome(entry).ticks)
 
   prove ball.nudged & ball.knocked == 0
   prove next.nudged & next.down == 0
@@ -78,16 +90,37 @@ proof fn tables_follow_the_scene(state: State, entry: Entry) {
   spots.removing_lowers_count(spots.all, ball.knocked)
   spots.removing_lowers_count(ball.knocked, ball.upside_down)
   turns.table_is_right(state.turn, throw.of_entry(entry).hit())
-  prove count == min(throw.of_entry(entry).hit(), state.standing().count_ones())
-  prove next.down == if move.kind < 10 { ball.knocked } else { 0 }
+  prove ball.foul or count == min(throw.of_entry(entry).hit(), state.standing().count_ones())
+  prove next.down == if move.kind < 10 and not ball.foul { ball.knocked } else { 0 }
   prove next.nudged == if move.kind < 10 { ball.nudged } else { 0 }
-  prove next.standing().count_ones() == if move.kind < 10 { 10 - move.kind } else { 10 }
-  cycles.table_is_right(state.rest, move.kind, ball.early_cam, ball.upside_down.count_ones())
-  prove (move.kind < 10) == (not scene.is_last_at_rack(ball) and scene.left_by(ball).pins != 0)
-  prove if move.kind < 10 { state.down == 0 and state.nudged == 0 }
-  prove if move.kind < 10 { next.scene().rack == scene.left_by(ball) }
+  prove kind == if scene.is_last_at_rack(ball) { last_ball } else { first_kind(ball) }
+  prove if kind != last_ball { state.down == 0 and state.nudged == 0 and state.kept == 0 }
+  prove next.standing().count_ones() == if kind < 10 { 10 - kind } else { 10 }
+
+  spec (left, upside_down) = (scene.left_by(ball).pins, ball.upside_down.count_ones())
+  spec sample = cycles.sample_gist(state.rest, kind, ball.early_cam, upside_down)
+  cycles.table_is_right(state.rest, kind, ball.early_cam, upside_down)
+  ball_is_like_its_sample(state.rest, kind, ball, state.standing())
+  machine.timing_ignores_slots(cycles.rests[state.rest].conveyors, sample, state.kept, next.kept)
+  prove next.kept == cycles.kept_by(kind, left)
   prove next.scene().rack == scene.after(ball).rack
   prove next.scene().conveyors == scene.after(ball).conveyors
+}
+
+// A ball has the Gist of its Kind's sample, apart from which slots its load leaves full.
+proof fn ball_is_like_its_sample(rest: Rest, kind: Kind, ball: Ball, standing: Spots) {
+  require rest < cycles.rests.size, cycles.standing_in(rest) == standing.count_ones()
+  require ball.is_possible(standing)
+  require kind == last_ball or (kind == first_kind(ball) and standing == spots.all)
+
+  spec left = standing & ~ball.knocked
+  spec kept = cycles.kept_by(kind, left)
+  spec sample = cycles.sample_gist(rest, kind, ball.early_cam, ball.upside_down.count_ones())
+  claim machine.gist_of(ball, left, kind == last_ball) == machine.Gist { ..sample, kept }
+  claim kept.count_ones() == sample.kept.count_ones()
+
+  spots.removing_lowers_count(standing, ball.knocked)
+  prove (left == standing) == (ball.knocked.count_ones() == 0) by bits
 }
 
 proof fn plain_throw_is_possible(state: State, next: Throw) {
