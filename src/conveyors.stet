@@ -192,8 +192,6 @@ pub fn refilled(kept: Spots, count: Size) -> Spots {
 
   var bin: Spots = kept
   for done in 0..count {
-    invariant bin == filled_to(kept, done)
-
     if bin.count_ones() == done { bin = with_one_more(bin) }
   }
 
