@@ -21,6 +21,15 @@ check "3602910609 24248898" jams year
 check "4157629000 307339307" chart month
 check "902708594 1097564608" watch month
 
+# These checksums are of what src/plain prints.
+"$PROGRAM" bowl --games 100000 --faults 20 --fouls 20 > foul_year
+"$PROGRAM" bowl --games 2000 --faults 20 --fouls 20 > foul_week
+
+check "3465105790 20882024" score foul_year
+check "3319910228 241615359" jams foul_year
+check "443246714 64009070" chart foul_week
+check "4232761233 230479140" watch foul_week
+
 # A pipe cuts the input in other places. A bad line comes after all that's before it.
 status=0
 (cat year; echo "1 1") | "$PROGRAM" score > sheets 2> complaint || status=$?
