@@ -15,8 +15,9 @@ explanations of jams. It scores a million frames in about 15 ms.
     tmp/pinsetter bowl --games 1000 --faults 5 --seed 7 | tmp/pinsetter score -q
 
 With no file it reads standard input, and with no `--ball` it shows every ball. `bowl` makes up
-games in which `--faults` percent of the balls have a fault. The exit code is 1 for a bad line of
-input, and 2 for a bad command line or a failed read or write. A jam isn't an error.
+games in which `--faults` percent of the balls have a fault, and `--fouls` percent are fouls. The
+exit code is 1 for a bad line of input, and 2 for a bad command line or a failed read or write. A
+jam isn't an error.
 
 This is one of the jams in that lesson:
 
@@ -56,13 +57,19 @@ carriage return counts as a space.
 After a stop, a mechanic makes the repair and the cycle goes on. The whole control sequence is the
 table in src/sequence.stet, and the cams are in src/shafts.stet.
 
+Add `foul` anywhere on a line if the bowler stepped over the foul line, as in `1 2 3 foul`. It scores
+nothing, and the sheet marks it `F`. Unless it's the last ball at its rack, the second is then bowled
+at all ten pins. The table keeps the pins that were left, waits for a full bin, and takes only those
+for its empty grippers. A foul isn't a fault, and needs no help.
+
 ## How it's fast
 
-Between balls the conveyors can stand in only 147 ways. So the machine is run a tick at a time when
-the program is built, from each of those with each kind of ball, and the commands look its cycles up
-(src/cycles.stet, src/reels.stet). The scoreboard is a table too (src/turns.stet). Lines are read
-with vector instructions (src/skim.stet), reports are copied from ready-made pieces, and a long
-input is shared among the cores (src/tally.stet, src/gallery.stet).
+Between balls the conveyors can stand in only 157 ways, apart from which of the bin's slots a foul
+has emptied. So the machine is run a tick at a time when the program is built, from each of those
+with each kind of ball, and the commands look its cycles up (src/cycles.stet, src/reels.stet). The
+scoreboard is a table too (src/turns.stet). Lines are read with vector instructions (src/skim.stet),
+reports are copied from ready-made pieces, and a long input is shared among the cores
+(src/tally.stet, src/gallery.stet).
 
 These are for the games that `bowl` writes, on four cores at 2.1 GHz with AVX-512:
 
@@ -75,11 +82,11 @@ These are for the games that `bowl` writes, on four cores at 2.1 GHz with AVX-51
 | `watch` | 10,000 | 1.1 GB | 32 ms | 420 ms | 7 MB |
 
 With `STET_CORES=1` they take about 3 MB, and two or three times as long to /dev/null. Without
-AVX-512, `watch` draws half as fast.
+AVX-512, `watch` draws half as fast. One foul in a hundred balls adds up to about a tenth to a time.
 
 ## What's proved
 
-Each of these holds for any balls and any of those faults.
+Each of these holds for any balls, fouls or not, and any of those faults.
 
 **The machine,** which runs a tick at a time (src/machine.stet):
 - It always has 21 pins. Each ball, tick and repair takes every pin along the route in src/pins.stet
@@ -89,13 +96,16 @@ Each of these holds for any balls and any of those faults.
 - After a first ball the standing pins are back where they stood, nudged or not, except that one
   that was out of reach is on its spot. After a strike or the last ball at a rack, ten pins stand on
   their spots. The last ball at a rack is its second, or the one that ends the game.
+- After any foul, ten pins stand. The pins that a first ball leaves are never swept away, even if
+  it's a foul. They go back as above, and the new ones stand on their spots.
 - It stops once for each upside-down pin. Unless the ball is the last at its rack, it also stops
   once if any pin is out of reach, once if any is dropped, and once for a slipped cam. It stops for
   nothing else, and every cycle ends.
 
 **The lane that the commands run,** which looks its cycles up (src/lane.stet):
 - It gives each ball the pins left standing, the time and the calls for help that the machine does,
-  and its totals add those up. src/model.stet says what a run of balls has to come to.
+  and its totals add those up and count the fouls. It also has the machine's empty slots between
+  balls. src/model.stet says what a run of balls has to come to.
 - Between balls the machine is at rest, and has as many pins standing as the scoreboard says.
 - The rules of bowling decide which ball is the last at a rack, and when a game ends.
 - It plays every ball up to the first that can't have happened, and fails there. Which balls can
@@ -110,6 +120,8 @@ Each of these holds for any balls and any of those faults.
 - The balls are cut into games where the rules say. The digits that are written for each frame are
   the running total that the rules give, and are blank while a bonus is still to come. That they end
   up under their frame is only tested.
+- What a foul knocks over never changes a score. Every foul reaches the sheets in the same form, and
+  counts as a ball that took no pins.
 
 The rules of bowling are written out in src/rules.stet. The code that fills the tables isn't proved.
 Instead `stet prove` checks every entry (src/proofs), and the proofs go on from there.
@@ -121,7 +133,8 @@ The proofs start once a line has been read, and stop before the text is laid out
   compared with the parser. Of that reader it's only proved that its short form of each ball agrees
   with its full one.
 - **The rest of a film:** where the pins and the shafts are at each tick, and when each stop comes.
-  Every reel is compared with the machine, with and without each fault.
+  Every reel is compared with the machine, with and without each fault. So are the bin's slots, for
+  every set of pins that a foul can take, through its cycle and the next ball's.
 - **The machine's design:** the order and timing of its steps, which pin is the upside-down one, and
   that the outlines do touch when the sweep is over the deck and the table is low.
 - **The text:** a sheet's layout, marks and heading, the summary, charts, pictures and explanations.
