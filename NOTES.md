@@ -1,7 +1,10 @@
 # Notes
 
 ## Open questions about the spec
-None.
+1. What should the machine do for a gutter ball that's the last at its rack, when a pin is down or
+   nudged, as in `1 2 3` and then `gutter`? The gutter ticket leaves the pins as they stand, but rule
+   4 gives the next bowler ten, each on its spot, and so does rule 8 after a foul. The rules win for
+   now: such a ball has the whole cycle of a `-`, with no `gutter` step.
 
 ## Rules that must always hold
 1. Every pin is in exactly one place: none is lost, and none appears from nowhere.
@@ -15,6 +18,8 @@ None.
 8. After any foul, ten pins stand. Unless it was the last ball at its rack, the pins that it left
    are put back as after any first ball, and never swept away.
 9. Through a foul cycle too, every pin is in exactly one place, and the sweep never meets the table.
+10. Writing `gutter` for `-` never changes a score sheet.
+11. A gutter ball never calls for help.
 
 ## Other rules
 - The ball that ends a game is the last at its rack, even if it's also the first. The machine clears
@@ -57,3 +62,16 @@ None.
   `load` that begins with pins in the table. The summary counts fouls only if there were any.
 - `bowl --fouls N` makes about N percent of the balls fouls, whether or not they have a fault. With
   0, a seed gives the games that it gave before there were fouls.
+
+### Gutter balls
+- `gutter` says that nothing fell. It can't be repeated, or mixed with pin numbers, `X`, `/` or `-`,
+  and the reason for such a line names it. It may have `foul` beside it.
+- With any of the five faults, `nudged` included, the reason is `a gutter ball can't have faults`,
+  whichever pins are standing.
+- It's scored, marked and titled as `-` is, or as `- foul`.
+- If ten pins stand on their spots, the machine goes from `ready` to `gutter`, foul or not, and is
+  `ready` again 2.0 s later. The sweep and the table stay at home, the wheel and the distributor run
+  on, and the summary counts the time. Otherwise see the open question above.
+- The slots that a foul emptied go on filling through a gutter ball, and into the next frame.
+- The help and the message for an unknown word mention `gutter` and `foul`. `bowl` never writes
+  `gutter`.
