@@ -17,6 +17,8 @@ pub data Ball {
   early_cam: Bool = false,
   // The bowler stepped over the line, so the pins that fell don't count.
   foul: Bool = false,
+  // The ball left the lane, and touched no pin.
+  gutter: Bool = false,
 }
 
 // Says whether the ball could have done all this to the `standing` pins.
@@ -26,6 +28,7 @@ pub fn Ball.is_possible(self, standing: Spots) -> Bool {
     and (@nudged | @off_spot | @slip) & ~left == 0
     and @nudged & @off_spot == 0
     and @upside_down & ~@knocked == 0
+    and (not @gutter or (@knocked | @nudged == 0 and not @has_fault()))
 }
 
 // A nudged pin isn't a fault, since the machine has to cope with it. Nor is a foul.
@@ -37,6 +40,8 @@ pub type Problem =
   | already_down(Spot)
   | repeated(Spot)
   | mixed
+  | mixed_gutter
+  | gutter_with_faults
   | only_faults
   | not_left_standing(Spot)
   | not_knocked_over(Spot)
@@ -50,6 +55,8 @@ pub Problem is Shown {
       :already_down(spot) => "pin {spot} is already down"
       :repeated(spot) => "pin {spot} is named twice"
       :mixed => "X, / and - can't be mixed with each other or with pin numbers"
+      :mixed_gutter => "gutter can't be repeated, or mixed with X, /, - or pin numbers"
+      :gutter_with_faults => "a gutter ball can't have faults"
       :only_faults => "say which pins fell, or write - for a miss"
       :not_left_standing(spot) => "pin {spot} has to be left standing to have that fault"
       :not_knocked_over(spot) => "pin {spot} has to fall on this ball to arrive upside down"
@@ -133,6 +140,11 @@ fn add_pin(edit pins: Spots, word: [u8]) {
 fn Ball.check(self, standing: Spots) {
   claim succeeds == @is_possible(standing)
 
+  if @gutter {
+    if @knocked != 0 { fail Problem.mixed_gutter }
+    if @nudged != 0 or @has_fault() { fail Problem.gutter_with_faults }
+  }
+
   left = standing & ~@knocked
   if spots.first(@knocked & ~standing) is some(spot) { fail Problem.already_down(spot) }
   if spots.first((@nudged | @off_spot | @slip) & ~left) is some(spot) {
@@ -146,11 +158,12 @@ fn Ball.check(self, standing: Spots) {
 // Writes the ball as a line of input.
 pub fn Ball.line(self) -> Text {
   var line = match @knocked {
-    0 => "-"
+    0 => if @gutter { "gutter" } else { "-" }
     spots.all => "X"
     else => spots.join(@knocked, " ")
   }
 
+  if @gutter and @knocked != 0 { line.add(" gutter") }
   if @nudged != 0 { line.add(" nudged:{spots.join(@nudged, ",")}") }
   if @off_spot != 0 { line.add(" off-spot:{spots.join(@off_spot, ",")}") }
   if @slip != 0 { line.add(" slip:{spots.join(@slip, ",")}") }

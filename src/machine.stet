@@ -13,6 +13,7 @@ import ./spots { Spots }
 
 pub const ticks_per_second = 5
 const settle_ticks = 2 * ticks_per_second
+const gutter_ticks = 2 * ticks_per_second
 
 // The table's notch when it meets the head of a pin that's missed its gripper, and when it first
 // takes the weight of the pins that it has gripped.
@@ -34,7 +35,7 @@ pub type Machine {
   pub readonly left: Rack = Rack {},
   // The ball that started this cycle, with the faults that came with it.
   pub readonly ball: Ball = Ball {},
-  // The ticks that are left before the pins count as settled.
+  // The ticks that are left before a gutter ball is back, or the pins count as settled.
   timer: Size = 0,
   is_ball_in_pit: Bool = false,
   is_last_ball: Bool = false,
@@ -101,11 +102,18 @@ pub spec fn stops_for(ball: Ball, is_last_ball: Bool) -> Int {
   ball.upside_down.count_ones() + if is_last_ball { 0 } else { others }
 }
 
+// Says whether the machine only sends the ball back. If a gutter ball finds a pin down or nudged,
+// it's the last at its rack, and the next ball still has to get ten pins on their spots.
+pub spec fn is_only_returned(ball: Ball, left: Rack) -> Bool {
+  ball.gutter and left == Rack { pins: spots.all }
+}
+
 // All of a ball that its cycle's Timing depends on. It makes no difference which pins turned over,
 // or whether any were nudged, out of reach or dropped. Only a foul's fallen pins are told apart.
 pub spec data Gist {
+  is_only_returned: Bool = false,
   is_last_ball: Bool,
-  // Whether the table only puts pins back, with no load, and how many go to the pit.
+  // Whether the pins that were left are the next ball's, with no load, and how many go to the pit.
   is_respot: Bool,
   swept: Int,
   // The bin's slots that the load leaves full, since the table has those pins already.
@@ -114,7 +122,23 @@ pub spec data Gist {
   is_cam_early: Bool,
 }
 
-pub spec fn gist_of(ball: Ball, left: Spots, is_last_ball: Bool) -> Gist {
+// It makes no difference to a ball that's only sent back whether it's a foul, or its rack's last.
+pub spec fn gutter_gist() -> Gist {
+  Gist {
+    is_only_returned: true,
+    is_last_ball: false,
+    is_respot: true,
+    swept: 0,
+    kept: 0,
+    upside_down: 0,
+    is_cam_early: false,
+  }
+}
+
+pub spec fn gist_of(ball: Ball, rack: Rack, is_last_ball: Bool) -> Gist {
+  if is_only_returned(ball, rack) { return gutter_gist() }
+
+  left = rack.pins
   is_respot = not is_last_ball and if ball.foul { left == spots.all } else { left != 0 }
   Gist {
     is_last_ball,
@@ -160,15 +184,12 @@ pub fn Machine.cycle(edit self, ball: Ball, is_last_ball: Bool, watch: fn(Machin
 
   // The pins that the ball left go back where they stood, or else ten are set on their spots.
   // After a foul, new pins fill the gaps between those that go back.
-  claim @deck.standing == rack_after(
-    Rack {
-      pins: (old @deck.standing.pins) & ~ball.knocked,
-      nudged: ((old @deck.standing.nudged) & ~ball.knocked) | ball.nudged,
-    },
-    is_last_ball,
-    ball.foul,
-  )
+  spec left = Rack {
+    pins: (old @deck.standing.pins) & ~ball.knocked,
+    nudged: ((old @deck.standing.nudged) & ~ball.knocked) | ball.nudged,
+  }
 
+  claim @deck.standing == rack_after(left, is_last_ball, ball.foul)
   claim if ball.foul { @deck.standing.pins == spots.all }
 
   // It calls for help if it can't put a pin back by itself, and never if nothing is wrong.
@@ -178,11 +199,10 @@ pub fn Machine.cycle(edit self, ball: Ball, is_last_ball: Bool, watch: fn(Machin
 
   // Cycles that have the same gist take as long, and leave the conveyors alike. This is what lets a
   // small table stand for all of them.
-  spec gist = gist_of(ball, (old @deck.standing.pins) & ~ball.knocked, is_last_ball)
+  spec gist = gist_of(ball, left, is_last_ball)
   claim Timing { ticks: result.ticks, conveyors: @conveyors } == timing(old @conveyors, gist)
 
   @start(ball, is_last_ball)
-  spec left = @left
   var ticks = 0, calls = 0
   while not @is_idle() {
     invariant @is_on_course() and not @is_jammed()
@@ -220,7 +240,7 @@ fn Machine.start(edit self, ball: Ball, is_last_ball: Bool) {
   require ball.is_possible(@deck.standing.pins)
   proved require @is_at_rest()
   claim @is_on_course() and not @is_jammed()
-  claim @clockwork() == Clockwork.start(old @conveyors, gist_of(ball, @left.pins, is_last_ball))
+  claim @clockwork() == Clockwork.start(old @conveyors, gist_of(ball, @left, is_last_ball))
   claim @all_stops_to_come() == stops_for(ball, is_last_ball)
   claim pins.are_kept(:front, (old self).layout(), @layout()) by {
     pins.move_keeps_pins(:front, (old self).layout(), @layout())
@@ -257,7 +277,7 @@ fn Machine.tick(edit self) {
   step = @step
   @conveyors.tick()
   @shafts.turn(step.sweep, step.table)
-  if step == :settle { @timer -= 1 }
+  if step.until == :timer { @timer -= 1 }
   if step == :lift and @shafts.table == weight_notch { @deck.drop(@ball.slip) }
   if not @is_on(step.until) { return }
 
@@ -273,6 +293,7 @@ pub fn Machine.is_on(self, signal: Signal) -> Bool {
   match signal {
     :cam(cam) => @shafts.is_closed(cam)
     :ball => @is_ball_in_pit
+    :gutter => @ball.gutter and @left == Rack { pins: spots.all }
     :timer => @timer == 0
     :last_ball => @is_last_ball
     :rack_held => if @ball.foul { @deck.held.pins == spots.all } else { @deck.held.pins != 0 }
@@ -293,7 +314,7 @@ fn Machine.perform(edit self, action: Action) {
 
   match action {
     :nothing => {}
-    :return_ball => @is_ball_in_pit = false
+    :return_ball => (@is_ball_in_pit, @timer) = (false, gutter_ticks)
     :start_timer => @timer = settle_ticks
     :grip => @deck.grip()
     :clear_deck => @conveyors.receive(@deck.sweep(), @ball.upside_down)

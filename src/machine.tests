@@ -159,8 +159,40 @@ test "every fault stops a foul's cycle as it does any first ball's" {
   expect machine.deck.standing == Rack { pins: spots.all, nudged: ball.nudged }
 }
 
+fn shots_of(edit machine: Machine, ball: Ball, is_last_ball: Bool) -> List<Machine> {
+  var shots = List<Machine>()
+  expect machine.cycle(ball, is_last_ball, now => shots.push(now)).calls_for_help == 0
+  shots
+}
+
+test "a gutter ball at a full rack takes two seconds, in which only the conveyors move" {
+  var machine = Machine.new()
+  _ = timeline(edit machine, spots.all, false)
+  var waiting = copy machine
+  shots = shots_of(edit machine, Ball { gutter: true, foul: each(false, true) }, each(false, true))
+  expect shots.map(now => now.step) == List.filled(10, Step.gutter) + [Step.ready]
+  for now in shots {
+    waiting.wait()
+    expect now.conveyors == waiting.conveyors and now.deck == Deck.new() and now.shafts == Shafts {}
+  }
+}
+
+test "a gutter ball that ends a rack with a pin down or nudged has a miss's cycle" {
+  var machine = Machine.new()
+  first = each(Ball { knocked: 1 }, Ball { nudged: 1 }, Ball { knocked: 2, nudged: 1, foul: true })
+  _ = shots_of(edit machine, first, false)
+  var other = copy machine
+  foul = each(false, true)
+  expect shots_of(edit machine, Ball { gutter: true, foul }, true).map(now => now.step)
+    == shots_of(edit other, Ball { foul }, true).map(now => now.step)
+  expect machine.deck == Deck.new() and machine.conveyors == other.conveyors
+}
+
 // Drops the parts of a generated ball that the parser would refuse.
 fn fitted(ball: Ball, standing: spots.Spots) -> Ball {
+  // This keeps gutter balls rare, so that most still have faults.
+  if ball.gutter and ball.knocked % 4 == 0 { return Ball { gutter: true, foul: ball.foul } }
+
   left = standing & ~ball.knocked
   Ball {
     knocked: ball.knocked & standing,

@@ -32,7 +32,7 @@ pub spec fn Scene.left_by(self, ball: Ball) -> Rack {
 }
 
 pub spec fn Scene.timing_of(self, ball: Ball) -> Timing {
-  timing(@conveyors, gist_of(ball, @left_by(ball).pins, @is_last_at_rack(ball)))
+  timing(@conveyors, gist_of(ball, @left_by(ball), @is_last_at_rack(ball)))
 }
 
 pub spec fn Scene.calls_for(self, ball: Ball) -> Int { stops_for(ball, @is_last_at_rack(ball)) }

@@ -200,6 +200,6 @@ fn stage_of(now: Machine, is_last_ball: Bool) -> Stage {
     :rake => if is_last_ball { :hit } else { :lifted }
     :back | :load => :swept
     :set => :loaded
-    :rise | :park | :ready => :set
+    :rise | :park | :gutter | :ready => :set
   }
 }

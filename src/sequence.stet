@@ -5,7 +5,8 @@ import ./shafts { Cam, Drive }
 pub type Signal =
   | cam(Cam)
   | ball       // The ball has hit the cushion.
-  | timer      // The pins have had time to stop rocking.
+  | gutter     // It went by in the gutter, and ten pins stand on their spots.
+  | timer      // The ball has had time to go back, or the pins to stop rocking.
   | last_ball  // The scoreboard says that this rack is finished.
   | rack_held  // The table has the next ball's pins: any at all, or after a foul, all ten.
   | bin_full
@@ -24,10 +25,12 @@ pub table Step | sweep: Drive | table: Drive | until: Signal       | action: Act
   set          | :off         | :run         | :cam(:table_bottom) | :release       | :rise
   rise         | :off         | :run         | :cam(:table_clear)  | :nothing       | :park
   park         | :to_home     | :to_home     | :cam(:table_home)   | :nothing       | :ready
+  gutter       | :off         | :off         | :timer              | :nothing       | :ready
 }
 
 // If this signal is on as the step ends, the controller goes to this step in place of the next.
 pub table shortcut(step: Step) -> (Signal, Step)? {
+  :ready  => (:gutter, :gutter)
   :settle => (:last_ball, :rake)
   :back   => (:rack_held, :set)
   else    => none

@@ -20,6 +20,7 @@ table purpose(step: Step) -> Str {
   :set    => "the table takes its pins down"
   :rise   => "the table has let go, and rises"
   :park   => "the sweep and the table go home"
+  :gutter => "the ball missed the pins, and the machine only sends it back"
 }
 
 const headings = Step.all.map(step => phrase<80>("{step.name}: {purpose(step)}.\n"))

@@ -17,6 +17,7 @@ table purpose(step: Step, holds_pins: Bool) -> Str {
   :set    | _     => "the table takes its pins down"
   :rise   | _     => "the table has let go, and rises"
   :park   | _     => "the sweep and the table go home"
+  :gutter | _     => "the ball missed the pins, and the machine only sends it back"
 }
 
 // Shows the machine as each step of the cycle begins, and whenever it stops.

@@ -116,7 +116,8 @@ proof fn ball_is_like_its_sample(rest: Rest, kind: Kind, ball: Ball, standing: S
   spec left = standing & ~ball.knocked
   spec kept = cycles.kept_by(kind, left)
   spec sample = cycles.sample_gist(rest, kind, ball.early_cam, ball.upside_down.count_ones())
-  claim machine.gist_of(ball, left, kind == last_ball) == machine.Gist { ..sample, kept }
+  claim machine.gist_of(ball, Rack { pins: left }, kind == last_ball)
+    == machine.Gist { ..sample, kept }
   claim kept.count_ones() == sample.kept.count_ones()
 
   spots.removing_lowers_count(standing, ball.knocked)

@@ -26,7 +26,7 @@ spec fn Machine.are_shafts_on_course(self) -> Bool {
   table = @shafts.table
   clear = if @shafts.is_cam_early { 14 } else { 18 }
   match @step {
-    :ready => sweep == 0 and table == 0
+    :ready | :gutter => sweep == 0 and table == 0
     :guard => sweep < 4 and table == 0
     :settle => sweep == 4 and table == 0
     :reach => sweep == 4 and table < 12
@@ -80,7 +80,7 @@ spec fn Machine.are_pins_on_course(self) -> Bool {
       and @deck.held == lifted
       and not @clockwork().gist.is_respot
     :set => is_swept and @deck.standing == none_up and @deck.held == wanted
-    :rise | :park => is_set
+    :rise | :park | :gutter => is_set
   }
 }
 
@@ -136,7 +136,7 @@ spec fn Machine.work_left(self) -> Int {
   within_step = match @step {
     :ready => @conveyors.work_to_clear_inverted()
     :guard | :rake | :back => shafts.notches - @shafts.sweep
-    :settle => @timer
+    :settle | :gutter => @timer
     :load => @conveyors.work_to_fill_bin()
     :reach | :lift | :set | :rise | :park => shafts.notches - @shafts.table
   }

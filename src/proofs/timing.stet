@@ -13,7 +13,7 @@ spec data Clockwork {
 
 spec fn Machine.clockwork(self) -> Clockwork {
   Clockwork {
-    gist: gist_of(@ball, @left.pins, @is_last_ball),
+    gist: gist_of(@ball, @left, @is_last_ball),
     step: @step,
     shafts: @shafts,
     conveyors: @conveyors,
@@ -32,6 +32,7 @@ spec fn Clockwork.is_on(self, signal: Signal) -> Bool {
   match signal {
     :cam(cam) => @shafts.is_closed(cam)
     :ball => @is_ball_in_pit
+    :gutter => @gist.is_only_returned
     :timer => @timer == 0
     :last_ball => @gist.is_last_ball
     :rack_held => @gist.is_respot
