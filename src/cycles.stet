@@ -1,14 +1,14 @@
 // Every cycle that the machine can go through, found by running it when the program is built.
 //
 // There are few of them. The conveyors only count pins, so a cycle's timing depends on how they
-// stood, how many pins fell, whether the ball was a foul or the last at its rack, and two of the
-// faults.
+// stood, how many pins fell, whether the ball was a foul, the last at its rack or only sent back,
+// and two of the faults.
 part proofs/cycles
 
 import ./ball { Ball }
 import ./conveyors { Fingerprint, ticks_per_pocket }
 import ./game { Count }
-import ./machine { Gist, Machine, Timing, timing }
+import ./machine { Gist, Machine, Timing, gutter_gist, timing }
 import ./spots { Spots }
 
 // One of the ways that the conveyors can stand between balls, by its place in `rests`. It says how
@@ -17,20 +17,23 @@ pub type Rest = u8
 
 // How many pins a first ball knocked over, or `last_ball`, after which they all go to the pit.
 // Above that are the top-ups: fouls that knocked over one to nine pins, which have to be replaced.
+// The last is `gutter`, for a ball that's only sent back, whether or not it's the last at its rack.
 pub type Kind = u8 where it < kind_count
 
 pub const last_ball = 11
-pub const kind_count = last_ball + 10
+pub const gutter = last_ball + 10
+pub const kind_count = gutter + 1
 
 // For a foul that isn't the last ball at its rack.
 pub fn kind_of_foul(fallen: Count) -> Kind {
   Kind(if 0 < fallen < 10 { last_ball + fallen } else { fallen })
 }
 
-pub fn is_top_up(kind: Kind) -> Bool { kind > last_ball }
+pub fn is_top_up(kind: Kind) -> Bool { last_ball < kind < gutter }
 
 // How many of the `standing` pins go to the pit.
 pub fn swept(kind: Kind, standing: Size) -> Size {
+  if kind == gutter { return 0 }
   if is_top_up(kind) { Int(kind) - last_ball } else { min(Int(kind), standing) }
 }
 
@@ -86,6 +89,7 @@ pub spec fn can_come(rest: Rest, kind: Kind, upside_down: Int) -> Bool {
 pub spec fn sample_gist(rest: Rest, kind: Kind, is_cam_early: Bool, upside_down: Size) -> Gist {
   require rest < rests.size
 
+  if kind == gutter { return gutter_gist() }
   Gist {
     is_last_ball: kind == last_ball,
     is_respot: kind < 10,
@@ -127,8 +131,9 @@ pub fn kinds_after(machine: Machine) -> List<Kind> {
   if is_full_rack { List.filled_by(kind_count, kind => Kind(kind)) } else { [last_ball] }
 }
 
-// A ball of this kind, which stands for all the others.
+// A ball of this kind, which stands for all the others. A gutter ball can't have an early cam.
 pub fn sample_ball(machine: Machine, kind: Kind, is_cam_early: Bool) -> Ball {
+  if kind == gutter { return Ball { gutter: true } }
   if is_top_up(kind) {
     return Ball { knocked: spots.all & ~sample_kept(kind), early_cam: is_cam_early, foul: true }
   }

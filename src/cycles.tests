@@ -13,7 +13,12 @@ test "every outcome is what the machine does with that many upside-down pins" {
       for count in 0..=knocked.count_ones() {
         for early_cam in [false, true] {
           var machine = copy start, ticks = 0
-          ball = Ball { knocked, upside_down: last_pins(knocked, count), early_cam, foul }
+          ball = if kind == gutter {
+            Ball { gutter: true }
+          } else {
+            Ball { knocked, upside_down: last_pins(knocked, count), early_cam, foul }
+          }
+
           _ = machine.cycle(ball, kind == last_ball, _ => { ticks += 1 })
           end = outcome(Rest(rest), kind, early_cam, count)
           kept = if foul { standing & ~knocked } else { 0 }

@@ -55,6 +55,7 @@ test "every reel shows what the machine does at every tick, with and without eac
         left = standing & ~knocked
         ball = Ball { ..most, knocked }
         expect_film(Rest(rest), kind, ball)
+        if ball.gutter { continue }  // It can't have faults.
         expect_film(Rest(rest), kind, Ball {
           ..ball,
           nudged: left & 0x0ff,

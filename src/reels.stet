@@ -148,12 +148,13 @@ fn Studio.place_of(edit self, start: Conveyors) -> u16 {
   place
 }
 
-// Any pins that are left are out of reach and slip, so that the script has those stops.
+// Any pins that are left are out of reach and slip, so that the script has those stops. A gutter
+// ball can't have faults.
 fn write_script(start: Machine, kind: Kind, is_cam_early: Bool) -> Script {
   require start.is_at_rest()
 
   sample = cycles.sample_ball(start, kind, is_cam_early)
-  left = start.deck.standing.pins & ~sample.knocked
+  left = if sample.gutter { 0 } else { start.deck.standing.pins & ~sample.knocked }
   var machine = copy start, tick = 0, pose = Pose {}
   var script = Script {
     poses: [pose; most_ticks],

@@ -1,6 +1,6 @@
 // A ball for each entry in the table of cycles, as the machine plays it a tick at a time.
 import ./ball { Ball }
-import ./cycles { Rest, last_ball }
+import ./cycles { Kind, Rest, last_ball }
 import ./lane { Play }
 import ./machine { Machine }
 import ./spots
@@ -9,6 +9,15 @@ import ./spots
 pub fn each_cycle(check: fn(Play, [Machine])) {
   for rest, start in cycles.rests {
     for kind in cycles.kinds_after(start) {
+      if kind == cycles.gutter {
+        // It can't have faults.
+        for foul in [false, true] {
+          try_ball(Rest(rest), kind, Ball { gutter: true, foul }, check)
+        }
+
+        continue
+      }
+
       // A foul takes other pins than the one that its cycle was recorded with.
       foul = cycles.is_top_up(kind)
       knocked =
@@ -26,11 +35,15 @@ pub fn each_cycle(check: fn(Play, [Machine])) {
             foul,
           }
 
-          var machine = copy start, shots = List<Machine>()
-          report = machine.cycle(ball, kind == last_ball, now => shots.push(now))
-          check(lane.sample_play(Rest(rest), kind, ball, report), shots)
+          try_ball(Rest(rest), kind, ball, check)
         }
       }
     }
   }
+}
+
+fn try_ball(rest: Rest, kind: Kind, ball: Ball, check: fn(Play, [Machine])) {
+  var machine = copy cycles.rests[rest], shots = List<Machine>()
+  report = machine.cycle(ball, kind == last_ball, now => shots.push(now))
+  check(lane.sample_play(rest, kind, ball, report), shots)
 }

@@ -73,11 +73,12 @@ fn are_stops_right(rest: Rest, kind: Kind, is_cam_early: Bool, upside_down: Size
   reel = reels.find(rest, kind, is_cam_early)
   script = reels.scripts.get(reel.script) else return false
   lifts_pins = kind < 10 or cycles.is_top_up(kind)
+  reaches = kind != last_ball and kind != cycles.gutter
   ticks = Int(cycles.outcome(rest, kind, is_cam_early, upside_down).ticks)
   cycles.outcome(rest, kind, is_cam_early, 0).ticks <= ticks <= longest(rest, kind, is_cam_early)
     and is_stop_right(script.stops[Int(Jam.off_spot)], lifts_pins, ticks)
     and is_stop_right(script.stops[Int(Jam.dropped_pin)], lifts_pins, ticks)
-    and is_stop_right(script.stops[Int(Jam.interlock)], is_cam_early and kind != last_ball, ticks)
+    and is_stop_right(script.stops[Int(Jam.interlock)], is_cam_early and reaches, ticks)
     and (upside_down == 0 or Int(reel.wedges_at) + (upside_down - 1) * ticks_per_pocket < ticks)
 }
 
