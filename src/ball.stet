@@ -50,7 +50,8 @@ pub type Problem =
 pub Problem is Shown {
   fn text(self) -> LogLine {
     match self {
-      :unknown_word(word) => "{word} isn't a pin, X, /, - or a fault such as off-spot:7"
+      :unknown_word(word) =>
+        "{word} isn't a pin, X, /, -, gutter, foul or a fault such as off-spot:7"
       :no_such_pin(word) => "there's no pin {word}: they go from 1 to 10"
       :already_down(spot) => "pin {spot} is already down"
       :repeated(spot) => "pin {spot} is named twice"
@@ -81,12 +82,13 @@ pub fn Entry.read(line: [u8]) -> Entry? {
   var entry = Entry {}, has_words = false, has_numbers = false, has_symbol = false
   for word in content.words() {
     has_words = true
-    if word == "X" or word == "x" or word == "/" or word == "-" {
-      if has_symbol or has_numbers { fail Problem.mixed }
-      entry.takes_all = word != "-"
+    if word == "gutter" { entry.ball.gutter = true }
+    if word == "X" or word == "x" or word == "/" or word == "-" or word == "gutter" {
+      if has_symbol or has_numbers { fail entry.mixed() }
+      entry.takes_all = word != "-" and word != "gutter"
       has_symbol = true
     } else if word.all(byte => byte.is_digit()) {
-      if has_symbol { fail Problem.mixed }
+      if has_symbol { fail entry.mixed() }
       add_pin(edit entry.ball.knocked, word)
       has_numbers = true
     } else {
@@ -97,6 +99,10 @@ pub fn Entry.read(line: [u8]) -> Entry? {
   if not has_words { return none }
   if not has_symbol and not has_numbers { fail Problem.only_faults }
   entry
+}
+
+fn Entry.mixed(self) -> Problem {
+  if @ball.gutter { :mixed_gutter } else { :mixed }
 }
 
 pub inline fn Entry.ball_at(self, standing: Spots) -> Ball {

@@ -56,6 +56,27 @@ test "a foul's line is checked as any other is" {
   expect Ball.parse(each("- foul:7", "- fouls", "- Foul", "F"), split) fails :unknown_word(_)
 }
 
+test "gutter says that nothing fell, and may be a foul" {
+  expect Ball.parse(each("gutter", " gutter # 7"), split) == Ball { gutter: true }
+  expect Ball.parse(each("gutter foul", "foul gutter foul"), split)
+    == Ball { gutter: true, foul: true }
+  expect Ball.parse(each("Gutter", "gutters", "gutter:7"), split) fails :unknown_word(_)
+
+  ball = Ball { gutter: true, foul: each(false, true) }
+  expect Ball.parse(ball.line(), split) == ball
+}
+
+test "gutter can't be mixed with another way to say what fell" {
+  other = each("gutter", "7", "X", "x", "/", "-")
+  expect Ball.parse(each("gutter {other}", "{other} foul gutter"), split) fails :mixed_gutter
+}
+
+test "a gutter ball can't have faults, whichever pins are standing" {
+  fault = each("nudged:7", "off-spot:7", "slip:7", "upside-down:7", "early-cam", "slip:1")
+  line = each("gutter {fault}", "{fault} foul gutter")
+  expect Ball.parse(line, each(split, spots.all)) fails :gutter_with_faults
+}
+
 // Hardly any generated Ball is possible, so these are built from what happens to each pin.
 type Fate = stands | falls | nudged | off_spot | slips | inverts
 

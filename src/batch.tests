@@ -92,6 +92,13 @@ test "lines that are nearly usual are read as the parser reads them" {
     "1 foul 2",
     "1foul",
     "foul",
+    "gutter",
+    "gutter\r",
+    "gutter foul",
+    "gutter slip:7",
+    "- gutter",
+    "1 2 gutter",
+    "1gutter",
     "1 2 3 4 5 6 7 8 9 10 1",
   ]
 

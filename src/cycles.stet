@@ -42,6 +42,12 @@ pub fn kept_by(kind: Kind, left: Spots) -> Spots {
   if is_top_up(kind) { left } else { 0 }
 }
 
+// The slots that the last load has left full once that cycle is over. One with no load leaves those
+// that an `earlier` load did.
+pub fn kept_after(kind: Kind, left: Spots, earlier: Spots) -> Spots {
+  if kind < 10 or kind == gutter { earlier } else { kept_by(kind, left) }
+}
+
 // What a cycle comes to.
 pub data Outcome { rest: Rest = 0, ticks: u8 = 0 }
 

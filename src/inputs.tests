@@ -20,6 +20,8 @@ pub fn any_input(seed: Int, balls: Size) -> Text {
 }
 
 fn any_ball(edit rng: random.Rng, standing: Spots) -> Ball {
+  if rng.chance(0.15) { return Ball { gutter: true } }
+
   knocked = if rng.chance(0.3) { standing } else { some_of(edit rng, standing) }
   if rng.chance(0.5) { return Ball { knocked } }
 

@@ -167,7 +167,8 @@ pub simd fn Lane.play_some(edit self, lines: Batch, most: Size) -> List<Play> {
   plays
 }
 
-// Stops at a throw that has an entry, or that names a pin that's down.
+// Stops at a throw that has an entry, or that names a pin that's down. It doesn't start at a first
+// ball if a foul's empty slots have lasted through a gutter ball, since they may last longer still.
 fn Lane.play_faultless(edit self, lines: Batch, end: Size) {
   proved require @is_in(lines), @played <= end <= lines.throws().size
   claim @is_in(lines) and old @played <= @played <= end
@@ -176,6 +177,7 @@ fn Lane.play_faultless(edit self, lines: Batch, end: Size) {
   claim @model().until(lines, end) == start.until(lines, end)
   claim @model().jams_until(lines, end) == start.jams_until(lines, end)
 
+  if @state.kept != 0 and turns.positions[@state.turn].first is none { return }
   throws = lines.throws()[@played..end]
 
   // Locals stay in registers.
@@ -250,7 +252,7 @@ inline fn Lane.play_one(edit self, lines: Batch) -> Play {
   proof tables_follow_the_scene(@state, entry)
   prove start.next_ball(lines, start.played + 1) == ball
   move = turns.move(@state.turn, next.hit())
-  kind = kind_of(ball, move)
+  kind = @state.kind_of(ball, move)
   end = cycles.outcome(@state.rest, kind, ball.early_cam, ball.upside_down.count_ones())
   play = @describe(ball, kind, end.ticks)
   @state = State {
@@ -258,7 +260,7 @@ inline fn Lane.play_one(edit self, lines: Batch) -> Play {
     rest: end.rest,
     down: if ball.foul { 0 } else { ball.knocked & move.stays_down },
     nudged: ball.nudged & move.stays_down,
-    kept: cycles.kept_by(kind, play.left),
+    kept: cycles.kept_after(kind, play.left, @state.kept),
   }
 
   @played += 1
@@ -271,7 +273,8 @@ inline fn Lane.play_one(edit self, lines: Batch) -> Play {
   play
 }
 
-inline fn kind_of(ball: Ball, move: Move) -> Kind {
+inline fn State.kind_of(self, ball: Ball, move: Move) -> Kind {
+  if ball.gutter and @down | @nudged == 0 { return cycles.gutter }
   if not ball.foul or move.kind == last_ball { return move.kind }
   cycles.kind_of_foul(ball.knocked.count_ones())
 }

@@ -14,7 +14,8 @@ import ./tally
 
 // Simulates a bowling pinsetter. FILE, or standard input, has a line for each ball: the pins that
 // fell, X for all or - for none, and any of the faults nudged:N, off-spot:N, slip:N, upside-down:N
-// and early-cam. Add the word foul if the bowler stepped over the line.
+// and early-cam. Write gutter in place of - for a ball that left the lane, which can't have faults.
+// Add the word foul if the bowler stepped over the line.
 data Options { command: Command }
 
 type Command =

@@ -1,4 +1,4 @@
-// A line of input in 16 bits, which is enough for a ball with no faults and no foul.
+// A line of input in 16 bits, which is enough for a ball with no faults, foul or gutter.
 must only panic explicitly
 
 import ./ball { Ball, Entry }
@@ -35,7 +35,7 @@ pub fn of_entry(entry: Entry) -> Throw {
 
   if entry.ball.foul { return foul }
   pins = if entry.takes_all { takes_all } else { of_pins(entry.ball.knocked) }
-  has_more = entry.ball.has_fault() or entry.ball.nudged != 0
+  has_more = entry.ball.has_fault() or entry.ball.nudged != 0 or entry.ball.gutter
   Throw { bits: pins.bits | if has_more { entry_bit } else { 0 } }
 }
 

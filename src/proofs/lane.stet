@@ -37,7 +37,9 @@ spec fn State.allows(self, entry: Entry) -> Bool {
 
 spec fn State.move(self, entry: Entry) -> Move { turns.move(@turn, throw.of_entry(entry).hit()) }
 
-spec fn State.kind(self, entry: Entry) -> Kind { kind_of(entry.ball_at(@standing()), @move(entry)) }
+spec fn State.kind(self, entry: Entry) -> Kind {
+  @kind_of(entry.ball_at(@standing()), @move(entry))
+}
 
 spec fn State.outcome(self, entry: Entry) -> Outcome {
   ball = entry.ball
@@ -51,7 +53,7 @@ spec fn State.after(self, entry: Entry) -> State {
     rest: @outcome(entry).rest,
     down: if ball.foul { 0 } else { ball.knocked & move.stays_down },
     nudged: ball.nudged & move.stays_down,
-    kept: cycles.kept_by(@kind(entry), @standing() & ~ball.knocked),
+    kept: cycles.kept_after(@kind(entry), @standing() & ~ball.knocked, @kept),
   }
 }
 
