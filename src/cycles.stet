@@ -7,6 +7,7 @@ part proofs/cycles
 
 import ./ball { Ball }
 import ./conveyors { Fingerprint, ticks_per_pocket }
+import ./deck { Rack }
 import ./game { Count }
 import ./machine { Gist, Machine, Timing, gutter_gist, timing }
 import ./spots { Spots }

@@ -107,7 +107,7 @@ pub inline fn Film.each_stop(self, stop: fn(Tick, Jam)) {
   ball = @play.ball
   proof kind_fits_the_pins(@play)
   prove if @play.left == 0 { ball.off_spot == 0 and ball.slip == 0 }
-  spec lifts_pins = @play.kind != last_ball and @play.left != 0
+  spec lifts_pins = @play.kind != last_ball and @play.kind != cycles.gutter and @play.left != 0
   prove (@script.stops[0] is not none) == lifts_pins
     and (@script.stops[1] is not none) == lifts_pins
   prove (@script.stops[2] is not none) == (ball.early_cam and @play.kind != last_ball)

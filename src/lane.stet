@@ -40,6 +40,7 @@ pub type Play {
   claim cycles.can_come(@rest, @kind, @ball.upside_down.count_ones())
     and @left.count_ones() + @ball.knocked.count_ones() == cycles.standing_in(@rest)
     and (@kind == last_ball or @kind == first_kind(@ball))
+  claim if @kind == cycles.gutter { @nudged == 0 }
   claim @ticks
     == cycles.outcome(@rest, @kind, @ball.early_cam, @ball.upside_down.count_ones()).ticks
   claim @calls_for_help == machine.stops_for(@ball, @kind == last_ball)
@@ -52,7 +53,11 @@ pub spec fn Play.account(self) -> Account {
     position: position_at(@turn),
     conveyors: conveyors_at(@rest, @kept),
     ball: @ball,
-    is_last_at_rack: @kind == last_ball,
+    is_last_at_rack: if @kind == cycles.gutter {
+      position_at(@turn).is_last_at_rack(0)
+    } else {
+      @kind == last_ball
+    },
     left: Rack { pins: @left, nudged: @nudged & @left },
     ticks: @ticks,
     calls_for_help: @calls_for_help,
@@ -137,8 +142,16 @@ pub simd fn Lane.play(edit self, lines: Batch, end: Size, edit jammed: List<Play
 
     @play_faultless(lines, end)
     if @played == end { return }
+    spec (before, earlier) = (@model(), accounts(jammed))
     play = @play_one(lines) catch _ { return }
     if play.calls_for_help > 0 { jammed.push(play) }
+
+    // These steps keep the search short.
+    spec jams = [play.account()].filter(account => account.calls_for_help > 0)
+    prove accounts(jammed) == earlier + jams
+    prove before.accounts_until(lines, end)
+      == [play.account()] + @model().accounts_until(lines, end)
+    prove before.jams_until(lines, end) == jams + @model().jams_until(lines, end)
   }
 }
 
@@ -191,6 +204,7 @@ fn Lane.play_faultless(edit self, lines: Batch, end: Size) {
     invariant at <= throws.size and @entries_played == lines.entries_before(@played + at)
     invariant refused == state.down | entry_bit and (turn, rest) == (state.turn, state.rest)
     invariant state.is_sound() and (at == 0 or (state.nudged == 0 and state.kept == 0))
+    invariant state.kept == 0 or position_at(turn).first is not none
     invariant now == Model {
       scene: state.scene(),
       played: @played + at,

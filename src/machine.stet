@@ -46,6 +46,10 @@ pub type Machine {
   claim not @shafts.collide()
   // The pins that a first ball leaves are never swept away, even if it's a foul.
   claim @is_last_ball or @left.pins & ~@pins_in_hand() == 0
+  // While a gutter ball is sent back, the sweep and the table stay at home, and the pins stand.
+  claim if is_only_returned(@ball, @left) {
+    @step is :gutter | :ready and @shafts == Shafts {} and @deck.standing == @left
+  }
 
 // The pins that are standing or held, and any that are lying down before the sweep has started.
 spec fn Machine.pins_in_hand(self) -> Spots {
@@ -164,12 +168,13 @@ pub spec fn timing(conveyors: Conveyors, gist: Gist) -> Timing {
 pub proof fn timing_ignores_slots(start: Conveyors, gist: Gist, earlier: Spots, kept: Spots) {
   require earlier.count_ones() <= start.bin.count_ones(),
     kept.count_ones() == gist.kept.count_ones()
-  require not gist.is_respot or kept == earlier, timing(start, gist).ticks < most_work
+  require not gist.is_only_returned or gist.is_respot, timing(start, gist).ticks < most_work
 
   spec end = timing(start, gist)
+  spec latest = if gist.is_respot { earlier } else { kept }
   claim timing(start.rearranged(earlier), Gist { ..gist, kept })
-    == Timing { ticks: end.ticks, conveyors: end.conveyors.rearranged(kept) }
-  claim kept.count_ones() <= end.conveyors.bin.count_ones()
+    == Timing { ticks: end.ticks, conveyors: end.conveyors.rearranged(latest) }
+  claim latest.count_ones() <= end.conveyors.bin.count_ones()
 
   Clockwork.start(start, gist).finish_ignores_slots(earlier, kept, 0)
 }
@@ -197,6 +202,11 @@ pub fn Machine.cycle(edit self, ball: Ball, is_last_ball: Bool, watch: fn(Machin
   claim if not ball.has_fault() { result.calls_for_help == 0 }
   claim result.calls_for_help == stops_for(ball, is_last_ball)
 
+  // A gutter ball never calls for help. At a full rack it takes 2.0 s, after the tick that feels
+  // it.
+  claim if ball.gutter { result.calls_for_help == 0 }
+  claim if ball.gutter and (old @deck.standing) == Rack { pins: spots.all } { result.ticks == 11 }
+
   // Cycles that have the same gist take as long, and leave the conveyors alike. This is what lets a
   // small table stand for all of them.
   spec gist = gist_of(ball, left, is_last_ball)
@@ -210,6 +220,7 @@ pub fn Machine.cycle(edit self, ball: Ball, is_last_ball: Bool, watch: fn(Machin
     invariant calls >= 0 and calls + @all_stops_to_come() == stops_for(ball, is_last_ball)
     invariant ticks >= 0 and ticks + @work_left() < most_work
     invariant @clockwork().finish(ticks) == timing(old @conveyors, gist)
+    invariant if is_only_returned(ball, left) { ticks + @gutter_ticks_left() == 11 }
     decreases @work_left()
 
     spec before = @clockwork()
@@ -265,15 +276,22 @@ fn Machine.tick(edit self) {
   claim @stops_to_come(:interlock) == (old self).stops_to_come(:interlock)
   claim @stops_to_come(:upside_down) == (old self).stops_to_come(:upside_down)
   claim 0 <= @work_left() < (old self).work_left()
+  claim if is_only_returned(@ball, @left) {
+    @gutter_ticks_left() == (old self).gutter_ticks_left() - 1
+  }
+
   claim @clockwork() == (old self).clockwork().ticked()
 
   // The conveyors carry their pins (`tick_carries_each_pin`), and then the front may move some.
   spec carried = (old @conveyors).ticked().layout(old @deck)
   claim pins.are_kept(:front, carried, @layout()) by { tick_keeps_pins(old self, self) }
 
+  prove if @step is not :ready | :gutter { not is_only_returned(@ball, @left) }
   prove if @step == :rake { @deck.loose_count() == @clockwork().gist.swept }
   prove if @step == :back { @is_on(:rack_held) == @clockwork().gist.is_respot }
   prove if @step == :load { @deck.held.pins == @clockwork().gist.kept }
+  spec loaded = Rack { pins: spots.all, nudged: @deck.held.nudged }
+  prove if @step == :load { rack_after(@left, @is_last_ball, @ball.foul) == loaded }
   step = @step
   @conveyors.tick()
   @shafts.turn(step.sweep, step.table)
@@ -282,11 +300,20 @@ fn Machine.tick(edit self) {
   if not @is_on(step.until) { return }
 
   @perform(step.action)
+  prove if step == :load { @deck.held == loaded }
   @step = if sequence.shortcut(step) is some((signal, to)) and @is_on(signal) {
     to
   } else {
     step.next
   }
+
+  // These steps keep the search short, by taking one row of the sequence at a time.
+  prove @is_last_ball or @left.pins & ~@pins_in_hand() == 0 by { cases step }
+  prove @is_ball_consistent() by { cases step }
+  prove @are_shafts_on_course() by { cases step }
+  prove @are_pins_on_course() by { cases step }
+  prove @work_left() < (old self).work_left() by { cases step }
+  prove @clockwork() == (old self).clockwork().ticked() by { cases step }
 }
 
 pub fn Machine.is_on(self, signal: Signal) -> Bool {

@@ -52,6 +52,15 @@ pub proof fn foul_is_like_a_miss(scene: Scene, ball: Ball) {
   claim scene.after(ball).rack.pins == spots.all
 }
 
+// A gutter ball can come at any rack. It needs no help, and leaves the game and the pins as a miss
+// does, so every later line means the same.
+pub proof fn gutter_is_like_a_miss(scene: Scene, foul: Bool) {
+  spec (gutter, miss) = (Ball { gutter: true, foul }, Ball { foul })
+  claim gutter.is_possible(scene.rack.pins) and scene.calls_for(gutter) == 0
+  claim scene.after(gutter).position == scene.after(miss).position
+  claim scene.after(gutter).rack == scene.after(miss).rack
+}
+
 // Runs the machine a tick at a time. Nothing calls this: it's here for its claims.
 pub fn run_machine(edit machine: Machine, position: Position, ball: Ball) -> Report {
   require machine.is_at_rest(), ball.is_possible(machine.deck.standing.pins)

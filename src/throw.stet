@@ -39,6 +39,12 @@ pub fn of_entry(entry: Entry) -> Throw {
   Throw { bits: pins.bits | if has_more { entry_bit } else { 0 } }
 }
 
+// The sheets use only a throw's Hit, so they can't tell a gutter ball from a miss.
+pub proof fn gutter_hits_as_a_miss(is_foul: Bool) {
+  claim of_entry(Entry { ball: Ball { gutter: true, foul: is_foul } }).hit()
+    == of_entry(Entry { ball: Ball { foul: is_foul } }).hit()
+}
+
 pub inline fn Throw.has_entry(self) -> Bool { @bits & entry_bit != 0 }
 
 pub inline fn Throw.is_unfinished(self) -> Bool { @bits & (entry_bit | linked_bit) != 0 }

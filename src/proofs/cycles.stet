@@ -89,9 +89,17 @@ fn check_entry(rest: Rest, kind: Kind, is_cam_early: Bool, upside_down: Size) ->
     and ball.knocked.count_ones() == swept(kind, standing.count_ones())
     and ball.upside_down.count_ones() == upside_down
     and kept_by(kind, standing & ~ball.knocked) == sample_kept(kind)
+    and now.deck.standing.nudged == 0
   if not now.is_at_rest() or not is_sample { return false }
 
   proof spots.removing_lowers_count(standing, ball.knocked)
+  spec left = Rack { pins: standing & ~ball.knocked }
+  prove (left.pins == standing) == (ball.knocked.count_ones() == 0) by bits
+  prove standing.count_ones() != 10 or standing == spots.all by bits
+  prove machine.gist_of(ball, left, kind == last_ball)
+    == sample_gist(rest, kind, is_cam_early, upside_down)
+  prove machine.rack_after(left, kind == last_ball, ball.foul).pins.count_ones()
+    == if kind < 10 { 10 - kind } else { 10 }
   report = now.cycle(ball, kind == last_ball, _ => {})
   end = outcome(rest, kind, is_cam_early, upside_down)
   next = rests.get(end.rest) else return false

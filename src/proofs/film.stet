@@ -169,8 +169,9 @@ proof fn film_is_right(play: Play, tick: Tick) {
 // What a Play's Kind says of the pins that its ball left.
 proof fn kind_fits_the_pins(play: Play) {
   claim (play.kind < 10 or cycles.is_top_up(play.kind))
-    == (play.kind != last_ball and play.left != 0)
+    == (play.kind != last_ball and play.kind != cycles.gutter and play.left != 0)
   claim not cycles.is_top_up(play.kind) or play.ball.foul
+  claim if play.kind == cycles.gutter { play.left == spots.all and not play.ball.has_fault() }
   claim if play.kind < 10 and play.ball.foul { play.left == spots.all }
 
   spots.removing_lowers_count(play.left, play.left)

@@ -4,8 +4,7 @@ part of lane
 spec fn State.standing(self) -> Spots { spots.all & ~@down }
 
 // The scoreboard, the machine and the lane's own mask all have as many pins standing, and the
-// machine is at rest. Only a rack that's had its first ball has any pins down or nudged, or
-// can have had a top-up.
+// machine is at rest. Only a rack that's had its first ball has any pins down or nudged.
 spec fn State.is_sound(self) -> Bool {
   @turn < turns.positions.size
     and @rest < cycles.rests.size
@@ -13,7 +12,7 @@ spec fn State.is_sound(self) -> Bool {
     and cycles.standing_in(@rest) == @standing().count_ones()
     and turns.positions[@turn].standing() == @standing().count_ones()
     and @nudged & @down == 0
-    and (turns.positions[@turn].first is not none or @down | @nudged | @kept == 0)
+    and (turns.positions[@turn].first is not none or @down | @nudged == 0)
     and @kept.count_ones() <= cycles.rests[@rest].conveyors.bin.count_ones()
 }
 
@@ -57,16 +56,23 @@ spec fn State.after(self, entry: Entry) -> State {
   }
 }
 
-// The Kind of a ball that isn't the last at its rack.
+// The Kind of a ball that isn't the last at its rack, or that's only sent back.
 spec fn first_kind(ball: Ball) -> Int {
+  if ball.gutter { return cycles.gutter }
   fallen = ball.knocked.count_ones()
   if ball.foul { Int(cycles.kind_of_foul(fallen)) } else { fallen }
+}
+
+// Says whether the machine sweeps all that the ball leaves, and sets ten.
+spec fn State.is_cleared_by(self, ball: Ball) -> Bool {
+  @scene().is_last_at_rack(ball) and not machine.is_only_returned(ball, @scene().left_by(ball))
 }
 
 // Says whether these are the ball's Kind and time, both in the table and for the machine.
 spec fn State.has_cycle(self, ball: Ball, kind: Kind, ticks: u8) -> Bool {
   upside_down = ball.upside_down.count_ones()
-  kind == (if @scene().is_last_at_rack(ball) { last_ball } else { first_kind(ball) })
+  kind == (if @is_cleared_by(ball) { last_ball } else { first_kind(ball) })
+    and (kind == last_ball or @down | @nudged == 0)
     and cycles.can_come(@rest, kind, upside_down)
     and ticks == cycles.outcome(@rest, kind, ball.early_cam, upside_down).ticks
     and ticks == @scene().timing_of(ball).ticks
@@ -95,35 +101,55 @@ proof fn tables_follow_the_scene(state: State, entry: Entry) {
   prove ball.foul or count == min(throw.of_entry(entry).hit(), state.standing().count_ones())
   prove next.down == if move.kind < 10 and not ball.foul { ball.knocked } else { 0 }
   prove next.nudged == if move.kind < 10 { ball.nudged } else { 0 }
-  prove kind == if scene.is_last_at_rack(ball) { last_ball } else { first_kind(ball) }
-  prove if kind != last_ball { state.down == 0 and state.nudged == 0 and state.kept == 0 }
+  prove kind == if state.is_cleared_by(ball) { last_ball } else { first_kind(ball) }
+  prove if kind != last_ball { state.down == 0 and state.nudged == 0 }
   prove next.standing().count_ones() == if kind < 10 { 10 - kind } else { 10 }
+
+  prove (move.kind == last_ball) == scene.is_last_at_rack(ball)
+  prove if move.kind != last_ball { state.down == 0 and state.nudged == 0 }
+  prove if move.kind != last_ball { scene.left_by(ball).nudged == ball.nudged }
+  prove if scene.left_by(ball).pins == 0 { ball.nudged == 0 }
+  prove next.scene().rack == scene.after(ball).rack
 
   spec (left, upside_down) = (scene.left_by(ball).pins, ball.upside_down.count_ones())
   spec sample = cycles.sample_gist(state.rest, kind, ball.early_cam, upside_down)
   cycles.table_is_right(state.rest, kind, ball.early_cam, upside_down)
-  ball_is_like_its_sample(state.rest, kind, ball, state.standing())
-  machine.timing_ignores_slots(cycles.rests[state.rest].conveyors, sample, state.kept, next.kept)
-  prove next.kept == cycles.kept_by(kind, left)
-  prove next.scene().rack == scene.after(ball).rack
+  ball_is_like_its_sample(
+    state.rest,
+    kind,
+    ball,
+    state.standing(),
+    scene.left_by(ball),
+    scene.is_last_at_rack(ball),
+  )
+  spec kept = cycles.kept_by(kind, left)
+  machine.timing_ignores_slots(cycles.rests[state.rest].conveyors, sample, state.kept, kept)
+  prove next.kept == if sample.is_respot { state.kept } else { kept }
   prove next.scene().conveyors == scene.after(ball).conveyors
 }
 
 // A ball has the Gist of its Kind's sample, apart from which slots its load leaves full.
-proof fn ball_is_like_its_sample(rest: Rest, kind: Kind, ball: Ball, standing: Spots) {
+proof fn ball_is_like_its_sample(
+  rest: Rest,
+  kind: Kind,
+  ball: Ball,
+  standing: Spots,
+  left: Rack,
+  is_last_ball: Bool,
+) {
   require rest < cycles.rests.size, cycles.standing_in(rest) == standing.count_ones()
-  require ball.is_possible(standing)
+  require ball.is_possible(standing), left.pins == standing & ~ball.knocked
   require kind == last_ball or (kind == first_kind(ball) and standing == spots.all)
+  require (kind == cycles.gutter) == machine.is_only_returned(ball, left)
+  require kind == cycles.gutter or (kind == last_ball) == is_last_ball
 
-  spec left = standing & ~ball.knocked
-  spec kept = cycles.kept_by(kind, left)
+  spec kept = cycles.kept_by(kind, left.pins)
   spec sample = cycles.sample_gist(rest, kind, ball.early_cam, ball.upside_down.count_ones())
-  claim machine.gist_of(ball, Rack { pins: left }, kind == last_ball)
-    == machine.Gist { ..sample, kept }
+  claim machine.gist_of(ball, left, is_last_ball) == machine.Gist { ..sample, kept }
   claim kept.count_ones() == sample.kept.count_ones()
 
   spots.removing_lowers_count(standing, ball.knocked)
-  prove (left == standing) == (ball.knocked.count_ones() == 0) by bits
+  prove (left.pins == standing) == (ball.knocked.count_ones() == 0) by bits
 }
 
 proof fn plain_throw_is_possible(state: State, next: Throw) {

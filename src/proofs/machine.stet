@@ -9,6 +9,7 @@ spec fn Machine.is_on_course(self) -> Bool {
     and @is_cam_on_course()
     and (not @is_ball_in_pit or @step == :ready)
     and (@step != :settle or 1 <= @timer <= settle_ticks)
+    and (@step != :gutter or (1 <= @timer <= gutter_ticks and is_only_returned(@ball, @left)))
 }
 
 // The machine has no faults but those that came with the ball.
@@ -16,6 +17,7 @@ spec fn Machine.is_ball_consistent(self) -> Bool {
   @left.pins & @ball.knocked == 0
     and @ball.upside_down & ~@ball.knocked == 0
     and @left.pins & @ball.slip == @ball.slip
+    and (not @ball.gutter or (@ball.knocked == 0 and not @ball.has_fault()))
     and (@ball.off_spot != 0 or @deck.off_spot == 0)
     and (@ball.early_cam or not @shafts.is_cam_early)
     and (@ball.upside_down != 0 or not @conveyors.has_inverted_pin())
@@ -96,6 +98,7 @@ spec fn Machine.is_lifting_left(self) -> Bool {
 
 // An action never puts a pin where there's one already, or sweeps one that has to go back.
 spec fn Machine.can_perform(self, action: Action) -> Bool {
+  if is_only_returned(@ball, @left) { return action is :nothing | :return_ball }
   match action {
     :nothing | :return_ball | :start_timer | :load_table => true
     :grip => @deck.held.pins == 0
@@ -132,7 +135,7 @@ spec fn Machine.all_stops_to_come(self) -> Int {
 // This goes down with every tick, which is why a cycle ends. Each step outweighs all that can
 // happen within the next.
 spec fn Machine.work_left(self) -> Int {
-  steps_left = if @step != :ready { 11 - Int(@step) } else if @is_ball_in_pit { 11 } else { 0 }
+  steps_left = if @step != :ready { 12 - Int(@step) } else if @is_ball_in_pit { 12 } else { 0 }
   within_step = match @step {
     :ready => @conveyors.work_to_clear_inverted()
     :guard | :rake | :back => shafts.notches - @shafts.sweep
@@ -142,6 +145,11 @@ spec fn Machine.work_left(self) -> Int {
   }
 
   10_000 * steps_left + within_step
+}
+
+// For a ball that's only sent back.
+spec fn Machine.gutter_ticks_left(self) -> Int {
+  if @is_ball_in_pit { 1 + gutter_ticks } else if @step == :gutter { @timer } else { 0 }
 }
 
 spec fn is_same_cycle(before: Machine, after: Machine) -> Bool {

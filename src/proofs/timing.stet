@@ -18,7 +18,7 @@ spec fn Machine.clockwork(self) -> Clockwork {
     shafts: @shafts,
     conveyors: @conveyors,
     // The timer is left over from an earlier cycle until it's started.
-    timer: if @step == :settle { @timer } else { 0 },
+    timer: if @step is :settle | :gutter { @timer } else { 0 },
     is_ball_in_pit: @is_ball_in_pit,
   }
 }
@@ -44,12 +44,15 @@ spec fn Clockwork.ticked(self) -> Clockwork {
   var next = self
   next.conveyors = @conveyors.ticked()
   next.shafts.turn(@step.sweep, @step.table)
-  if @step == :settle { next.timer -= 1 }
+  if @step is :settle | :gutter { next.timer -= 1 }
   if not next.is_on(@step.until) { return next }
 
   match @step.action {
     :nothing | :grip | :release => {}
-    :return_ball => next.is_ball_in_pit = false
+    :return_ball => {
+      next.is_ball_in_pit = false
+      if @gist.is_only_returned { next.timer = gutter_ticks }
+    }
     :start_timer => next.timer = settle_ticks
     :clear_deck => next.conveyors = next.conveyors.with_more(@gist.swept, @gist.upside_down)
     :load_table => next.conveyors = next.conveyors.emptied_except(@gist.kept)
@@ -84,11 +87,12 @@ spec fn Clockwork.finish(self, ticks: Int) -> Timing {
 }
 
 // `work_left` starts below this.
-const most_work = 120_000
+const most_work = 130_000
 
 // The slots that the latest load left full: `earlier` until this cycle's load, and then `kept`.
 spec fn Clockwork.latest(self, earlier: Spots, kept: Spots) -> Spots {
-  if @step is :set | :rise | :park | :ready and not @is_ball_in_pit { kept } else { earlier }
+  is_past_load = @step is :set | :rise | :park | :ready and not @is_ball_in_pit
+  if is_past_load and not @gist.is_respot { kept } else { earlier }
 }
 
 spec fn Clockwork.rearranged(self, earlier: Spots, kept: Spots) -> Clockwork {
@@ -102,7 +106,11 @@ spec fn Clockwork.rearranged(self, earlier: Spots, kept: Spots) -> Clockwork {
 spec fn Clockwork.can_rearrange(self, earlier: Spots, kept: Spots) -> Bool {
   @latest(earlier, kept).count_ones() <= @conveyors.bin.count_ones()
     and kept.count_ones() == @gist.kept.count_ones()
-    and (not @gist.is_respot or kept == earlier)
+    and if @gist.is_respot {
+      @step != :load
+    } else {
+      @step != :gutter and not @gist.is_only_returned
+    }
     and (not @is_ball_in_pit or @step == :ready)
 }
 
@@ -128,9 +136,10 @@ proof fn Clockwork.finish_ignores_slots(self, earlier: Spots, kept: Spots, ticks
   decreases most_work - ticks
 
   spec end = @finish(ticks)
+  spec latest = if @gist.is_respot { earlier } else { kept }
   claim @rearranged(earlier, kept).finish(ticks)
-    == Timing { ticks: end.ticks, conveyors: end.conveyors.rearranged(kept) }
-  claim kept.count_ones() <= end.conveyors.bin.count_ones()
+    == Timing { ticks: end.ticks, conveyors: end.conveyors.rearranged(latest) }
+  claim latest.count_ones() <= end.conveyors.bin.count_ones()
 
   if @is_idle() or ticks >= most_work { return }
   @tick_ignores_slots(earlier, kept)
