@@ -94,7 +94,6 @@ fn check_entry(rest: Rest, kind: Kind, is_cam_early: Bool, upside_down: Size) ->
 
   proof spots.removing_lowers_count(standing, ball.knocked)
   spec left = Rack { pins: standing & ~ball.knocked }
-  prove (left.pins == standing) == (ball.knocked.count_ones() == 0) by bits
   prove standing.count_ones() != 10 or standing == spots.all by bits
   prove machine.gist_of(ball, left, kind == last_ball)
     == sample_gist(rest, kind, is_cam_early, upside_down)

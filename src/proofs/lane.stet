@@ -102,13 +102,11 @@ proof fn tables_follow_the_scene(state: State, entry: Entry) {
   prove next.down == if move.kind < 10 and not ball.foul { ball.knocked } else { 0 }
   prove next.nudged == if move.kind < 10 { ball.nudged } else { 0 }
   prove kind == if state.is_cleared_by(ball) { last_ball } else { first_kind(ball) }
-  prove if kind != last_ball { state.down == 0 and state.nudged == 0 }
   prove next.standing().count_ones() == if kind < 10 { 10 - kind } else { 10 }
 
   prove (move.kind == last_ball) == scene.is_last_at_rack(ball)
   prove if move.kind != last_ball { state.down == 0 and state.nudged == 0 }
   prove if move.kind != last_ball { scene.left_by(ball).nudged == ball.nudged }
-  prove if scene.left_by(ball).pins == 0 { ball.nudged == 0 }
   prove next.scene().rack == scene.after(ball).rack
 
   spec (left, upside_down) = (scene.left_by(ball).pins, ball.upside_down.count_ones())

@@ -117,9 +117,7 @@ spec fn Clockwork.can_rearrange(self, earlier: Spots, kept: Spots) -> Bool {
 proof fn Clockwork.tick_ignores_slots(self, earlier: Spots, kept: Spots) {
   require @can_rearrange(earlier, kept)
   claim @ticked().can_rearrange(earlier, kept)
-  claim @rearranged(earlier, kept).ticked() == @ticked().rearranged(earlier, kept) by {
-    cases @step
-  }
+  claim @rearranged(earlier, kept).ticked() == @ticked().rearranged(earlier, kept)
 
   @conveyors.tick_ignores_slots(@latest(earlier, kept))
   @conveyors.ticked().is_as_full(@latest(earlier, kept))
