@@ -30,6 +30,17 @@ check "3319910228 241615359" jams foul_year
 check "443246714 64009070" chart foul_week
 check "4232761233 230479140" watch foul_week
 
+# Misses and some of the fouls go in the gutter. These checksums are src/plain's too.
+for season in year week; do
+  sed 's/^-$/gutter/; s/^1 2 .*foul/gutter/; s/^X.*foul/gutter foul/' "foul_$season" \
+    > "gutter_$season"
+done
+
+check "3061671854 20882024" score gutter_year
+check "3315475702 210862949" jams gutter_year
+check "3857621016 58412546" chart gutter_week
+check "629827205 208266455" watch gutter_week
+
 # A pipe cuts the input in other places. A bad line comes after all that's before it.
 status=0
 (cat year; echo "1 1") | "$PROGRAM" score > sheets 2> complaint || status=$?
