@@ -62,9 +62,14 @@ nothing, and the sheet marks it `F`. Unless it's the last ball at its rack, the 
 at all ten pins. The table keeps the pins that were left, waits for a full bin, and takes only those
 for its empty grippers. A foul isn't a fault, and needs no help.
 
+Write `gutter` in place of `-` if the ball left the lane. It scores as `-` does, and may be a foul,
+but can't have faults. The machine doesn't cycle: it spends 2.0 s in the step `gutter`, while the
+wheel and the distributor run on. The exception is a rack's last ball that finds a pin down or
+nudged. The next ball needs ten pins on their spots, so that one has the whole cycle of a `-`.
+
 ## How it's fast
 
-Between balls the conveyors can stand in only 157 ways, apart from which of the bin's slots a foul
+Between balls the conveyors can stand in only 196 ways, apart from which of the bin's slots a foul
 has emptied. So the machine is run a tick at a time when the program is built, from each of those
 with each kind of ball, and the commands look its cycles up (src/cycles.stet, src/reels.stet). The
 scoreboard is a table too (src/turns.stet). Lines are read with vector instructions (src/skim.stet),
@@ -86,7 +91,7 @@ AVX-512, `watch` draws half as fast. One foul in a hundred balls adds up to abou
 
 ## What's proved
 
-Each of these holds for any balls, fouls or not, and any of those faults.
+Each of these holds for any balls, including fouls and gutter balls, and any of those faults.
 
 **The machine,** which runs a tick at a time (src/machine.stet):
 - It always has 21 pins. Each ball, tick and repair takes every pin along the route in src/pins.stet
@@ -101,6 +106,8 @@ Each of these holds for any balls, fouls or not, and any of those faults.
 - It stops once for each upside-down pin. Unless the ball is the last at its rack, it also stops
   once if any pin is out of reach, once if any is dropped, and once for a slipped cam. It stops for
   nothing else, and every cycle ends.
+- A gutter ball never calls for help. If ten pins stand on their spots, the machine is ready 2.0 s
+  after it sees the ball, and all that time the pins stand, and the sweep and the table are at home.
 
 **The lane that the commands run,** which looks its cycles up (src/lane.stet):
 - It gives each ball the pins left standing, the time and the calls for help that the machine does,
@@ -122,6 +129,8 @@ Each of these holds for any balls, fouls or not, and any of those faults.
   up under their frame is only tested.
 - What a foul knocks over never changes a score. Every foul reaches the sheets in the same form, and
   counts as a ball that took no pins.
+- Writing `gutter` for `-` never changes a score. It counts on the sheets as `-` does, can come at
+  any rack, and leaves the game and the pins as `-` does. That its mark is the same is only tested.
 
 The rules of bowling are written out in src/rules.stet. The code that fills the tables isn't proved.
 Instead `stet prove` checks every entry (src/proofs), and the proofs go on from there.
