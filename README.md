@@ -107,30 +107,33 @@ Each of these holds for any balls, including fouls and gutter balls, and any of 
   once if any pin is out of reach, once if any is dropped, and once for a slipped cam. It stops for
   nothing else, and every cycle ends.
 - A gutter ball never calls for help. If ten pins stand on their spots, the machine is ready 2.0 s
-  after it sees the ball, and all that time the pins stand, and the sweep and the table are at home.
+  after it sees the ball. All that time the pins stand, and the sweep and the table are at home.
 
 **The lane that the commands run,** which looks its cycles up (src/lane.stet):
 - It gives each ball the pins left standing, the time and the calls for help that the machine does,
-  and its totals add those up and count the fouls. It also has the machine's empty slots between
-  balls. src/model.stet says what a run of balls has to come to.
-- Between balls the machine is at rest, and has as many pins standing as the scoreboard says.
+  and its totals add those up and count the fouls. Between balls, the same slots of the bin are
+  empty as in the machine. src/model.stet says what a run of balls has to come to.
+- Between balls the sweep and the table are at home, and as many pins stand as the scoreboard says.
 - The rules of bowling decide which ball is the last at a rack, and when a game ends.
 - It plays every ball up to the first that can't have happened, and fails there. Which balls can
   happen is taken from `Ball.is_possible`, which the code uses too.
-- A batch that's played from a guess ends as it would without one, with the same jams.
-- Playing a batch ends, and the lane's own code panics only if the input is too long to count.
+- A long input is played in batches of lines, and a core may play one early, from a guess at how the
+  lane will stand. That never changes the totals or the jams.
+- Playing a batch always ends, and the lane's own code crashes only if the input is too long to
+  count.
 
-**What the reports are drawn from** (src/film.stet, src/sheet.stet):
-- Every tick of a ball's film has 21 pins, with the sweep clear of the table, and the last has the
-  rack that the machine sets. The film has as many stops as the ball has calls for help, each for a
-  fault that the ball has.
-- The balls are cut into games where the rules say. The digits that are written for each frame are
-  the running total that the rules give, and are blank while a bonus is still to come. That they end
-  up under their frame is only tested.
-- What a foul knocks over never changes a score. Every foul reaches the sheets in the same form, and
-  counts as a ball that took no pins.
-- Writing `gutter` for `-` never changes a score. It counts on the sheets as `-` does, can come at
-  any rack, and leaves the game and the pins as `-` does. That its mark is the same is only tested.
+**A ball's film,** the record of its cycle that pictures and charts are drawn from (src/film.stet):
+- Every tick has 21 pins, with the sweep clear of the table. The last tick has the rack that the
+  machine sets.
+- It has as many stops as the ball has calls for help, each for a fault that the ball has.
+
+**The score sheets** (src/sheet.stet):
+- The balls are cut into games where the rules say.
+- Each frame gets the running total that the rules give, or a blank while a ball that counts toward
+  it is still to come. Printing it under its frame, and the score in `Game 1: 195`, are only tested.
+- What a foul knocks over never changes a score. It counts as a ball that took no pins.
+- Writing `gutter` for `-` never changes a score. It can come at any rack, and leaves the game and
+  the pins as `-` does. That its mark is the same is only tested.
 
 The rules of bowling are written out in src/rules.stet. The code that fills the tables isn't proved.
 Instead `stet prove` checks every entry (src/proofs), and the proofs go on from there.
@@ -139,11 +142,11 @@ Instead `stet prove` checks every entry (src/proofs), and the proofs go on from 
 
 The proofs start once a line has been read, and stop before the text is laid out.
 - **Reading.** What a line means, the reason given for a bad one, and its number. The fast reader is
-  compared with the parser. Of that reader it's only proved that its short form of each ball agrees
-  with its full one.
+  compared with the parser. It hands each ball on in two forms, for the sheets and for the machine,
+  and all that's proved is that those agree.
 - **The rest of a film:** where the pins and the shafts are at each tick, and when each stop comes.
-  Every reel is compared with the machine, with and without each fault. So are the bin's slots, for
-  every set of pins that a foul can take, through its cycle and the next ball's.
+  Every recorded cycle is compared with the machine, with and without each fault. So are the bin's
+  slots, for every set of pins that a foul can take, through its cycle and the next ball's.
 - **The machine's design:** the order and timing of its steps, which pin is the upside-down one, and
   that the outlines do touch when the sweep is over the deck and the table is low.
 - **The text:** a sheet's layout, marks and heading, the summary, charts, pictures and explanations.
