@@ -35,3 +35,36 @@ README.md or NOTES.md already names each of these.
 - A file that's reached by a link, or is replaced, overwritten or cut short while it's read. The
   same games twice, and the output piped back in or appended to the input. Input that comes a line at
   a time and ends in a bad one, a slow reader, 1 to 16 cores, and a processor without AVX-512.
+
+## 2027-01-09, a second review, at 49323ac
+
+No bug was found. This review looked where the one above didn't, and that one's four points stand.
+
+### For the owner to decide
+Both follow the input rules in README.md, and both give a score that wasn't meant, with exit code 0.
+1. **A `/` on a rack's first ball is scored as a strike.** No score sheet has one there, so it most
+   likely means that a line is missing. Without its `-` line, examples/lesson.txt is still a whole
+   game, and scores 215 in place of 195. Refusing that `/` would point to the place.
+2. **Counts that are copied from a score sheet can pass for pin numbers.** The lines `7`, `/`, `9`,
+   `-`, `8`, `1` are marked `1 /`, `1 -`, `1 1`, and score 14 where the bowler had 37. The help says
+   "the pins that fell", and doesn't say that `7` is the 7 pin.
+
+### What was tried
+- 300,000 balls, thick with faults, fouls and gutter balls, against a separate machine that runs a
+  tick at a time and carries its state from ball to ball. Every chart cell, step and stop agreed, as
+  did the running time, and the deck, table, bin slots, wheel, belt, pit and angles in 2.9 million
+  pictures from `watch` and `jams`. That machine was written from this program's sequence and cams,
+  so it checks the look-ups and the drawing, and not the design or the side view's outlines.
+- The fast reader, on every line of up to four characters from `0129X-/#.:`, space and CR, and of up
+  to six from `0129` and space. The 36,544 bad ones were each refused with the right line number, on
+  both sides of a section's edge. The good ones, and every set of pins with five line endings, gave
+  the right pins at 64 offsets. Also 30 odd lines by hand, such as `- slip:7,` and `010`.
+- The gutter ticket's promise that other input prints what it did, as fast, against a build of
+  c1428b2. All five commands printed the same bytes for 15,000 games. Times were the same or up to
+  6% longer, and `score -q`, `chart` and `watch` ran within about 1% as many instructions.
+- Typing at a terminal: each ball is answered at once, and Ctrl-D or a bad line ends the run. Pipes
+  that don't block, a byte order mark that comes a byte at a time, and stopping and resuming a run.
+- A named pipe, a folder, a closed or partly read standard input, file names that start with `-` or
+  aren't UTF-8, and output that reaches a file size limit.
+- 300,000 lines of one kind, for eight kinds. The worst, with 11 faults on each ball, took 0.13 s
+  and 24 MB at most.
