@@ -1,10 +1,7 @@
 # Notes
 
 ## Open questions about the spec
-1. What should the machine do for a gutter ball that's the last at its rack, when a pin is down or
-   nudged, as in `1 2 3` and then `gutter`? The gutter ticket leaves the pins as they stand, but rule
-   4 gives the next bowler ten, each on its spot, and so does rule 8 after a foul. The rules win for
-   now: such a ball has the whole cycle of a `-`, with no `gutter` step.
+None.
 
 ## Rules that must always hold
 1. Every pin is in exactly one place: none is lost, and none appears from nowhere.
@@ -71,7 +68,9 @@
 - It's scored, marked and titled as `-` is, or as `- foul`.
 - If ten pins stand on their spots, the machine goes from `ready` to `gutter`, foul or not, and is
   `ready` again 2.0 s later. The sweep and the table stay at home, the wheel and the distributor run
-  on, and the summary counts the time. Otherwise see the open question above.
+  on, and the summary counts the time.
+- A gutter ball that's the last at its rack, and finds a pin down or nudged, has the whole cycle of a
+  `-`, with no `gutter` step.
 - The slots that a foul emptied go on filling through a gutter ball, and into the next frame.
 - The help and the message for an unknown word mention `gutter` and `foul`. `bowl` never writes
   `gutter`.

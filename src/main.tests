@@ -215,18 +215,20 @@ test "a whole game can go in the gutter" with scenarios {
 
 const gutter_chart: Str = embed "golden/gutter_chart.txt"
 const gutter_chart_after_strike: Str = embed "golden/gutter_chart_after_strike.txt"
+const gutter_chart_at_used_rack: Str = embed "golden/gutter_chart_at_used_rack.txt"
 const gutter_jams: Str = embed "golden/gutter_jams.txt"
 const gutter_story: Str = embed "golden/gutter_story.txt"
 
 test "a gutter ball's cycle is charted and told, and has no jam" with scenarios {
-  cases: [(Str, Str, Str); 4] = [
+  cases: [(Str, Str, Str); 5] = [
     ("chart", "gutter\n", gutter_chart),
+    ("chart --ball 2", "1 2 3\ngutter\nX\n", gutter_chart_at_used_rack),
     ("chart", "X\nfoul gutter\nX\n", gutter_chart_after_strike),
     ("watch --ball 4", "X\n1 2 3 5 8 9 foul\ngutter\ngutter\n", gutter_story),
     ("jams", "gutter\nX upside-down:5\ngutter\n-\n", gutter_jams),
   ]
 
-  (command, input, stdout) = cases[each(0..4)]
+  (command, input, stdout) = cases[each(0..5)]
   with_tool(() => {
     expect run_command(command, input: input) == CommandResult { stdout }
   })
