@@ -295,6 +295,34 @@ test "the README's lesson has one of each jam" with scenarios {
   })
 }
 
+const misplaced_spare = "/ is a spare, and this is a rack's first ball"
+
+test "the lesson without its miss is refused at the spare that followed" with scenarios {
+  input = lesson.replace("\n-\n", "\n")
+  with_tool(() => {
+    expect run_command("score", input: input)
+      == CommandResult { exit_code: 1, stderr: "pinsetter: line 12: {misplaced_spare}\n" }
+  })
+}
+
+test "/ is good after a miss, a gutter ball or a foul, but not after a spare" with scenarios {
+  input = "-\n/\ngutter\n/\n1 2 3 foul\n/\nX foul\n/\n1 2 3\nX\n1 2 3\ngutter\nx\n5\n/ foul\n"
+    + "X\nX\n1 2 foul\n/\n{"X\n".repeat(9)}1 2\n/\n/ foul\n"
+  stdout = """
+    Game 1: 111
+    |  1  |  2  |  3  |  4  |  5  |  6  |  7  |  8  |  9  |   10  |
+    | - / | - / | F / | F / | 3 / | 3 - | X   | 1 F | X   | X F / |
+    |  10 |  20 |  30 |  43 |  56 |  59 |  70 |  71 |  91 |   111 |
+
+
+    """
+
+  with_tool(() => {
+    expect run_command("score", input: input)
+      == CommandResult { exit_code: 1, stdout, stderr: "pinsetter: line 31: {misplaced_spare}\n" }
+  })
+}
+
 fn expect_plain_answers(input: Str) {
   for command in commands.Command.all {
     expect run_command(command.words, input: input) == commands.run(command, input)
