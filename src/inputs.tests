@@ -9,7 +9,7 @@ pub fn any_input(seed: Int, balls: Size) -> Text {
   var rng = random.new(seed), game = Game.new(), standing: Spots = spots.all, input = ""
   for _ in 0..balls {
     ball = Ball { ..any_ball(edit rng, standing), foul: rng.chance(0.15) }
-    input.add(any_spelling(edit rng, ball, standing))
+    input.add(any_spelling(edit rng, ball, standing, game.is_second_at_rack))
     left = standing & ~ball.knocked
     is_last_ball = game.roll(ball.knocked.count_ones(), ball.foul)
     standing = if is_last_ball or ball.foul or left == 0 { spots.all } else { left }
@@ -48,10 +48,11 @@ fn some_of(edit rng: random.Rng, pins: Spots) -> Spots {
   spots.of(numbers[..rng.below(numbers.size + 1)])
 }
 
-fn any_spelling(edit rng: random.Rng, ball: Ball, standing: Spots) -> Text {
+fn any_spelling(edit rng: random.Rng, ball: Ball, standing: Spots, is_second: Bool) -> Text {
   var line = ball.line()
   if ball.knocked == standing and rng.chance(0.6) {
-    all = rng.choice(["X", "x", "/", spots.join(standing, " ")]) else panic("no choices")
+    mark = if is_second { "/" } else { "X" }
+    all = rng.choice(["X", "x", mark, spots.join(standing, " ")]) else panic("no choices")
     line = all + Ball { ..ball, knocked: 0 }.line()[1..]
   }
 

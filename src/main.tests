@@ -323,6 +323,40 @@ test "/ is good after a miss, a gutter ball or a foul, but not after a spare" wi
   })
 }
 
+fn spares_in(input: Str) -> Size { run_command("score", input: input).stdout.count("/") }
+
+// The sheet says whether taking every pin is a spare. If not, no way of writing / may be played.
+fn expect_spare_or_refusal(before: Str, line: Str, command: Str) {
+  result = run_command(command, input: before + line)
+  if spares_in("{before}X\n") == spares_in(before) + 1 {
+    expect result.exit_code == 0
+    expect result == run_command(command, input: before + line.replace("/", "X"))
+  } else {
+    expect result.exit_code == 1
+    expect result.stderr == "pinsetter: line {before.count("\n") + 1}: {misplaced_spare}\n"
+  }
+}
+
+const spare_lines: List<Text> = [
+  "/\n", "/", " /\n", "/\r\n", "/ # 7\n", "/ foul\n", "foul /\n", "/ early-cam\n",
+]
+
+test "after any balls, a / is a spare or is refused" (seed: Int, balls: u8) with scenarios {
+  before = inputs.any_input(seed, balls % 48)
+  command = sim.one_of(commands.Command.all).words
+  with_tool(() => for line in spare_lines { expect_spare_or_refusal(before, line, command) })
+}
+
+test "all through the tenth frame, a / is a spare or is refused" with scenarios {
+  set_time_limit(120s)
+  first = each("", "X\n", "7\n", "-\n", "gutter\n", "X foul\n")
+  second = each("", "X\n", "8\n", "-\n", "X foul\n")
+  before = "X\n".repeat(9) + first + second
+  with_tool(
+    () => for line in ["/\n", "/ foul\n"] { expect_spare_or_refusal(before, line, "score") }
+  )
+}
+
 fn expect_plain_answers(input: Str) {
   for command in commands.Command.all {
     expect run_command(command.words, input: input) == commands.run(command, input)
