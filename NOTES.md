@@ -17,6 +17,7 @@ None.
 9. Through a foul cycle too, every pin is in exactly one place, and the sweep never meets the table.
 10. Writing `gutter` for `-` never changes a score sheet.
 11. A gutter ball never calls for help.
+12. A `/` is never scored as a strike.
 
 ## Other rules
 - The ball that ends a game is the last at its rack, even if it's also the first. The machine clears
@@ -37,8 +38,11 @@ None.
   game: the table still comes down to feel for pins, so a slipped cam jams it.
 - A slipped cam is back in its place for the next ball, even if it caused no jam.
 - The mechanic stands an off-spot pin on its own spot. A dropped pin goes back where it stood.
-- `X`, `x` and `/` all mean "every pin that's standing", on either ball. The scoreboard decides
-  whether that's a strike or a spare.
+- `X` and `x` mean "every pin that's standing", on either ball. The scoreboard decides whether that's
+  a strike or a spare.
+- `/` means the same on a rack's second ball, also after `-`, `gutter` or a foul. On a first ball,
+  foul or not, it's a bad line: `/ is a spare, and this is a rack's first ball`. A tenth-frame ball
+  after a strike or a spare is a first ball.
 - The score "so far" leaves out any frame that's unfinished or waiting for a bonus.
 - A bad line ends the run. What was printed for the lines before it stays printed.
 - If the output's reader goes away, as after `| head`, the run ends quietly with 141.

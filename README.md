@@ -41,10 +41,14 @@ This is one of the jams in that lesson:
 
 ## The input
 
-Each line is a ball: the numbers of the pins that fell, `X` or `/` for all that were standing, or
-`-` for none. `#` starts a comment. When one game ends, the next begins. A line can also have
-faults, and a fault can name several pins, as in `slip:7,10`. Only a line feed ends a line, and a
-carriage return counts as a space.
+Each line is a ball: the numbers of the pins that fell, `X` for all that were standing, or `-` for
+none. On a rack's second ball, `/` also means all. On a first ball it's a bad line, foul or not, and
+that includes a tenth-frame ball after a strike or a spare. `#` starts a comment. When one game ends,
+the next begins.
+
+Only a line feed ends a line, and a carriage return counts as a space.
+
+A line can also have faults, and a fault can name several pins, as in `slip:7,10`.
 
 | Fault | What happens | What the machine does |
 |-|-|-|
@@ -115,8 +119,10 @@ Each of these holds for any balls, including fouls and gutter balls, and any of 
   empty as in the machine. src/model.stet says what a run of balls has to come to.
 - Between balls the sweep and the table are at home, and as many pins stand as the scoreboard says.
 - The rules of bowling decide which ball is the last at a rack, and when a game ends.
-- It plays every ball up to the first that can't have happened, and fails there. Which balls can
-  happen is taken from `Ball.is_possible`, which the code uses too.
+- It plays every ball up to the first that can't have happened, and fails there. Which pins and
+  faults a ball can have is taken from `Ball.is_possible`, which the code uses too.
+- A line that's read as `/` is never played as a strike. It's refused on a rack's first ball, and on
+  the second it's a spare or a foul.
 - A long input is played in batches of lines, and a core may play one early, from a guess at how the
   lane will stand. That never changes the totals or the jams.
 - Playing a batch always ends, and the lane's own code crashes only if the input is too long to

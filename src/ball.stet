@@ -43,6 +43,7 @@ pub type Problem =
   | mixed_gutter
   | gutter_with_faults
   | only_faults
+  | misplaced_spare
   | not_left_standing(Spot)
   | not_knocked_over(Spot)
   | in_two_places(Spot)
@@ -59,6 +60,7 @@ pub Problem is Shown {
       :mixed_gutter => "gutter can't be repeated, or mixed with X, /, - or pin numbers"
       :gutter_with_faults => "a gutter ball can't have faults"
       :only_faults => "say which pins fell, or write - for a miss"
+      :misplaced_spare => "/ is a spare, and this is a rack's first ball"
       :not_left_standing(spot) => "pin {spot} has to be left standing to have that fault"
       :not_knocked_over(spot) => "pin {spot} has to fall on this ball to arrive upside down"
       :in_two_places(spot) => "pin {spot} can't be both nudged and off-spot"
@@ -67,14 +69,18 @@ pub Problem is Shown {
 }
 
 // Reads a ball that's bowled at the `standing` pins. Returns none for a blank line or a comment.
-pub fn Ball.parse(line: [u8], standing: Spots) -> Ball? {
+pub fn Ball.parse(line: [u8], standing: Spots, is_first_at_rack: Bool = false) -> Ball? {
   claim if succeeds and result is some(ball) { ball.is_possible(standing) }
 
-  (try Entry.read(line)).bowled_at(standing)
+  (try Entry.read(line)).bowled_at(standing, is_first_at_rack)
 }
 
+// Which pins fell: those that the line names, or all that were standing. X says that of either
+// ball, and / only of a rack's second.
+pub type Fall = named | all | spare
+
 // What a line says, before it's known which pins are standing.
-pub data Entry { ball: Ball = Ball {}, takes_all: Bool = false }
+pub data Entry { ball: Ball = Ball {}, fall: Fall = :named }
 
 // Returns none for a blank line or a comment.
 pub fn Entry.read(line: [u8]) -> Entry? {
@@ -85,7 +91,8 @@ pub fn Entry.read(line: [u8]) -> Entry? {
     if word == "gutter" { entry.ball.gutter = true }
     if word == "X" or word == "x" or word == "/" or word == "-" or word == "gutter" {
       if has_symbol or has_numbers { fail entry.mixed() }
-      entry.takes_all = word != "-" and word != "gutter"
+      if word == "X" or word == "x" { entry.fall = :all }
+      if word == "/" { entry.fall = :spare }
       has_symbol = true
     } else if word.all(byte => byte.is_digit()) {
       if has_symbol { fail entry.mixed() }
@@ -106,14 +113,16 @@ fn Entry.mixed(self) -> Problem {
 }
 
 pub inline fn Entry.ball_at(self, standing: Spots) -> Ball {
-  Ball { ..@ball, knocked: if @takes_all { standing } else { @ball.knocked } }
+  Ball { ..@ball, knocked: if @fall == :named { @ball.knocked } else { standing } }
 }
 
 // Fails with the reason if the ball isn't possible.
-pub fn Entry.bowled_at(self, standing: Spots) -> Ball {
-  claim if succeeds { result.is_possible(standing) }
-  claim if @ball_at(standing).is_possible(standing) { succeeds and result == @ball_at(standing) }
+pub fn Entry.bowled_at(self, standing: Spots, is_first_at_rack: Bool) -> Ball {
+  claim succeeds
+    == (@ball_at(standing).is_possible(standing) and not (@fall == :spare and is_first_at_rack))
+  claim if succeeds { result == @ball_at(standing) }
 
+  if @fall == :spare and is_first_at_rack { fail Problem.misplaced_spare }
   ball = @ball_at(standing)
   ball.check(standing)
   ball

@@ -237,7 +237,7 @@ fn drop_blanks(edit slots: [Throw], first: Size, end: Size) -> Size {
 inline fn finish(line: [u8], skimmed: Throw) -> Entry? {
   var entry = skimmed.entry()
   named = entry.ball.knocked
-  if line[0] == ' ' or (named == 0 and not entry.takes_all) { return Entry.read(line) }
+  if line[0] == ' ' or (named == 0 and entry.fall == :named) { return Entry.read(line) }
 
   size = if named == 0 { 1 } else { 2 * named.count_ones() - 1 + Int(spots.has(named, 10)) }
   rest = line[size..].strip_suffix("\r") else line[size..]

@@ -84,6 +84,10 @@ test "lines that are nearly usual are read as the parser reads them" {
     "1\t2",
     "10 nudged:7 slip:8",
     "x/",
+    "/",
+    "/\r",
+    "/ foul",
+    "/ upside-down:7",
     "1slip:7",
     "1 2 foul",
     "X foul\r",

@@ -180,8 +180,9 @@ pub simd fn Lane.play_some(edit self, lines: Batch, most: Size) -> List<Play> {
   plays
 }
 
-// Stops at a throw that has an entry, or that names a pin that's down. It doesn't start at a first
-// ball if a foul's empty slots have lasted through a gutter ball, since they may last longer still.
+// Stops at a throw that has an entry, that names a pin that's down, or that's a / on a first ball.
+// It doesn't start at a first ball if a foul's empty slots have lasted through a gutter ball, since
+// they may last longer still.
 fn Lane.play_faultless(edit self, lines: Batch, end: Size) {
   proved require @is_in(lines), @played <= end <= lines.throws().size
   claim @is_in(lines) and old @played <= @played <= end
@@ -190,7 +191,7 @@ fn Lane.play_faultless(edit self, lines: Batch, end: Size) {
   claim @model().until(lines, end) == start.until(lines, end)
   claim @model().jams_until(lines, end) == start.jams_until(lines, end)
 
-  if @state.kept != 0 and turns.positions[@state.turn].first is none { return }
+  if @state.kept != 0 and @state.is_first_at_rack() { return }
   throws = lines.throws()[@played..end]
 
   // Locals stay in registers.
@@ -221,13 +222,14 @@ fn Lane.play_faultless(edit self, lines: Batch, end: Size) {
     next = throws[at]
     proof lines.throw_agrees_with_entry(@played + at)
     if next.bits & refused != 0 { break }
+    move = turns.move(turn, next.hit())
     proof plain_throw_is_possible(state, next)
     proof tables_follow_the_scene(state, next.entry())
+    if move.is_misplaced_spare { break }
     spec ball = next.entry().ball_at(state.standing())
     prove now.next_ball(lines, end) == ball and now.scene.calls_for(ball) == 0
     spec now = now.after(ball)
     spec state = state.after(next.entry())
-    move = turns.move(turn, next.hit())
     outcome = cycles.outcome(rest, move.kind, false, 0)
     games += Int(move.ends_game)
     ticks += outcome.ticks
@@ -261,7 +263,7 @@ inline fn Lane.play_one(edit self, lines: Batch) -> Play {
   proof lines.throw_agrees_with_entry(@played)
   next = lines.throws()[@played]
   entry = if next.has_entry() { lines.entries[@entries_played] } else { next.entry() }
-  ball = entry.bowled_at(spots.all & ~@state.down)
+  ball = entry.bowled_at(spots.all & ~@state.down, @state.is_first_at_rack())
 
   proof tables_follow_the_scene(@state, entry)
   prove start.next_ball(lines, start.played + 1) == ball
@@ -286,6 +288,8 @@ inline fn Lane.play_one(edit self, lines: Batch) -> Play {
   @ticks = @ticks.checked_add(end.ticks) else too_long()
   play
 }
+
+inline fn State.is_first_at_rack(self) -> Bool { turns.positions[@turn].first is none }
 
 inline fn State.kind_of(self, ball: Ball, move: Move) -> Kind {
   if ball.gutter and @down | @nudged == 0 { return cycles.gutter }

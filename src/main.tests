@@ -389,7 +389,8 @@ test "generated balls get the plain version's answers" (seed: Int, balls: u8) wi
 }
 
 test "a line that's put in anywhere gets the plain version's answer" (seed: Int) with scenarios {
-  stray = sim.one_of(["1 2 3", "10", "1 1", "11", "X slip:7", "/ upside-down:1", "X 7", "slip:7"])
+  stray =
+    sim.one_of(["1 2 3", "10", "1 1", "11", "X slip:7", "/ upside-down:1", "X 7", "slip:7", "/"])
   var lines = inputs.any_input(seed, 24).lines().map(line => "{line}")
   lines.insert(Sim.below(lines.size + 1), stray)
   with_tool(() => expect_plain_answers(lines.join("\n")))

@@ -107,8 +107,18 @@ pub spec fn Model.new() -> Model {
 // The next line's ball, unless there's none before `end` or it can't have happened.
 pub spec fn Model.next_ball(self, lines: Batch, end: Int) -> Ball? {
   if not 0 <= @played < min(end, lines.throws().size) { return none }
-  ball = lines.entry_at(@played).ball_at(@scene.rack.pins)
+  entry = lines.entry_at(@played)
+  if entry.fall == :spare and @scene.position.first is none { return none }
+  ball = entry.ball_at(@scene.rack.pins)
   if ball.is_possible(@scene.rack.pins) { ball } else { none }
+}
+
+// A / is never a strike. If it's played, it's a foul or takes the rest of a first ball's ten pins.
+pub proof fn spare_is_no_strike(now: Model, lines: Batch, end: Int) {
+  require now.scene.position.standing() == now.scene.rack.pins.count_ones()
+  claim if now.next_ball(lines, end) is some(ball) and lines.entry_at(now.played).fall == :spare {
+    now.scene.position.first is some(first) and (ball.foul or first + count_of(ball) == 10)
+  }
 }
 
 pub spec fn Model.after(self, ball: Ball) -> Model {

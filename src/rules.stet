@@ -4,7 +4,7 @@
 // how many pins fell, or `foul`. Any other number above ten means all that were standing. Balls and
 // frames count from 0.
 pub const tenth = 9
-pub const foul = 12
+pub const foul = 13
 
 // A foul counts as a ball that took no pins.
 spec fn hit(hits: [u8], ball: Int) -> Int {

@@ -102,7 +102,7 @@ fn is_whole_game(hits: [u8], game: ProofOnly<List<u8>>) -> Bool {
   for frame in 0..tenth {
     invariant is_frame_start(game, frame, ball)
 
-    ball += if hits[ball] is 10 | 11 { 1 } else { 2 }
+    ball += if hits[ball] is 10..=12 { 1 } else { 2 }
   }
 
   proof box_follows_the_rules(game, hits, tenth, ball)
@@ -171,7 +171,7 @@ inline fn fill_in(
   claim if is_over { result.1 == rules.game_size(game) }
 
   _ = put(edit out, 0, blank)
-  strikes = masks.bitmask_x32(k => hits[k] is 10 | 11)
+  strikes = masks.bitmask_x32(k => hits[k] is 10..=12)
   var ball = 0, score = 0
   for frame in 0..frame_count {
     invariant score == rules.total(game, frame)

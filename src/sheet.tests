@@ -4,7 +4,8 @@ import ./spots
 import ./turns { all_standing }
 
 // If `names_all`, a ball that takes every standing pin is written by their numbers, and not as X.
-// A ball with no aim is a foul, and takes them all.
+// Otherwise a second ball that's aimed at ten is a /. One with no aim is a foul, and takes them
+// all.
 fn expect_plain_sheets(aims: [Count?], names_all: Bool) {
   var played = Game.new(), card = Card.new()
   for aim in aims {
@@ -14,6 +15,8 @@ fn expect_plain_sheets(aims: [Count?], names_all: Bool) {
     var throws: List<Throw> = [
       if aim is none {
         throw.foul
+      } else if is_x and played.is_second_at_rack and aim == 10 {
+        throw.spare
       } else if is_x {
         throw.takes_all
       } else {

@@ -37,7 +37,7 @@ const short_words = list_short_words()
 fn list_short_words() -> [u16; 16] {
   var words = [entry_bit; 16]
   words[0] = throw.of_pins(0).bits
-  words['/' - '-'] = takes_all
+  words['/' - '-'] = throw.spare.bits
   for spot in 1..=9 {
     words['0' - '-' + spot] = throw.of_pins(spots.only(spot)).bits
   }

@@ -1,7 +1,7 @@
 // A line of input in 16 bits, which is enough for a ball with no faults, foul or gutter.
 must only panic explicitly
 
-import ./ball { Ball, Entry }
+import ./ball { Ball, Entry, Fall }
 import ./rules
 import ./spots { Spots }
 import ./turns { Hit, all_standing }
@@ -19,6 +19,7 @@ pub const entry_bit: u16 = 1 << 10
 pub const linked_bit: u16 = 1 << 11
 
 pub const takes_all = Throw { bits: all_standing << hit_shift }
+pub const spare = Throw { bits: turns.spare << hit_shift }
 
 // Only a foul's entry says what fell.
 pub const foul = Throw { bits: (rules.foul << hit_shift) | entry_bit }
@@ -34,7 +35,12 @@ pub fn of_entry(entry: Entry) -> Throw {
   claim (result == foul) == entry.ball.foul and (result.hit() == rules.foul) == entry.ball.foul
 
   if entry.ball.foul { return foul }
-  pins = if entry.takes_all { takes_all } else { of_pins(entry.ball.knocked) }
+  pins = match entry.fall {
+    :named => of_pins(entry.ball.knocked)
+    :all => takes_all
+    :spare => spare
+  }
+
   has_more = entry.ball.has_fault() or entry.ball.nudged != 0 or entry.ball.gutter
   Throw { bits: pins.bits | if has_more { entry_bit } else { 0 } }
 }
@@ -54,10 +60,20 @@ pub inline fn Throw.hit(self) -> Hit { Hit(@bits >> hit_shift) }
 pub inline fn Throw.named(self) -> Spots { @bits & spots.all }
 
 pub inline fn Throw.entry(self) -> Entry {
-  Entry { ball: Ball { knocked: @named() }, takes_all: @hit() == all_standing }
+  fall: Fall = if @hit() == turns.spare {
+    :spare
+  } else if @hit() == all_standing {
+    :all
+  } else {
+    :named
+  }
+
+  Entry { ball: Ball { knocked: @named() }, fall }
 }
 
 // Its Hit counts the pins that it names, or else it names none, and takes all or is a foul.
 pub spec fn Throw.adds_up(self) -> Bool {
-  @hit() == @named().count_ones() or (@hit() == all_standing and @named() == 0) or self == foul
+  @hit() == @named().count_ones()
+    or (all_standing <= @hit() <= turns.spare and @named() == 0)
+    or self == foul
 }

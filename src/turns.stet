@@ -10,10 +10,11 @@ import ./spots { Spots }
 // A frame, and the balls that have been bowled in it, by its place in `games`.
 pub type Turn = u8
 
-// How many pins a line names, `all_standing` for X and /, or `foul`. It has four bits.
+// How many pins a line names, `all_standing` for X, `spare` for /, or `foul`. It has four bits.
 pub type Hit = u8 where it < 16
 
 pub const all_standing = 11
+pub const spare = 12
 
 // What a ball does to the game. A foul has a miss's Move, so its Kind is only right for a last
 // ball.
@@ -21,10 +22,12 @@ pub data Move {
   next: Turn = 0,
   kind: Kind = 0,
   ends_game: Bool = false,
+  // It's a / on a rack's first ball, so it mustn't be played.
+  is_misplaced_spare: Bool = false,
   // The spots whose fallen pins stay down for the next ball, which is all of them or none.
   stays_down: Spots = 0,
   // This makes a Move eight bytes, which is cheaper to index.
-  padding: [u8; 3] = [0; 3],
+  padding: [u8; 2] = [0; 2],
 }
 
 type Survey {
@@ -57,7 +60,7 @@ fn position_of(game: Game) -> Position {
 
 pub spec fn can_come(turn: Turn, hit: Hit) -> Bool {
   turn < positions.size
-    and (hit <= positions[turn].standing() or hit == all_standing or hit == foul)
+    and (hit <= positions[turn].standing() or hit == all_standing or hit == spare or hit == foul)
 }
 
 // Says whether the table has the move that the rules give.
@@ -70,6 +73,7 @@ pub spec fn is_right(turn: Turn, hit: Hit) -> Bool {
   made.next < positions.size
     and positions[made.next] == now.after(count)
     and made.ends_game == now.ends_game(count)
+    and made.is_misplaced_spare == (hit == spare and now.first is none)
     and made.kind == (if now.is_last_at_rack(count) { last_ball } else { count })
     and made.stays_down == (if now.after(count).first is none { 0 } else { spots.all })
 }
@@ -89,6 +93,11 @@ fn Survey.of_game() -> Survey {
     standing = found.games[done].standing
     for count in 0..=standing { found.moves[count][done] = found.try_ball(done, count) }
     found.moves[all_standing][done] = found.moves[standing][done]
+    found.moves[spare][done] = Move {
+      ..found.moves[standing][done],
+      is_misplaced_spare: not found.games[done].is_second_at_rack,
+    }
+
     found.moves[foul][done] = found.moves[0][done]
     done += 1
   }

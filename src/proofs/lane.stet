@@ -90,6 +90,8 @@ proof fn tables_follow_the_scene(state: State, entry: Entry) {
   spec next = state.after(entry)
   claim next.is_sound() and next.scene() == scene.after(ball)
   claim move.ends_game == scene.position.ends_game(count)
+  claim move.is_misplaced_spare
+    == (entry.fall == :spare and not ball.foul and scene.position.first is none)
   claim state.has_cycle(ball, kind, state.outcome(entry).ticks)
 
   prove ball.nudged & ball.knocked == 0

@@ -33,7 +33,7 @@ proof fn box_follows_the_rules(game: [u8], hits: [u8], frame: Int, ball: Int) {
     box.points == rules.points(game, frame) and ball + box.balls == rules.counted_until(game, frame)
   }
 
-  claim is_frame_start(game, frame + 1, ball + if hits[ball] is 10 | 11 { 1 } else { 2 })
+  claim is_frame_start(game, frame + 1, ball + if hits[ball] is 10..=12 { 1 } else { 2 })
   claim if rules.is_over(game) { rules.is_scored(game, frame) }
 
   prove check.has_passed

@@ -39,13 +39,14 @@ fn check_move(turn: Turn, hit: Hit) -> Bool {
   claim if result and can_come(turn, hit) { is_right(turn, hit) }
 
   now = positions.get(turn) else return true
-  if hit > now.standing() and hit != all_standing and hit != foul { return true }
+  if hit > now.standing() and hit != all_standing and hit != spare and hit != foul { return true }
 
   count = Count(if hit == foul { 0 } else { min(Int(hit), now.standing()) })
   made = move(turn, hit)
   next = positions.get(made.next) else return false
   next == now.after(count)
     and made.ends_game == now.ends_game(count)
+    and made.is_misplaced_spare == (hit == spare and now.first is none)
     and made.kind == (if now.is_last_at_rack(count) { last_ball } else { count })
     and made.stays_down == (if next.first is none { 0 } else { spots.all })
 }
