@@ -357,6 +357,39 @@ test "all through the tenth frame, a / is a spare or is refused" with scenarios 
   )
 }
 
+const inner_return = "a carriage return can't end a line: use line feeds"
+
+test "lines that end in carriage returns alone are refused" with scenarios {
+  cases: [(Str, Text, Int); 3] = [
+    ("score", "X\n1 2 3\r4 5\r6\r7\r", 2),
+    ("jams", "# game 1\rX\rX\r", 1),
+    ("score", lesson.replace("\n", "\r"), 1),
+  ]
+
+  (command, input, line) = cases[each(0..3)]
+  with_tool(() => {
+    expect run_command(command, input: input)
+      == CommandResult { exit_code: 1, stderr: "pinsetter: line {line}: {inner_return}\n" }
+  })
+}
+
+test "a carriage return at either end of a line is a space" with scenarios {
+  stdout = """
+    Game 1: 14 so far
+    |  1  |  2  |  3  |  4  |  5  |  6  |  7  |  8  |  9  |   10  |
+    | 1 / | 1 - | 1 1 |     |     |     |     |     |     |       |
+    |  11 |  12 |  14 |     |     |     |     |     |     |       |
+
+    0 games, 3 frames, 6 balls, 0 calls for help. The machine ran for 0:01:15.
+
+    """
+
+  with_tool(() => {
+    expect run_command("score", input: "7\r\n/ \r \r\n\r9\n- # a miss\r\r\n8\r\n1\r")
+      == CommandResult { stdout }
+  })
+}
+
 fn expect_plain_answers(input: Str) {
   for command in commands.Command.all {
     expect run_command(command.words, input: input) == commands.run(command, input)
