@@ -133,3 +133,21 @@ test "a section can be full of the shortest lines" {
 test "any bytes are read as the parser reads them" (text: List<u8>) {
   expect reading_of(text) == plain_reading(text)
 }
+
+test "every short line with carriage returns is read as the parser reads it" {
+  set_time_limit(120s)
+  symbols = "7#\r \n"
+  for number in 0..5.pow(5) {
+    text = List.filled_by(5, place => symbols[number / 5.pow(place) % 5])
+    expect reading_of(text) == plain_reading(text)
+  }
+}
+
+test "a comment's carriage return is read the same across the end of a section" {
+  for size in section - 4..section + 4 {
+    for rest in ["X", "X\n7", "\n7\n", " \n# 7\n", ""] {
+      text = "1 2\n#{"-".repeat(size - 5)}\r{rest}"
+      expect reading_of(text) == plain_reading(text)
+    }
+  }
+}

@@ -390,6 +390,32 @@ test "a carriage return at either end of a line is a space" with scenarios {
   })
 }
 
+// Ends a few of the lines in other ways. Only the first three run a line into the next.
+fn with_other_line_ends(input: Str) -> Text {
+  ends = ["\r", " \r\t", "\r\r", "\r\n", "\n\r", "\r\r\n", " \r \n", "\r\u{c}\n \r"]
+  input.lines().map(line => line + if Sim.below(6) == 0 { sim.one_of(ends) } else { "\n" }).join("")
+}
+
+// Says whether its writer may have meant it as two lines or more.
+fn is_run_together(line: Str) -> Bool {
+  line.split('\r').filter(part => not part.is_blank()).size > 1
+}
+
+test "a carriage return never hides a ball or joins two" (seed: Int, balls: u8) with scenarios {
+  meant = inputs.any_input(seed, balls % 24)
+  input = with_other_line_ends(meant)
+  command = sim.one_of(commands.Command.all).words
+  with_tool(() => {
+    result = run_command(command, input: input)
+    if input.lines().find_where(is_run_together) is some(at) {
+      expect result.exit_code == 1
+      expect result.stderr == "pinsetter: line {at + 1}: {inner_return}\n"
+    } else {
+      expect result.exit_code == 0 and result == run_command(command, input: meant)
+    }
+  })
+}
+
 fn expect_plain_answers(input: Str) {
   for command in commands.Command.all {
     expect run_command(command.words, input: input) == commands.run(command, input)
