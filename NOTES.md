@@ -18,6 +18,7 @@ None.
 10. Writing `gutter` for `-` never changes a score sheet.
 11. A gutter ball never calls for help.
 12. A `/` is never scored as a strike.
+13. A carriage return never hides a ball, or joins two into one.
 
 ## Other rules
 - The ball that ends a game is the last at its rack, even if it's also the first. The machine clears
@@ -27,7 +28,8 @@ None.
 - The machine has 21 pins. Its angles, sizes and speeds are invented, and aren't service data for a
   real pinsetter.
 - Only the `!` marks a stop in a chart. The motor rows show what runs in the 0.2 s after the restart.
-- Only a line feed ends a line. A carriage return counts as a space.
+- The reason `a carriage return can't end a line: use line feeds` comes before any other that its
+  line has. White space is a space, a tab, a form feed or a carriage return, in a comment too.
 - Upside-down pins leave the pit first.
 - The next ball is bowled as soon as the machine is ready, and repairs take no time, so the running
   time is the machine's own.

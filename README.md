@@ -46,7 +46,9 @@ none. On a rack's second ball, `/` also means all. On a first ball it's a bad li
 that includes a tenth-frame ball after a strike or a spare. `#` starts a comment. When one game ends,
 the next begins.
 
-Only a line feed ends a line, and a carriage return counts as a space.
+Only a line feed ends a line, so a file whose lines end in carriage returns alone can't be read. A
+line is bad if a carriage return in it has something other than white space both before it and after
+it, even in a comment. Any other carriage return counts as a space, so CR LF works.
 
 A line can also have faults, and a fault can name several pins, as in `slip:7,10`.
 

@@ -35,6 +35,7 @@ pub fn Ball.is_possible(self, standing: Spots) -> Bool {
 pub fn Ball.has_fault(self) -> Bool { @off_spot | @slip | @upside_down != 0 or @early_cam }
 
 pub type Problem =
+  | inner_return
   | unknown_word(Text)
   | no_such_pin(Text)
   | already_down(Spot)
@@ -51,6 +52,7 @@ pub type Problem =
 pub Problem is Shown {
   fn text(self) -> LogLine {
     match self {
+      :inner_return => "a carriage return can't end a line: use line feeds"
       :unknown_word(word) =>
         "{word} isn't a pin, X, /, -, gutter, foul or a fault such as off-spot:7"
       :no_such_pin(word) => "there's no pin {word}: they go from 1 to 10"
@@ -84,6 +86,8 @@ pub data Entry { ball: Ball = Ball {}, fall: Fall = :named }
 
 // Returns none for a blank line or a comment.
 pub fn Entry.read(line: [u8]) -> Entry? {
+  if line.trim().find('\r') is not none { fail Problem.inner_return }
+
   (content, _) = line.cut('#')
   var entry = Entry {}, has_words = false, has_numbers = false, has_symbol = false
   for word in content.words() {

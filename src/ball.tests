@@ -15,6 +15,12 @@ test "a ball that can't have happened is refused" {
   expect Ball.parse("7,10", split) fails :unknown_word("7,10")
 }
 
+test "a carriage return inside a line is its first problem, even in a comment" {
+  line = each("7\r10", "7 \r # c", "# c\rX", "7 # c \r\t#", "11\r7", "7 7 miss # \r.", "/\rfoul")
+  expect Ball.parse(line, split, true) fails :inner_return
+  expect Ball.parse(each("\r7", " \r\t7 # c\r \r"), split) == Ball { knocked: spots.of([7]) }
+}
+
 test "faults can go anywhere on the line" {
   expect Ball.parse("early-cam 1 slip:7,10 2 nudged:7 off-spot:10 upside-down:2 slip:3", spots.all)
     == Ball {

@@ -39,6 +39,8 @@ data Scratch {
   starts: [u16; section] = [0; section],
   // 1 if the next block starts a line.
   carry: u64 = 1,
+  // Whether a line that starts with # needn't be read.
+  skips_comments: Bool,
 }
 
 pub fn Batch.new() -> Batch { Batch {} }
@@ -93,7 +95,7 @@ pub fn Batch.read(edit self, text: [u8]) {
 }
 
 simd fn Batch.read_sections(edit self, text: [u8]) {
-  var scratch = Scratch {}
+  var scratch = Scratch { skips_comments: not has_lone_return(text) }
   for at in 0..text.size by section {
     rest = text[at..]
     count = if rest.size >= section + margin {
@@ -108,6 +110,16 @@ simd fn Batch.read_sections(edit self, text: [u8]) {
     @finish_lines(text, at, count, scratch.starts)
     if @problem is not none { return }
   }
+}
+
+// A carriage return can make even a comment a bad line, unless a newline comes next.
+inline fn has_lone_return(text: [u8]) -> Bool {
+  var found: u8 = 0
+  for at in 1..text.size {
+    found |= u8(Int((text[at - 1] == '\r') & (text[at] != '\n')))
+  }
+
+  found != 0
 }
 
 // Puts the section's throws after those that the batch has, and returns how many there are.
@@ -129,7 +141,8 @@ simd fn Batch.skim_section(
     bytes = text[at..at + block]
     newlines = masks.bitmask_x64(k => bytes[k] == '\n')
     lines = (newlines <<% 1) | carry
-    var left = lines & ~newlines & masks.bitmask_x64(k => bytes[k] != '#')
+    var left = lines & ~newlines
+    if scratch.skips_comments { left &= masks.bitmask_x64(k => bytes[k] != '#') }
     blocks[number] = Block { lines, throws: left }
     carry = newlines >> 63
     newline_count += newlines.count_ones()
@@ -233,11 +246,12 @@ fn drop_blanks(edit slots: [Throw], first: Size, end: Size) -> Size {
   kept
 }
 
-// What follows the skimmed words is nearly always one fault, a foul or a carriage return.
+// What follows the skimmed words is nearly always one fault, a foul or a carriage return. If
+// comments aren't skipped, the padding's comes here too, as an empty line.
 inline fn finish(line: [u8], skimmed: Throw) -> Entry? {
   var entry = skimmed.entry()
   named = entry.ball.knocked
-  if line[0] == ' ' or (named == 0 and entry.fall == :named) { return Entry.read(line) }
+  if (named == 0 and entry.fall == :named) or line[0] == ' ' { return Entry.read(line) }
 
   size = if named == 0 { 1 } else { 2 * named.count_ones() - 1 + Int(spots.has(named, 10)) }
   rest = line[size..].strip_suffix("\r") else line[size..]
