@@ -46,6 +46,9 @@ none. On a rack's second ball, `/` also means all. On a first ball it's a bad li
 that includes a tenth-frame ball after a strike or a spare. `#` starts a comment. When one game ends,
 the next begins.
 
+A number names a pin: 7 is the 7 pin, not seven pins. Counts that are copied from a score sheet can
+pass for pin numbers, and are scored as such.
+
 Only a line feed ends a line, so a file whose lines end in carriage returns alone can't be read. A
 line is bad if a carriage return in it has something other than white space both before it and after
 it, even in a comment. Any other carriage return counts as a space, so CR LF works.

@@ -16,6 +16,7 @@ import ./tally
 // fell, X for all or - for none, and any of the faults nudged:N, off-spot:N, slip:N, upside-down:N
 // and early-cam. Write gutter in place of - for a ball that left the lane, which can't have faults.
 // Add the word foul if the bowler stepped over the line.
+// A number names a pin: 7 is the 7 pin, not seven pins.
 data Options { command: Command }
 
 type Command =

@@ -56,6 +56,7 @@ test "the help is printed, for the program or for a command" with scenarios {
     help = run_command("--help")
     expect help.exit_code == 0 and help.stdout.starts_with("usage: pinsetter COMMAND\n")
     expect help.stdout.contains(" foul ") and help.stdout.contains(" gutter ")
+    expect help.stdout.contains("7 is the 7 pin, not seven pins")
     expect run_command("chart -h").stdout.contains("\n  -b, --ball N  show only this ball")
   })
 }
