@@ -84,6 +84,15 @@ test "watch draws each step of a cycle" with scenarios {
   })
 }
 
+const waiting_story: Str = embed "golden/waiting_story.txt"
+
+test "watch says that the bowler waits, if a pin wedges as the cycle ends" with scenarios {
+  with_tool(() => {
+    expect run_command("watch", input: "X upside-down:5\n")
+      == CommandResult { stdout: waiting_story }
+  })
+}
+
 test "jams explains only the balls that jammed, and watch shows the stop too" with scenarios {
   with_tool(() => {
     input = "X\n1 2 off-spot:7\n3 slip:7\n"
