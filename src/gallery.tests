@@ -10,6 +10,21 @@ fn drawn(play: Play, medium: Medium) -> Text {
   page.bytes().utf8_lossy()
 }
 
+const lane_is_ready = " s, ready: the lane is ready for the next ball.\n"
+const bowler_waits = " s, ready: the cycle is over, but the bowler waits for an upside-down pin.\n"
+
+test "no story says that the lane is ready with a stop to come, or waits for none" {
+  set_time_limit(120s)
+  samples.each_cycle((play, _) => {
+    told = drawn(play, :stories)
+    expect told.count(lane_is_ready) + told.count(bowler_waits) == 1
+    if told.cut_text(lane_is_ready).1 is some(rest) { expect not rest.contains("STOPPED") }
+    if told.cut_text(bowler_waits).1 is some(rest) {
+      expect rest.contains("STOPPED in step ready: upside_down")
+    }
+  })
+}
+
 // Generated games reach only some of the cycles, and no claim is about how they're drawn.
 test "every cycle has the plain version's chart and story" {
   set_time_limit(120s)
