@@ -19,6 +19,7 @@ None.
 11. A gutter ball never calls for help.
 12. A `/` is never scored as a strike.
 13. A carriage return never hides a ball, or joins two into one.
+14. `watch` never says that the lane is ready while one of that ball's stops is still to come.
 
 ## Other rules
 - The ball that ends a game is the last at its rack, even if it's also the first. The machine clears
@@ -34,7 +35,8 @@ None.
 - The next ball is bowled as soon as the machine is ready, and repairs take no time, so the running
   time is the machine's own.
 - The bowler also waits for any upside-down pin to reach the top of the wheel, so every jam comes
-  during the ball whose line has the fault.
+  during the ball whose line has the fault. If a stop comes as `ready` begins or later, `watch` heads
+  that step `ready: the cycle is over, but the bowler waits for an upside-down pin.`
 - Only an upside-down pin can jam the last ball at a rack. Other faults are accepted there and do no
   harm, since the table doesn't pick anything up. A strike isn't such a ball unless it ends the
   game: the table still comes down to feel for pins, so a slipped cam jams it.

@@ -28,6 +28,9 @@ const headings = Step.all.map(step => phrase<80>("{step.name}: {purpose(step)}.\
 const top_up_heading =
   phrase<80>("load: the table keeps its pins, and waits for the rest from the bin.\n")
 
+const waiting_heading =
+  phrase<80>("ready: the cycle is over, but the bowler waits for an upside-down pin.\n")
+
 const heading_room = 96
 
 // Shows the machine as each step of each ball's cycle begins, and whenever it stops.
@@ -40,16 +43,16 @@ pub simd fn add_all(edit page: Page, plays: [Play]) {
     var shown = 0
     film.each_stop((tick, jam) => {
       begun = starts.count(start => start <= tick)
-      add_steps(edit page, film, starts[shown..begun])
+      add_steps(edit page, film, starts[shown..begun], is_stop_to_come: true)
       explanation.add_stop(edit page, film, tick, jam)
       shown = begun
     })
 
-    add_steps(edit page, film, starts[shown..])
+    add_steps(edit page, film, starts[shown..], is_stop_to_come: false)
   }
 }
 
-simd fn add_steps(edit page: Page, film: Film, starts: [Tick]) {
+simd fn add_steps(edit page: Page, film: Film, starts: [Tick], is_stop_to_come: Bool) {
   // By Stage. They're written out so that what they have in common is worked out once.
   fronts = [
     Front.of(film.racks(:hit)),
@@ -64,8 +67,14 @@ simd fn add_steps(edit page: Page, film: Film, starts: [Tick]) {
   for tick in starts {
     pose = film.script.poses[tick]
     page.add(heading_room + picture.room, (edit out) => {
-      keeps_pins = film.script.is_top_up and pose.step == :load
-      heading = if keeps_pins { top_up_heading } else { headings[Int(pose.step)] }
+      heading = if film.script.is_top_up and pose.step == :load {
+        top_up_heading
+      } else if is_stop_to_come and pose.step == :ready {
+        waiting_heading
+      } else {
+        headings[Int(pose.step)]
+      }
+
       at = put(edit out, put_time(edit out, 0, tick), heading)
       at + picture.draw(edit out[at..at + picture.room], film, tick, fronts[Int(pose.stage)])
     })

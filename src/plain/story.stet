@@ -25,7 +25,12 @@ pub fn tell(cycle: Film) -> Text {
   var out = "{cycle.title}\n\n"
   for tick, now in cycle.shots {
     if tick == 0 or cycle.shots[tick - 1].step != now.step {
-      why = purpose(now.step, now.deck.held.pins != 0)
+      why = if now.step == :ready and cycle.shots[tick..].any(later => later.is_jammed()) {
+        "the cycle is over, but the bowler waits for an upside-down pin"
+      } else {
+        purpose(now.step, now.deck.held.pins != 0)
+      }
+
       out.add("{film.time(tick)}, {now.step.name}: {why}.\n{picture.draw(now)}\n")
     }
 
