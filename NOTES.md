@@ -40,6 +40,8 @@ None.
 - Only an upside-down pin can jam the last ball at a rack. Other faults are accepted there and do no
   harm, since the table doesn't pick anything up. A strike isn't such a ball unless it ends the
   game: the table still comes down to feel for pins, so a slipped cam jams it.
+- `watch` explains such an `off-spot`, `slip` or `early-cam` once, between blank lines after the
+  title, whether or not the ball also has an upside-down pin. `jams` lists only calls for help.
 - A slipped cam is back in its place for the next ball, even if it caused no jam.
 - The mechanic stands an off-spot pin on its own spot. A dropped pin goes back where it stood.
 - `X` and `x` mean "every pin that's standing", on either ball. The scoreboard decides whether that's

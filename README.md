@@ -63,6 +63,10 @@ A line can also have faults, and a fault can name several pins, as in `slip:7,10
 | `upside-down:7` | The fallen pin goes up the wheel the wrong way round | Stops as it wedges in the chute |
 | `early-cam` | A slipped cam starts the sweep while the table is low | The interlock cuts both motors |
 
+Only an upside-down pin can jam a rack's last ball: the table stays up while the sweep rakes. That
+includes a game's last bonus ball. If such a ball has `off-spot`, `slip` or `early-cam`, `watch` says
+so under its title. `nudged` alone doesn't bring that note, and `jams` lists only calls for help.
+
 After a stop, a mechanic makes the repair and the cycle goes on. The whole control sequence is the
 table in src/sequence.stet, and the cams are in src/shafts.stet.
 

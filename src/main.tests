@@ -93,6 +93,41 @@ test "watch says that the bowler waits, if a pin wedges as the cycle ends" with 
   })
 }
 
+const last_ball_story: Str = embed "golden/last_ball_story.txt"
+
+test "watch says why a last ball's faults don't stop the machine" with scenarios {
+  input = "1 2 3\n4 5 off-spot:7 slip:8 early-cam upside-down:4\n"
+  with_tool(() => {
+    expect run_command("watch --ball 2", input: input) == CommandResult { stdout: last_ball_story }
+  })
+}
+
+test "watch says so only for a rack's last ball, and a fault that does nothing" with scenarios {
+  cases: [(Text, Int); 12] = [
+    ("1 2 3\n4 off-spot:7", 1),
+    ("1 2 3\n4 slip:7 foul", 1),
+    ("gutter\n/ early-cam", 1),
+    ("X\n".repeat(11) + "X early-cam", 1),
+    ("X\n".repeat(11) + "4 slip:7", 1),
+    ("X\n".repeat(9) + "4\n/\n4 off-spot:7", 1),
+    ("X\n".repeat(10) + "X early-cam", 0),
+    ("X\n".repeat(10) + "4 slip:7", 0),
+    ("X early-cam", 0),
+    ("4 foul off-spot:7\n4", 0),
+    ("1 2 3\n4 nudged:7", 0),
+    ("1 2 3\n4 upside-down:4", 0),
+  ]
+
+  (input, notes) = cases[each(0..12)]
+  with_tool(() => {
+    told = run_command("watch", input: input)
+    expect told.exit_code == 0 and told.stdout.count("\n\nOnly an upside-down pin can jam") == notes
+    for command in ["jams", "chart"] {
+      expect not run_command(command, input: input).stdout.contains("Only an")
+    }
+  })
+}
+
 test "jams explains only the balls that jammed, and watch shows the stop too" with scenarios {
   with_tool(() => {
     input = "X\n1 2 off-spot:7\n3 slip:7\n"

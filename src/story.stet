@@ -1,5 +1,6 @@
 // A cycle told in words and pictures.
 import ./captions { put_time, put_title, title_room }
+import ./cycles
 import ./explanation
 import ./film { Film }
 import ./lane { Play }
@@ -33,11 +34,16 @@ const waiting_heading =
 
 const heading_room = 96
 
+const last_ball_note = "Only an upside-down pin can jam a rack's last ball: the table stays up while the sweep rakes.\n\n"
+
 // Shows the machine as each step of each ball's cycle begins, and whenever it stops.
 pub simd fn add_all(edit page: Page, plays: [Play]) {
   for play in plays {
     film = Film.new(play)
     page.add(title_room, (edit out) => put_text(edit out, put_title(edit out, 0, play), "\n"))
+    if has_harmless_fault(play) {
+      page.add(last_ball_note.size, (edit out) => put_text(edit out, 0, last_ball_note))
+    }
 
     starts = film.script.step_starts[..film.script.step_count]
     var shown = 0
@@ -50,6 +56,12 @@ pub simd fn add_all(edit page: Page, plays: [Play]) {
 
     add_steps(edit page, film, starts[shown..], is_stop_to_come: false)
   }
+}
+
+// Says whether the ball has a fault that would have jammed it, but for being its rack's last.
+inline fn has_harmless_fault(play: Play) -> Bool {
+  ball = play.ball
+  (ball.off_spot | ball.slip != 0 or ball.early_cam) and play.kind == cycles.last_ball
 }
 
 simd fn add_steps(edit page: Page, film: Film, starts: [Tick], is_stop_to_come: Bool) {

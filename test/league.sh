@@ -19,7 +19,7 @@ check "665881682 20888989" score year
 check "1138361388 105" score -q year
 check "3602910609 24248898" jams year
 check "4157629000 307339307" chart month
-check "1929272240 1097577703" watch month
+check "1031112229 1097630618" watch month
 
 # These checksums are of what src/plain prints.
 "$PROGRAM" bowl --games 100000 --faults 20 --fouls 20 > foul_year
@@ -28,7 +28,7 @@ check "1929272240 1097577703" watch month
 check "3465105790 20882024" score foul_year
 check "3319910228 241615359" jams foul_year
 check "443246714 64009070" chart foul_week
-check "1806902179 230506707" watch foul_week
+check "2214666402 230631632" watch foul_week
 
 # Misses and some of the fouls go in the gutter. These checksums are src/plain's too.
 for season in year week; do
@@ -39,7 +39,7 @@ done
 check "3061671854 20882024" score gutter_year
 check "3315475702 210862949" jams gutter_year
 check "3857621016 58412546" chart gutter_week
-check "157535966 208288784" watch gutter_week
+check "1485436159 208406204" watch gutter_week
 
 # A pipe cuts the input in other places. A bad line comes after all that's before it.
 status=0

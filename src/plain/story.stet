@@ -23,6 +23,13 @@ table purpose(step: Step, holds_pins: Bool) -> Str {
 // Shows the machine as each step of the cycle begins, and whenever it stops.
 pub fn tell(cycle: Film) -> Text {
   var out = "{cycle.title}\n\n"
+  start = cycle.shots[0]
+  ball = start.ball
+  if start.is_on(:last_ball) and (ball.off_spot != 0 or ball.slip != 0 or ball.early_cam) {
+    out.add("Only an upside-down pin can jam a rack's last ball: ")
+    out.add("the table stays up while the sweep rakes.\n\n")
+  }
+
   for tick, now in cycle.shots {
     if tick == 0 or cycle.shots[tick - 1].step != now.step {
       why = if now.step == :ready and cycle.shots[tick..].any(later => later.is_jammed()) {
