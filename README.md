@@ -158,7 +158,8 @@ Instead `stet prove` checks every entry (src/proofs), and the proofs go on from 
 The proofs start once a line has been read, and stop before the text is laid out.
 - **Reading.** What a line means, the reason given for a bad one, and its number. The fast reader is
   compared with the parser. It hands each ball on in two forms, for the sheets and for the machine,
-  and all that's proved is that those agree.
+  and all that's proved is that those agree. Generated games test that a carriage return never hides
+  a ball or joins two, and that a `/` is marked as a spare or refused.
 - **The rest of a film:** where the pins and the shafts are at each tick, and when each stop comes.
   Every recorded cycle is compared with the machine, with and without each fault. So are the bin's
   slots, for every set of pins that a foul can take, through its cycle and the next ball's.
@@ -166,7 +167,8 @@ The proofs start once a line has been read, and stop before the text is laid out
   that the outlines do touch when the sweep is over the deck and the table is low.
 - **The text:** a sheet's layout, marks and heading, the summary, charts, pictures and explanations.
   A chart has its own tables of pin counts, which the proof of a film's 21 pins doesn't cover. Each
-  cycle's chart and pictures are compared with those of src/plain.
+  cycle's chart and pictures are compared with those of src/plain, and its story is checked never to
+  say that the lane is ready while a stop is still to come.
 - **The commands,** which hand each batch to the lane and the sheets, and print in order from
   several cores. Their whole output is compared with that of src/plain, a slow version, on real and
   generated input. A script makes their reads and writes fail.
