@@ -34,7 +34,8 @@ const waiting_heading =
 
 const heading_room = 96
 
-const last_ball_note = "Only an upside-down pin can jam a rack's last ball: the table stays up while the sweep rakes.\n\n"
+const last_ball_note = "Only an upside-down pin can jam a rack's last ball: "
+  + "the table stays up while the sweep rakes.\n\n"
 
 // Shows the machine as each step of each ball's cycle begins, and whenever it stops.
 pub simd fn add_all(edit page: Page, plays: [Play]) {
