@@ -4,6 +4,7 @@
 // puts in the ball's own counts, and cuts them off where its cycle ends.
 import ./captions { put_title, title_room }
 import ./film { Film }
+import ./kinds { Routine }
 import ./lane { Play }
 import ./machine { Jam, ticks_per_second }
 import ./page { Page, Phrase, phrase, put, put_text }
@@ -191,8 +192,7 @@ fn draw_strip(script_number: Size, start: Size) -> Strip {
     signals[2 + row] = row_of(cam.name, poses.map(pose => level(shafts_of(pose).is_closed(cam))))
   }
 
-  is_respot = script.poses.all(pose => pose.step != :load)
-  counts = poses.map(pose => counts_at(pose.stage, is_respot, script.is_top_up))
+  counts = poses.map(pose => counts_at(pose.stage, script.routine))
   Strip {
     steps: phrase<192>(draw_steps(poses)),
     signals,
@@ -207,15 +207,15 @@ fn shafts_of(pose: Pose) -> Shafts {
 }
 
 // The cells for the pins that are standing, fallen and in the table, unless some were dropped.
-table counts_at(stage: Stage, is_respot: Bool, is_top_up: Bool) -> Str {
-  :hit or :straightened | _     | _     => "??."
-  :lifted or :dropped   | _     | _     => ".??"
-  :swept or :loaded     | true  | _     => "..?"
-  :swept                | false | true  => "..?"
-  :swept                | false | false => "..."
-  :loaded               | false | _     => "..X"
-  :set                  | true  | _     => "?.."
-  :set                  | false | _     => "X.."
+table counts_at(stage: Stage, routine: Routine) -> Str {
+  :hit or :straightened | _                  => "??."
+  :lifted or :dropped   | _                  => ".??"
+  :swept                | :respot or :top_up => "..?"
+  :swept                | _                  => "..."
+  :loaded               | :respot            => "..?"
+  :loaded               | _                  => "..X"
+  :set                  | :respot            => "?.."
+  :set                  | _                  => "X.."
 }
 
 // The names take turns on two rows, since a step can be narrower than its name.

@@ -8,46 +8,13 @@ part proofs/cycles
 import ./ball { Ball }
 import ./conveyors { Fingerprint, ticks_per_pocket }
 import ./deck { Rack }
-import ./game { Count }
+import ./kinds { Kind, kind_count, last_ball }
 import ./machine { Gist, Machine, Timing, gutter_gist, timing }
 import ./spots { Spots }
 
 // One of the ways that the conveyors can stand between balls, by its place in `rests`. It says how
 // many pins the bin has. After a foul, they may be in other slots than that machine's.
 pub type Rest = u8
-
-// How many pins a first ball knocked over, or `last_ball`, after which they all go to the pit.
-// Above that are the top-ups: fouls that knocked over one to nine pins, which have to be replaced.
-// The last is `gutter`, for a ball that's only sent back, whether or not it's the last at its rack.
-pub type Kind = u8 where it < kind_count
-
-pub const last_ball = 11
-pub const gutter = last_ball + 10
-pub const kind_count = gutter + 1
-
-// For a foul that isn't the last ball at its rack.
-pub fn kind_of_foul(fallen: Count) -> Kind {
-  Kind(if 0 < fallen < 10 { last_ball + fallen } else { fallen })
-}
-
-pub fn is_top_up(kind: Kind) -> Bool { last_ball < kind < gutter }
-
-// How many of the `standing` pins go to the pit.
-pub fn swept(kind: Kind, standing: Size) -> Size {
-  if kind == gutter { return 0 }
-  if is_top_up(kind) { Int(kind) - last_ball } else { min(Int(kind), standing) }
-}
-
-// The bin's slots that a cycle's load leaves full, if its ball left these pins standing.
-pub fn kept_by(kind: Kind, left: Spots) -> Spots {
-  if is_top_up(kind) { left } else { 0 }
-}
-
-// The slots that the last load has left full once that cycle is over. One with no load leaves those
-// that an `earlier` load did.
-pub fn kept_after(kind: Kind, left: Spots, earlier: Spots) -> Spots {
-  if kind < 10 or kind == gutter { earlier } else { kept_by(kind, left) }
-}
 
 // What a cycle comes to.
 pub data Outcome { rest: Rest = 0, ticks: u8 = 0 }
@@ -73,7 +40,7 @@ pub inline fn outcome(rest: Rest, kind: Kind, is_cam_early: Bool, upside_down: S
   require upside_down <= 10
   claim never panics
 
-  outcomes[faults_index(is_cam_early, upside_down)][kind][rest]
+  outcomes[faults_index(is_cam_early, upside_down)][kind.index][rest]
 }
 
 fn faults_index(is_cam_early: Bool, upside_down: Size) -> Int {
@@ -90,17 +57,17 @@ pub spec fn standing_in(rest: Rest) -> Int {
 pub spec fn can_come(rest: Rest, kind: Kind, upside_down: Int) -> Bool {
   rest < rests.size
     and (kind == last_ball or standing_in(rest) == 10)
-    and 0 <= upside_down <= swept(kind, standing_in(rest))
+    and 0 <= upside_down <= kind.swept(standing_in(rest))
 }
 
 pub spec fn sample_gist(rest: Rest, kind: Kind, is_cam_early: Bool, upside_down: Size) -> Gist {
   require rest < rests.size
 
-  if kind == gutter { return gutter_gist() }
+  if kind == kinds.gutter { return gutter_gist() }
   Gist {
     is_last_ball: kind == last_ball,
-    is_respot: kind < 10,
-    swept: swept(kind, standing_in(rest)),
+    is_respot: kind.routine() == :respot,
+    swept: kind.swept(standing_in(rest)),
     kept: sample_kept(kind),
     upside_down,
     is_cam_early,
@@ -115,7 +82,7 @@ pub spec fn is_right(rest: Rest, kind: Kind, is_cam_early: Bool, upside_down: Si
   gist = sample_gist(rest, kind, is_cam_early, upside_down)
   end.rest < rests.size
     and rests[end.rest].is_at_rest()
-    and standing_in(end.rest) == (if kind < 10 { 10 - kind } else { 10 })
+    and standing_in(end.rest) == kind.standing_after()
     and Timing { ticks: end.ticks, conveyors: rests[end.rest].conveyors }
       == timing(rests[rest].conveyors, gist)
 }
@@ -135,24 +102,23 @@ pub proof fn table_is_right(rest: Rest, kind: Kind, is_cam_early: Bool, upside_d
 // The kinds of ball that can come next.
 pub fn kinds_after(machine: Machine) -> List<Kind> {
   is_full_rack = machine.deck.standing.pins == spots.all
-  if is_full_rack { List.filled_by(kind_count, kind => Kind(kind)) } else { [last_ball] }
+  if is_full_rack { List.filled_by(kind_count, kinds.at) } else { [last_ball] }
 }
 
 // A ball of this kind, which stands for all the others. A gutter ball can't have an early cam.
 pub fn sample_ball(machine: Machine, kind: Kind, is_cam_early: Bool) -> Ball {
-  if kind == gutter { return Ball { gutter: true } }
-  if is_top_up(kind) {
-    return Ball { knocked: spots.all & ~sample_kept(kind), early_cam: is_cam_early, foul: true }
+  match kind.routine() {
+    :respot | :strike => Ball { knocked: (u16(1) << kind.swept(10)) - 1, early_cam: is_cam_early }
+    :last_ball => Ball { knocked: machine.deck.standing.pins, early_cam: is_cam_early }
+    :top_up => Ball { knocked: spots.all & ~sample_kept(kind), early_cam: is_cam_early, foul: true }
+    :gutter => Ball { gutter: true }
   }
-
-  knocked = if kind == last_ball { machine.deck.standing.pins } else { (u16(1) << kind) - 1 }
-  Ball { knocked, early_cam: is_cam_early }
 }
 
 // A sample foul leaves the pins whose slots are filled first. So bins that have as many pins have
 // them in the same slots, which keeps the Rests few.
 pub fn sample_kept(kind: Kind) -> Spots {
-  if is_top_up(kind) { conveyors.refilled(0, 10 - swept(kind, 10)) } else { 0 }
+  if kind.routine() == :top_up { conveyors.refilled(0, 10 - kind.swept(10)) } else { 0 }
 }
 
 fn Survey.of_machine() -> Survey {
@@ -189,7 +155,7 @@ fn Survey.try_ball(edit self, rest: Rest, kind: Kind, is_cam_early: Bool) {
 
   for upside_down in 0..=ball.knocked.count_ones() {
     end = Outcome { rest: @number(machine), ticks: u8(ticks) }
-    @outcomes[faults_index(is_cam_early, upside_down)][kind][rest] = end
+    @outcomes[faults_index(is_cam_early, upside_down)][kind.index][rest] = end
     while ticks < wedges_at + upside_down * ticks_per_pocket {
       machine.wait()
       ticks += 1

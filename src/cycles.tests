@@ -8,12 +8,12 @@ test "every outcome is what the machine does with that many upside-down pins" {
   for rest, start in rests {
     standing = start.deck.standing.pins
     for kind in kinds_after(start) {
-      knocked = last_pins(standing, swept(kind, 10))
-      foul = is_top_up(kind)
+      knocked = last_pins(standing, kind.swept(10))
+      foul = kind.routine() == :top_up
       for count in 0..=knocked.count_ones() {
         for early_cam in [false, true] {
           var machine = copy start, ticks = 0
-          ball = if kind == gutter {
+          ball = if kind == kinds.gutter {
             Ball { gutter: true }
           } else {
             Ball { knocked, upside_down: last_pins(knocked, count), early_cam, foul }

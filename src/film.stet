@@ -3,8 +3,9 @@ part proofs/film
 
 import ./ball { Ball }
 import ./conveyors { stock, ticks_per_pocket, wheel_pockets }
-import ./cycles { Kind, Rest, kind_count, last_ball }
+import ./cycles { Rest }
 import ./deck { Rack }
+import ./kinds { Kind, kind_count, last_ball }
 import ./lane { Play }
 import ./machine { Jam }
 import ./reels { Look, Pose, Reel, Script, Stage, Tick }
@@ -51,7 +52,7 @@ fn bins_after(kept: Spots) -> [Spots; 11] {
 // The bin's slots that have a pin. The last leg begins with the cycle's own load.
 pub inline fn Film.bin(self, tick: Tick) -> Spots {
   is_loaded = @script.poses[tick].leg == 2
-  kept = if is_loaded { cycles.kept_by(@play.kind, @play.left) } else { @play.kept }
+  kept = if is_loaded { @play.kind.kept_by_load(@play.left) } else { @play.kept }
   bins[kept][@look(tick).bin]
 }
 
@@ -65,7 +66,7 @@ pub inline fn Film.racks(self, stage: Stage) -> Racks {
   prove (ball.knocked | ball.slip).count_ones()
     == ball.knocked.count_ones() + ball.slip.count_ones()
   lifted = if @play.kind == last_ball { 0 } else { left }
-  next = if @play.kind < 10 { left } else { spots.all }
+  next = if @play.kind.routine() == :respot { left } else { spots.all }
   next_nudged = nudged & lifted
   match stage {
     :hit => Racks { standing: left, off_spot: ball.off_spot, deadwood: ball.knocked, nudged }
@@ -107,10 +108,10 @@ pub inline fn Film.each_stop(self, stop: fn(Tick, Jam)) {
   ball = @play.ball
   proof kind_fits_the_pins(@play)
   prove if @play.left == 0 { ball.off_spot == 0 and ball.slip == 0 }
-  spec lifts_pins = @play.kind != last_ball and @play.kind != cycles.gutter and @play.left != 0
+  spec lifts_pins = @play.kind.routine().lifts_pins
   prove (@script.stops[0] is not none) == lifts_pins
     and (@script.stops[1] is not none) == lifts_pins
-  prove (@script.stops[2] is not none) == (ball.early_cam and @play.kind != last_ball)
+  prove (@script.stops[2] is not none) == (ball.early_cam and @play.kind.routine().reaches)
   faults = [ball.off_spot != 0, ball.slip != 0, ball.early_cam, false]
   for done, jam in Jam.all {
     invariant tell.calls.size
@@ -153,7 +154,7 @@ pub fn shot(play: Play, tick: Tick) -> Shot {
   // These steps keep the search short.
   prove if tick == play.ticks - 1 { pose.stage == :set }
   proof kind_fits_the_pins(play)
-  prove rack.pins == if play.kind < 10 { play.left } else { spots.all }
+  prove rack.pins == if play.kind.routine() == :respot { play.left } else { spots.all }
   prove rack.nudged == if play.kind == last_ball { 0 } else { play.nudged & play.left }
 
   Shot { pose, look: film.look(tick), racks: film.racks(pose.stage) }

@@ -1,5 +1,6 @@
 import ./ball { Ball }
-import ./cycles { Kind, Rest }
+import ./cycles { Rest }
+import ./kinds { Kind }
 import ./machine { Machine }
 
 fn expect_shot(film: Film, tick: Tick, now: Machine) {
@@ -69,7 +70,7 @@ test "every reel shows what the machine does at every tick, with and without eac
 
 fn expect_foul_and_next(rest: Rest, knocked: Spots) {
   var machine = copy cycles.rests[rest]
-  kind = cycles.kind_of_foul(knocked.count_ones())
+  kind = kinds.of_foul(knocked.count_ones())
   expect_film_of(edit machine, rest, 0, kind, Ball { knocked, foul: true })
   next = cycles.outcome(rest, kind, false, 0).rest
   expect_film_of(edit machine, next, spots.all & ~knocked, last_ball, Ball { knocked })

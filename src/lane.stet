@@ -7,9 +7,10 @@ part proofs/lane
 import ./ball { Ball, Entry, Problem }
 import ./batch { Batch }
 import ./conveyors { Conveyors }
-import ./cycles { Kind, Outcome, Rest, last_ball }
+import ./cycles { Outcome, Rest }
 import ./deck { Rack }
 import ./game { frame_count }
+import ./kinds { Kind, last_ball }
 import ./machine { ticks_per_second }
 import ./model { Account, Model, Scene }
 import ./position { Position }
@@ -40,7 +41,7 @@ pub type Play {
   claim cycles.can_come(@rest, @kind, @ball.upside_down.count_ones())
     and @left.count_ones() + @ball.knocked.count_ones() == cycles.standing_in(@rest)
     and (@kind == last_ball or @kind == first_kind(@ball))
-  claim if @kind == cycles.gutter { @nudged == 0 }
+  claim if @kind == kinds.gutter { @nudged == 0 }
   claim @ticks
     == cycles.outcome(@rest, @kind, @ball.early_cam, @ball.upside_down.count_ones()).ticks
   claim @calls_for_help == machine.stops_for(@ball, @kind == last_ball)
@@ -53,7 +54,7 @@ pub spec fn Play.account(self) -> Account {
     position: position_at(@turn),
     conveyors: conveyors_at(@rest, @kept),
     ball: @ball,
-    is_last_at_rack: if @kind == cycles.gutter {
+    is_last_at_rack: if @kind == kinds.gutter {
       position_at(@turn).is_last_at_rack(0)
     } else {
       @kind == last_ball
@@ -230,7 +231,7 @@ fn Lane.play_faultless(edit self, lines: Batch, end: Size) {
     prove now.next_ball(lines, end) == ball and now.scene.calls_for(ball) == 0
     spec now = now.after(ball)
     spec state = state.after(next.entry())
-    outcome = cycles.outcome(rest, move.kind, false, 0)
+    outcome = cycles.outcome(rest, move.ordinary_kind, false, 0)
     games += Int(move.ends_game)
     ticks += outcome.ticks
     refused = (next.bits & move.stays_down) | entry_bit
@@ -268,7 +269,7 @@ inline fn Lane.play_one(edit self, lines: Batch) -> Play {
   proof tables_follow_the_scene(@state, entry)
   prove start.next_ball(lines, start.played + 1) == ball
   move = turns.move(@state.turn, next.hit())
-  kind = @state.kind_of(ball, move)
+  kind = kinds.of_ball(ball, move.is_last_at_rack, @state.is_rack_untouched())
   end = cycles.outcome(@state.rest, kind, ball.early_cam, ball.upside_down.count_ones())
   play = @describe(ball, kind, end.ticks)
   @state = State {
@@ -276,7 +277,7 @@ inline fn Lane.play_one(edit self, lines: Batch) -> Play {
     rest: end.rest,
     down: if ball.foul { 0 } else { ball.knocked & move.stays_down },
     nudged: ball.nudged & move.stays_down,
-    kept: cycles.kept_after(kind, play.left, @state.kept),
+    kept: kind.kept_after(play.left, @state.kept),
   }
 
   @played += 1
@@ -291,11 +292,7 @@ inline fn Lane.play_one(edit self, lines: Batch) -> Play {
 
 inline fn State.is_first_at_rack(self) -> Bool { turns.positions[@turn].first is none }
 
-inline fn State.kind_of(self, ball: Ball, move: Move) -> Kind {
-  if ball.gutter and @down | @nudged == 0 { return cycles.gutter }
-  if not ball.foul or move.kind == last_ball { return move.kind }
-  cycles.kind_of_foul(ball.knocked.count_ones())
-}
+inline fn State.is_rack_untouched(self) -> Bool { @down | @nudged == 0 }
 
 inline fn Lane.describe(self, ball: Ball, kind: Kind, ticks: u8) -> Play {
   proved require ball.is_possible(@state.standing()), @state.has_cycle(ball, kind, ticks)

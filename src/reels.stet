@@ -5,7 +5,8 @@
 // pit and when the table is loaded, so their part is up to three legs of one long tape.
 import ./ball { Ball }
 import ./conveyors { Conveyors, Fingerprint }
-import ./cycles { Kind, Rest, kind_count, last_ball }
+import ./cycles { Rest }
+import ./kinds { Kind, Routine, kind_count, last_ball }
 import ./machine { Jam, Machine }
 import ./sequence { Step }
 
@@ -44,8 +45,7 @@ pub data Script {
   leg_starts: [u8; 3],
   // By Jam, when the machine stops if the ball has that fault, apart from an upside-down pin.
   stops: [Tick?; 4],
-  // Whether the table still holds pins when `load` begins.
-  is_top_up: Bool,
+  routine: Routine,
 }
 
 // The conveyors, as they're shown. `bin` is a count.
@@ -61,8 +61,8 @@ pub data Reel {
 
 type Studio {
   scripts: List<Script> = [],
-  // A cycle's poses follow from which steps it takes, the cam, and how long it waits for the bin.
-  script_numbers: Map<(Kind, Bool, Size), u8> = Map(),
+  // A cycle's poses follow from its Routine, the cam, and how long it waits for the bin.
+  script_numbers: Map<(Routine, Bool, Size), u8> = Map(),
   tape: List<Look> = [],
   leg_places: Map<Fingerprint, u16> = Map(),
   // By Rest and Kind, for a cam that's in its place and then for one that's early.
@@ -82,13 +82,13 @@ pub inline fn find(rest: Rest, kind: Kind, is_cam_early: Bool) -> Reel {
   require rest < rest_count
   claim never panics
 
-  reels[Int(is_cam_early) * rest_count + rest][kind]
+  reels[Int(is_cam_early) * rest_count + rest][kind.index]
 }
 
 fn Studio.record_all(take self, is_cam_early: Bool) -> Studio {
   for start in cycles.rests {
     var row = [Reel {}; kind_count]
-    for kind in cycles.kinds_after(start) { row[kind] = @record(start, kind, is_cam_early) }
+    for kind in cycles.kinds_after(start) { row[kind.index] = @record(start, kind, is_cam_early) }
     @reels.push(row)
   }
 
@@ -110,17 +110,9 @@ fn Studio.record(edit self, start: Machine, kind: Kind, is_cam_early: Bool) -> R
     ticks += 1
   })
 
-  // All the first balls that leave a pin take the same steps, and so do all the top-ups.
-  like = if kind < 10 {
-    Kind(0)
-  } else if cycles.is_top_up(kind) {
-    cycles.kind_of_foul(1)
-  } else {
-    kind
-  }
-
-  reel.script = @script_numbers.get_or_insert((like, is_cam_early, ticks), u8(@scripts.size))
-  if reel.script == @scripts.size { @scripts.push(write_script(start, like, is_cam_early)) }
+  reel.script =
+    @script_numbers.get_or_insert((kind.routine(), is_cam_early, ticks), u8(@scripts.size))
+  if reel.script == @scripts.size { @scripts.push(write_script(start, kind, is_cam_early)) }
   reel
 }
 
@@ -162,7 +154,7 @@ fn write_script(start: Machine, kind: Kind, is_cam_early: Bool) -> Script {
     step_count: 0,
     leg_starts: [most_ticks; 3],
     stops: [none; 4],
-    is_top_up: cycles.is_top_up(kind),
+    routine: kind.routine(),
   }
 
   _ = machine.cycle(Ball { ..sample, off_spot: left, slip: left }, kind == last_ball, now => {

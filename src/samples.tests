@@ -1,6 +1,7 @@
 // A ball for each entry in the table of cycles, as the machine plays it a tick at a time.
 import ./ball { Ball }
-import ./cycles { Kind, Rest, last_ball }
+import ./cycles { Rest }
+import ./kinds { Kind, last_ball }
 import ./lane { Play }
 import ./machine { Machine }
 import ./spots
@@ -9,7 +10,7 @@ import ./spots
 pub fn each_cycle(check: fn(Play, [Machine])) {
   for rest, start in cycles.rests {
     for kind in cycles.kinds_after(start) {
-      if kind == cycles.gutter {
+      if kind == kinds.gutter {
         // It can't have faults.
         for foul in [false, true] {
           try_ball(Rest(rest), kind, Ball { gutter: true, foul }, check)
@@ -19,9 +20,8 @@ pub fn each_cycle(check: fn(Play, [Machine])) {
       }
 
       // A foul takes other pins than the one that its cycle was recorded with.
-      foul = cycles.is_top_up(kind)
-      knocked =
-        spots.of(spots.numbers(start.deck.standing.pins).first_items(cycles.swept(kind, 10)))
+      foul = kind.routine() == :top_up
+      knocked = spots.of(spots.numbers(start.deck.standing.pins).first_items(kind.swept(10)))
       left = start.deck.standing.pins & ~knocked
       for count in 0..=knocked.count_ones() {
         for early_cam in [false, true] {

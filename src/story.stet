@@ -1,8 +1,8 @@
 // A cycle told in words and pictures.
 import ./captions { put_time, put_title, title_room }
-import ./cycles
 import ./explanation
 import ./film { Film }
+import ./kinds
 import ./lane { Play }
 import ./page { Page, phrase, put, put_text }
 import ./picture { Front }
@@ -62,7 +62,7 @@ pub simd fn add_all(edit page: Page, plays: [Play]) {
 // Says whether the ball has a fault that would have jammed it, but for being its rack's last.
 inline fn has_harmless_fault(play: Play) -> Bool {
   ball = play.ball
-  (ball.off_spot | ball.slip != 0 or ball.early_cam) and play.kind == cycles.last_ball
+  (ball.off_spot | ball.slip != 0 or ball.early_cam) and play.kind == kinds.last_ball
 }
 
 simd fn add_steps(edit page: Page, film: Film, starts: [Tick], is_stop_to_come: Bool) {
@@ -80,7 +80,7 @@ simd fn add_steps(edit page: Page, film: Film, starts: [Tick], is_stop_to_come: 
   for tick in starts {
     pose = film.script.poses[tick]
     page.add(heading_room + picture.room, (edit out) => {
-      heading = if film.script.is_top_up and pose.step == :load {
+      heading = if film.script.routine == :top_up and pose.step == :load {
         top_up_heading
       } else if is_stop_to_come and pose.step == :ready {
         waiting_heading

@@ -1,8 +1,8 @@
 // Every point that a game can get to, found by running the scoreboard when the program is built.
 part proofs/turns
 
-import ./cycles { Kind, last_ball }
 import ./game { Count, Frame, Game }
+import ./kinds { Kind, last_ball }
 import ./position { Position }
 import ./rules { foul }
 import ./spots { Spots }
@@ -16,18 +16,20 @@ pub type Hit = u8 where it < 16
 pub const all_standing = 11
 pub const spare = 12
 
-// What a ball does to the game. A foul has a miss's Move, so its Kind is only right for a last
-// ball.
+// What a ball does to the game. A foul or a gutter ball has a miss's Move.
 pub data Move {
   next: Turn = 0,
-  kind: Kind = 0,
+  is_last_at_rack: Bool = false,
+  // What `kinds.of_ball` gives for a ball that's neither a foul nor a gutter ball, ready for a loop
+  // that plays no others.
+  ordinary_kind: Kind = last_ball,
   ends_game: Bool = false,
   // It's a / on a rack's first ball, so it mustn't be played.
   is_misplaced_spare: Bool = false,
   // The spots whose fallen pins stay down for the next ball, which is all of them or none.
   stays_down: Spots = 0,
   // This makes a Move eight bytes, which is cheaper to index.
-  padding: [u8; 2] = [0; 2],
+  padding: u8 = 0,
 }
 
 type Survey {
@@ -74,7 +76,9 @@ pub spec fn is_right(turn: Turn, hit: Hit) -> Bool {
     and positions[made.next] == now.after(count)
     and made.ends_game == now.ends_game(count)
     and made.is_misplaced_spare == (hit == spare and now.first is none)
-    and made.kind == (if now.is_last_at_rack(count) { last_ball } else { count })
+    and made.is_last_at_rack == now.is_last_at_rack(count)
+    and made.ordinary_kind
+      == (if made.is_last_at_rack { last_ball } else { kinds.of_first_ball(count) })
     and made.stays_down == (if now.after(count).first is none { 0 } else { spots.all })
 }
 
@@ -117,7 +121,8 @@ fn Survey.try_ball(edit self, turn: Size, count: Count) -> Move {
   is_last_ball = game.roll(count)
   Move {
     next: @number(game),
-    kind: if is_last_ball { last_ball } else { Kind(count) },
+    is_last_at_rack: is_last_ball,
+    ordinary_kind: if is_last_ball { last_ball } else { kinds.of_first_ball(count) },
     ends_game: game.is_over(),
     stays_down: if is_last_ball or count == 10 { 0 } else { spots.all },
   }

@@ -5,7 +5,8 @@ test "the moves follow the scoreboard through any run of games" (aims: [Count; 6
     made = move(turn, Hit(count))
     if count == game.standing { expect move(turn, all_standing) == made }
     expect positions[turn].frame == game.current
-    expect (made.kind == last_ball) == game.roll(count)
+    expect made.is_last_at_rack == game.roll(count)
+    expect made.is_last_at_rack == (made.ordinary_kind == last_ball)
     expect made.ends_game == game.is_over()
     if game.is_over() { game = Game.new() }
     turn = made.next

@@ -28,14 +28,14 @@ fn check_rests() -> Bool {
 spec fn is_rest_right(rest: Rest) -> Bool {
   opaque
 
-  every kind in 0..kind_count { is_kind_right(rest, Kind(kind)) }
+  every index in 0..kind_count { is_kind_right(rest, kinds.at(index)) }
 }
 
 fn check_rest(rest: Rest) -> Bool {
   claim if result { is_rest_right(rest) }
 
-  for kind in 0..kind_count {
-    if not check_kind(rest, Kind(kind)) { return false }
+  for index in 0..kind_count {
+    if not check_kind(rest, kinds.at(index)) { return false }
   }
 
   true
@@ -69,7 +69,7 @@ fn check_count(rest: Rest, kind: Kind, upside_down: Size) -> Bool {
 
   start = rests.get(rest) else return true
   standing = start.deck.standing.pins.count_ones()
-  if (kind != last_ball and standing != 10) or upside_down > swept(kind, standing) { return true }
+  if (kind != last_ball and standing != 10) or upside_down > kind.swept(standing) { return true }
   check_entry(rest, kind, false, upside_down) and check_entry(rest, kind, true, upside_down)
 }
 
@@ -86,9 +86,9 @@ fn check_entry(rest: Rest, kind: Kind, is_cam_early: Bool, upside_down: Size) ->
   }
 
   is_sample = ball.is_possible(standing)
-    and ball.knocked.count_ones() == swept(kind, standing.count_ones())
+    and ball.knocked.count_ones() == kind.swept(standing.count_ones())
     and ball.upside_down.count_ones() == upside_down
-    and kept_by(kind, standing & ~ball.knocked) == sample_kept(kind)
+    and kind.kept_by_load(standing & ~ball.knocked) == sample_kept(kind)
     and now.deck.standing.nudged == 0
   if not now.is_at_rest() or not is_sample { return false }
 
@@ -98,7 +98,7 @@ fn check_entry(rest: Rest, kind: Kind, is_cam_early: Bool, upside_down: Size) ->
   prove machine.gist_of(ball, left, kind == last_ball)
     == sample_gist(rest, kind, is_cam_early, upside_down)
   prove machine.rack_after(left, kind == last_ball, ball.foul).pins.count_ones()
-    == if kind < 10 { 10 - kind } else { 10 }
+    == kind.standing_after()
   report = now.cycle(ball, kind == last_ball, _ => {})
   end = outcome(rest, kind, is_cam_early, upside_down)
   next = rests.get(end.rest) else return false

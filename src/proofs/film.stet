@@ -34,8 +34,8 @@ fn is_collision(pose: Pose) -> Bool {
 fn pins_in_front(rest: Rest, kind: Kind, stage: Stage) -> Int {
   match stage {
     :hit | :straightened | :lifted | :dropped => standing_in(rest)
-    :swept => if kind == last_ball { 0 } else { 10 - cycles.swept(kind, 10) }
-    :loaded | :set => if kind < 10 { 10 - kind } else { 10 }
+    :swept => if kind == last_ball { 0 } else { 10 - kind.swept(10) }
+    :loaded | :set => kind.standing_after()
   }
 }
 
@@ -45,7 +45,7 @@ fn standing_in(rest: Rest) -> Size {
 
 // How long the cycle is if every pin that goes to the pit is upside down.
 fn longest(rest: Rest, kind: Kind, is_cam_early: Bool) -> Int {
-  cycles.outcome(rest, kind, is_cam_early, cycles.swept(kind, standing_in(rest))).ticks
+  cycles.outcome(rest, kind, is_cam_early, kind.swept(standing_in(rest))).ticks
 }
 
 fn is_shot_right(rest: Rest, kind: Kind, is_cam_early: Bool, tick: Tick) -> Bool {
@@ -69,16 +69,15 @@ fn are_stops_right(rest: Rest, kind: Kind, is_cam_early: Bool, upside_down: Size
   require rest < cycles.rests.size, upside_down <= 10
   claim never panics
 
-  if upside_down > cycles.swept(kind, standing_in(rest)) { return true }
+  if upside_down > kind.swept(standing_in(rest)) { return true }
   reel = reels.find(rest, kind, is_cam_early)
   script = reels.scripts.get(reel.script) else return false
-  lifts_pins = kind < 10 or cycles.is_top_up(kind)
-  reaches = kind != last_ball and kind != cycles.gutter
+  routine = kind.routine()
   ticks = Int(cycles.outcome(rest, kind, is_cam_early, upside_down).ticks)
   cycles.outcome(rest, kind, is_cam_early, 0).ticks <= ticks <= longest(rest, kind, is_cam_early)
-    and is_stop_right(script.stops[Int(Jam.off_spot)], lifts_pins, ticks)
-    and is_stop_right(script.stops[Int(Jam.dropped_pin)], lifts_pins, ticks)
-    and is_stop_right(script.stops[Int(Jam.interlock)], is_cam_early and reaches, ticks)
+    and is_stop_right(script.stops[Int(Jam.off_spot)], routine.lifts_pins, ticks)
+    and is_stop_right(script.stops[Int(Jam.dropped_pin)], routine.lifts_pins, ticks)
+    and is_stop_right(script.stops[Int(Jam.interlock)], is_cam_early and routine.reaches, ticks)
     and (upside_down == 0 or Int(reel.wedges_at) + (upside_down - 1) * ticks_per_pocket < ticks)
 }
 
@@ -114,20 +113,20 @@ fn check_reel(rest: Rest, kind: Kind, is_cam_early: Bool) -> Bool {
 spec fn is_rest_right(rest: Rest) -> Bool {
   opaque
 
-  every kind in 0..kind_count {
-    is_reel_right(rest, Kind(kind), false) and is_reel_right(rest, Kind(kind), true)
+  every index in 0..kind_count {
+    is_reel_right(rest, kinds.at(index), false) and is_reel_right(rest, kinds.at(index), true)
   }
 }
 
 fn check_rest(rest: Rest) -> Bool {
   claim if result { is_rest_right(rest) }
 
-  for kind in 0..kind_count {
-    invariant every done in 0..kind {
-      is_reel_right(rest, Kind(done), false) and is_reel_right(rest, Kind(done), true)
+  for index in 0..kind_count {
+    invariant every done in 0..index {
+      is_reel_right(rest, kinds.at(done), false) and is_reel_right(rest, kinds.at(done), true)
     }
 
-    if not check_reel(rest, Kind(kind), false) or not check_reel(rest, Kind(kind), true) {
+    if not check_reel(rest, kinds.at(index), false) or not check_reel(rest, kinds.at(index), true) {
       return false
     }
   }
@@ -168,11 +167,11 @@ proof fn film_is_right(play: Play, tick: Tick) {
 
 // What a Play's Kind says of the pins that its ball left.
 proof fn kind_fits_the_pins(play: Play) {
-  claim (play.kind < 10 or cycles.is_top_up(play.kind))
-    == (play.kind != last_ball and play.kind != cycles.gutter and play.left != 0)
-  claim not cycles.is_top_up(play.kind) or play.ball.foul
-  claim if play.kind == cycles.gutter { play.left == spots.all and not play.ball.has_fault() }
-  claim if play.kind < 10 and play.ball.foul { play.left == spots.all }
+  spec routine = play.kind.routine()
+  claim routine.lifts_pins == (routine.reaches and play.left != 0)
+  claim routine != :top_up or play.ball.foul
+  claim if routine == :gutter { play.left == spots.all and not play.ball.has_fault() }
+  claim if routine == :respot and play.ball.foul { play.left == spots.all }
 
   spots.removing_lowers_count(play.left, play.left)
   prove (play.left == spots.all) == (play.left.count_ones() == 10) by bits

@@ -37,7 +37,7 @@ spec fn State.allows(self, entry: Entry) -> Bool {
 spec fn State.move(self, entry: Entry) -> Move { turns.move(@turn, throw.of_entry(entry).hit()) }
 
 spec fn State.kind(self, entry: Entry) -> Kind {
-  @kind_of(entry.ball_at(@standing()), @move(entry))
+  kinds.of_ball(entry.ball_at(@standing()), @move(entry).is_last_at_rack, @is_rack_untouched())
 }
 
 spec fn State.outcome(self, entry: Entry) -> Outcome {
@@ -52,15 +52,15 @@ spec fn State.after(self, entry: Entry) -> State {
     rest: @outcome(entry).rest,
     down: if ball.foul { 0 } else { ball.knocked & move.stays_down },
     nudged: ball.nudged & move.stays_down,
-    kept: cycles.kept_after(@kind(entry), @standing() & ~ball.knocked, @kept),
+    kept: @kind(entry).kept_after(@standing() & ~ball.knocked, @kept),
   }
 }
 
 // The Kind of a ball that isn't the last at its rack, or that's only sent back.
-spec fn first_kind(ball: Ball) -> Int {
-  if ball.gutter { return cycles.gutter }
+spec fn first_kind(ball: Ball) -> Kind {
+  if ball.gutter { return kinds.gutter }
   fallen = ball.knocked.count_ones()
-  if ball.foul { Int(cycles.kind_of_foul(fallen)) } else { fallen }
+  if ball.foul { kinds.of_foul(fallen) } else { kinds.of_first_ball(fallen) }
 }
 
 // Says whether the machine sweeps all that the ball leaves, and sets ten.
@@ -93,6 +93,7 @@ proof fn tables_follow_the_scene(state: State, entry: Entry) {
   claim move.is_misplaced_spare
     == (entry.fall == :spare and not ball.foul and scene.position.first is none)
   claim state.has_cycle(ball, kind, state.outcome(entry).ticks)
+  claim ball.foul or ball.gutter or kind == move.ordinary_kind
 
   prove ball.nudged & ball.knocked == 0
   prove next.nudged & next.down == 0
@@ -101,14 +102,15 @@ proof fn tables_follow_the_scene(state: State, entry: Entry) {
   spots.removing_lowers_count(ball.knocked, ball.upside_down)
   turns.table_is_right(state.turn, throw.of_entry(entry).hit())
   prove ball.foul or count == min(throw.of_entry(entry).hit(), state.standing().count_ones())
-  prove next.down == if move.kind < 10 and not ball.foul { ball.knocked } else { 0 }
-  prove next.nudged == if move.kind < 10 { ball.nudged } else { 0 }
+  spec leaves_pins = move.ordinary_kind.routine() == :respot
+  prove next.down == if leaves_pins and not ball.foul { ball.knocked } else { 0 }
+  prove next.nudged == if leaves_pins { ball.nudged } else { 0 }
   prove kind == if state.is_cleared_by(ball) { last_ball } else { first_kind(ball) }
-  prove next.standing().count_ones() == if kind < 10 { 10 - kind } else { 10 }
+  prove next.standing().count_ones() == kind.standing_after()
 
-  prove (move.kind == last_ball) == scene.is_last_at_rack(ball)
-  prove if move.kind != last_ball { state.down == 0 and state.nudged == 0 }
-  prove if move.kind != last_ball { scene.left_by(ball).nudged == ball.nudged }
+  prove move.is_last_at_rack == scene.is_last_at_rack(ball)
+  prove if not move.is_last_at_rack { state.down == 0 and state.nudged == 0 }
+  prove if not move.is_last_at_rack { scene.left_by(ball).nudged == ball.nudged }
   prove next.scene().rack == scene.after(ball).rack
 
   spec (left, upside_down) = (scene.left_by(ball).pins, ball.upside_down.count_ones())
@@ -122,7 +124,7 @@ proof fn tables_follow_the_scene(state: State, entry: Entry) {
     scene.left_by(ball),
     scene.is_last_at_rack(ball),
   )
-  spec kept = cycles.kept_by(kind, left)
+  spec kept = kind.kept_by_load(left)
   machine.timing_ignores_slots(cycles.rests[state.rest].conveyors, sample, state.kept, kept)
   prove next.kept == if sample.is_respot { state.kept } else { kept }
   prove next.scene().conveyors == scene.after(ball).conveyors
@@ -140,10 +142,10 @@ proof fn ball_is_like_its_sample(
   require rest < cycles.rests.size, cycles.standing_in(rest) == standing.count_ones()
   require ball.is_possible(standing), left.pins == standing & ~ball.knocked
   require kind == last_ball or (kind == first_kind(ball) and standing == spots.all)
-  require (kind == cycles.gutter) == machine.is_only_returned(ball, left)
-  require kind == cycles.gutter or (kind == last_ball) == is_last_ball
+  require (kind == kinds.gutter) == machine.is_only_returned(ball, left)
+  require kind == kinds.gutter or (kind == last_ball) == is_last_ball
 
-  spec kept = cycles.kept_by(kind, left.pins)
+  spec kept = kind.kept_by_load(left.pins)
   spec sample = cycles.sample_gist(rest, kind, ball.early_cam, ball.upside_down.count_ones())
   claim machine.gist_of(ball, left, is_last_ball) == machine.Gist { ..sample, kept }
   claim kept.count_ones() == sample.kept.count_ones()

@@ -47,6 +47,8 @@ fn check_move(turn: Turn, hit: Hit) -> Bool {
   next == now.after(count)
     and made.ends_game == now.ends_game(count)
     and made.is_misplaced_spare == (hit == spare and now.first is none)
-    and made.kind == (if now.is_last_at_rack(count) { last_ball } else { count })
+    and made.is_last_at_rack == now.is_last_at_rack(count)
+    and made.ordinary_kind
+      == (if made.is_last_at_rack { last_ball } else { kinds.of_first_ball(count) })
     and made.stays_down == (if next.first is none { 0 } else { spots.all })
 }
