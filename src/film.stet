@@ -108,21 +108,19 @@ pub inline fn Film.each_stop(self, stop: fn(Tick, Jam)) {
   ball = @play.ball
   proof kind_fits_the_pins(@play)
   prove if @play.left == 0 { ball.off_spot == 0 and ball.slip == 0 }
-  spec lifts_pins = @play.kind.routine().lifts_pins
-  prove (@script.stops[0] is not none) == lifts_pins
-    and (@script.stops[1] is not none) == lifts_pins
-  prove (@script.stops[2] is not none) == (ball.early_cam and @play.kind.routine().reaches)
-  faults = [ball.off_spot != 0, ball.slip != 0, ball.early_cam, false]
-  for done, jam in Jam.all {
-    invariant tell.calls.size
-      == if @play.kind == last_ball {
-        0
-      } else {
-        Int(done > 0 and faults[0]) + Int(done > 1 and faults[1]) + Int(done > 2 and faults[2])
-      }
-
-    if faults[Int(jam)] and @script.stops[Int(jam)] is some(tick) { tell(stop, tick, jam) }
+  spec routine = @play.kind.routine()
+  prove (@script.stop_for(:off_spot) is not none) == routine.lifts_pins
+  prove (@script.stop_for(:dropped_pin) is not none) == routine.lifts_pins
+  prove (@script.stop_for(:interlock) is not none) == (ball.early_cam and routine.reaches)
+  if ball.off_spot != 0 and @script.stop_for(:off_spot) is some(tick) {
+    tell(stop, tick, :off_spot)
   }
+
+  if ball.slip != 0 and @script.stop_for(:dropped_pin) is some(tick) {
+    tell(stop, tick, :dropped_pin)
+  }
+
+  if ball.early_cam and @script.stop_for(:interlock) is some(tick) { tell(stop, tick, :interlock) }
 
   for pin in 0..ball.upside_down.count_ones() {
     invariant tell.calls.size == @play.calls_for_help - ball.upside_down.count_ones() + pin

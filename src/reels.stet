@@ -43,10 +43,14 @@ pub data Script {
   step_count: u8,
   // When each leg begins. One that the cycle lacks begins at `most_ticks`.
   leg_starts: [u8; 3],
-  // By Jam, when the machine stops if the ball has that fault, apart from an upside-down pin.
+  // By Jam, for `stop_for`.
   stops: [Tick?; 4],
   routine: Routine,
 }
+
+// When the machine stops if the ball has the fault behind this jam, or none if that does no harm.
+// For an upside-down pin, ask the Reel.
+pub inline fn Script.stop_for(self, jam: Jam) -> Tick? { @stops[Int(jam)] }
 
 // The conveyors, as they're shown. `bin` is a count.
 pub data Look { pit: u8, wheel: u8, belt: u8, bin: u8 }

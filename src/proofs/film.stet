@@ -75,9 +75,9 @@ fn are_stops_right(rest: Rest, kind: Kind, is_cam_early: Bool, upside_down: Size
   routine = kind.routine()
   ticks = Int(cycles.outcome(rest, kind, is_cam_early, upside_down).ticks)
   cycles.outcome(rest, kind, is_cam_early, 0).ticks <= ticks <= longest(rest, kind, is_cam_early)
-    and is_stop_right(script.stops[Int(Jam.off_spot)], routine.lifts_pins, ticks)
-    and is_stop_right(script.stops[Int(Jam.dropped_pin)], routine.lifts_pins, ticks)
-    and is_stop_right(script.stops[Int(Jam.interlock)], is_cam_early and routine.reaches, ticks)
+    and is_stop_right(script.stop_for(:off_spot), routine.lifts_pins, ticks)
+    and is_stop_right(script.stop_for(:dropped_pin), routine.lifts_pins, ticks)
+    and is_stop_right(script.stop_for(:interlock), is_cam_early and routine.reaches, ticks)
     and (upside_down == 0 or Int(reel.wedges_at) + (upside_down - 1) * ticks_per_pocket < ticks)
 }
 
