@@ -3,8 +3,9 @@
 // `hits` starts with a game's first ball, and may stop short of its last or go on past it. Each is
 // how many pins fell, or `foul`. Any other number above ten means all that were standing. Balls and
 // frames count from 0.
+import ./hits { all_standing, foul }
+
 pub const tenth = 9
-pub const foul = 13
 
 // A foul counts as a ball that took no pins.
 spec fn hit(hits: [u8], ball: Int) -> Int {
@@ -88,14 +89,16 @@ pub proof fn frames_come_in_order(hits: [u8], frame: Int, later: Int) {
   claim frame_start(hits, frame) <= frame_start(hits, later)
 }
 
+const x = all_standing
+
 const perfect_game: [u8] = [10; 12]
-const mixed_game: [u8] = [11, 7, 11, 9, 0, 10, 0, 8, 8, 2, 0, 6, 10, 10, 10, 8, 1]
+const mixed_game: [u8] = [x, 7, x, 9, 0, 10, 0, 8, 8, 2, 0, 6, 10, 10, 10, 8, 1]
 
 // The third frame is a spare, whose bonus is still to come.
 const unfinished_game: [u8] = [10, 3, 4, 0, 10]
 
 // X, F /, F 7 and 8 F.
-const game_with_fouls: [u8] = [11, foul, 11, foul, 7, 8, foul]
+const game_with_fouls: [u8] = [x, foul, x, foul, 7, 8, foul]
 
 // These hold the rules above to games that were scored by hand.
 pub proof fn known_games() {

@@ -4,12 +4,10 @@ part proofs/sheet
 
 import masks
 import ./game { frame_count }
+import ./hits { foul, is_bowled, is_strike, takes_all, unbowled }
 import ./page { Page, numeral, phrase, put, put_number, put_text }
-import ./rules { foul, tenth }
+import ./rules { tenth }
 import ./throw { Throw }
-
-// This stands in for the Hit of a ball that the game has yet to see.
-const unbowled = 15
 
 // How many hits are looked at, from a game's first.
 const window = 32
@@ -56,7 +54,7 @@ pub fn Card.new() -> Card { Card {} }
 // Takes more balls, and adds the sheets of the games that they finish.
 pub simd fn Card.add(edit self, edit page: Page, throws: [Throw]) {
   spec all = old @hits + throws.map(ball => ball.hit())
-  proved require every ball in throws { ball.hit() <= foul }
+  proved require every ball in throws { is_bowled(ball.hit()) }
 
   // The balls are cut into games just where the rules say.
   claim @printed == old @printed + rules.games_in(all) and @hits == rules.last_game(all)
@@ -102,7 +100,7 @@ fn is_whole_game(hits: [u8], game: ProofOnly<List<u8>>) -> Bool {
   for frame in 0..tenth {
     invariant is_frame_start(game, frame, ball)
 
-    ball += if hits[ball] is 10..=12 { 1 } else { 2 }
+    ball += if is_strike(hits[ball]) { 1 } else { 2 }
   }
 
   proof box_follows_the_rules(game, hits, tenth, ball)
@@ -171,7 +169,7 @@ inline fn fill_in(
   claim if is_over { result.1 == rules.game_size(game) }
 
   _ = put(edit out, 0, blank)
-  strikes = masks.bitmask_x32(k => hits[k] is 10..=12)
+  strikes = masks.bitmask_x32(k => is_strike(hits[k]))
   var ball = 0, score = 0
   for frame in 0..frame_count {
     invariant score == rules.total(game, frame)
@@ -209,8 +207,8 @@ inline fn fill_in(
 fn box_of(hits: [Int; 3]) -> Box {
   var marks = [u8(' '); 3], points = 0, balls = 3, standing = 10, is_second = false
   for at, hit in hits {
-    if hit > foul or at == balls { break }
-    count = if hit == foul { 0 } else { min(hit, standing) }
+    if not is_bowled(hit) or at == balls { break }
+    count = if hit == foul { 0 } else if takes_all(hit) { standing } else { min(hit, standing) }
     marks[at] = if hit == foul {
       'F'
     } else if is_second and count == standing {

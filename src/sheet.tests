@@ -1,7 +1,7 @@
 import ./game { Count, Game }
+import ./hits { all_standing }
 import ./plain/sheet as plain
 import ./spots
-import ./turns { all_standing }
 
 // If `names_all`, a ball that takes every standing pin is written by their numbers, and not as X.
 // Otherwise a second ball that's aimed at ten is a /. One with no aim is a foul, and takes them

@@ -2,9 +2,8 @@
 must only panic explicitly
 
 import ./ball { Ball, Entry, Fall }
-import ./rules
+import ./hits { Hit, all_standing }
 import ./spots { Spots }
-import ./turns { Hit, all_standing }
 
 // From the bottom: the ten pins that the line names, two flags, and a Hit. Adding the bits of two
 // pin numbers gives those of both.
@@ -19,10 +18,10 @@ pub const entry_bit: u16 = 1 << 10
 pub const linked_bit: u16 = 1 << 11
 
 pub const takes_all = Throw { bits: all_standing << hit_shift }
-pub const spare = Throw { bits: turns.spare << hit_shift }
+pub const spare = Throw { bits: hits.spare << hit_shift }
 
 // Only a foul's entry says what fell.
-pub const foul = Throw { bits: (rules.foul << hit_shift) | entry_bit }
+pub const foul = Throw { bits: (hits.foul << hit_shift) | entry_bit }
 
 pub fn of_pins(named: Spots) -> Throw {
   Throw { bits: named | (u16(named.count_ones()) << hit_shift) }
@@ -32,7 +31,7 @@ pub fn of_entry(entry: Entry) -> Throw {
   claim result.adds_up() and result.bits & linked_bit == 0
 
   // The sheets see only throws, so what a foul knocks over can't change a score.
-  claim (result == foul) == entry.ball.foul and (result.hit() == rules.foul) == entry.ball.foul
+  claim (result == foul) == entry.ball.foul and (result.hit() == hits.foul) == entry.ball.foul
 
   if entry.ball.foul { return foul }
   pins = match entry.fall {
@@ -60,7 +59,7 @@ pub inline fn Throw.hit(self) -> Hit { Hit(@bits >> hit_shift) }
 pub inline fn Throw.named(self) -> Spots { @bits & spots.all }
 
 pub inline fn Throw.entry(self) -> Entry {
-  fall: Fall = if @hit() == turns.spare {
+  fall: Fall = if @hit() == hits.spare {
     :spare
   } else if @hit() == all_standing {
     :all
@@ -73,7 +72,5 @@ pub inline fn Throw.entry(self) -> Entry {
 
 // Its Hit counts the pins that it names, or else it names none, and takes all or is a foul.
 pub spec fn Throw.adds_up(self) -> Bool {
-  @hit() == @named().count_ones()
-    or (all_standing <= @hit() <= turns.spare and @named() == 0)
-    or self == foul
+  @hit() == @named().count_ones() or (hits.takes_all(@hit()) and @named() == 0) or self == foul
 }

@@ -2,19 +2,13 @@
 part proofs/turns
 
 import ./game { Count, Frame, Game }
+import ./hits { Hit, all_standing, foul, spare }
 import ./kinds { Kind, last_ball }
 import ./position { Position }
-import ./rules { foul }
 import ./spots { Spots }
 
 // A frame, and the balls that have been bowled in it, by its place in `games`.
 pub type Turn = u8
-
-// How many pins a line names, `all_standing` for X, `spare` for /, or `foul`. It has four bits.
-pub type Hit = u8 where it < 16
-
-pub const all_standing = 11
-pub const spare = 12
 
 // What a ball does to the game. A foul or a gutter ball has a miss's Move.
 pub data Move {

@@ -2,7 +2,7 @@
 part of sheet
 
 spec fn are_hits(game: [u8]) -> Bool {
-  every hit in game { hit <= foul }
+  every hit in game { is_bowled(hit) }
 }
 
 // `hits` has the start of the game, padded if that's too short.
@@ -33,7 +33,7 @@ proof fn box_follows_the_rules(game: [u8], hits: [u8], frame: Int, ball: Int) {
     box.points == rules.points(game, frame) and ball + box.balls == rules.counted_until(game, frame)
   }
 
-  claim is_frame_start(game, frame + 1, ball + if hits[ball] is 10..=12 { 1 } else { 2 })
+  claim is_frame_start(game, frame + 1, ball + if is_strike(hits[ball]) { 1 } else { 2 })
   claim if rules.is_over(game) { rules.is_scored(game, frame) }
 
   prove check.has_passed
@@ -77,12 +77,12 @@ fn is_box_right(place: Size) -> Bool {
 
   (first, second, third) = (counted(place % 16), counted(place / 256), counted(place / 16 % 16))
   box = boxes[place]
-  if first > foul or second > foul { return box.balls == 3 }
+  if not is_bowled(first) or not is_bowled(second) { return box.balls == 3 }
 
   two = if first >= 10 { 10 + min(second, 10) } else { min(first + second, 10) }
   bonus = min(third, if first >= 10 and second < 10 { 10 - second } else { 10 })
   if two < 10 { return box.balls == 2 and box.points == two }
-  box.balls == 3 and (third > foul or box.points == two + bonus)
+  box.balls == 3 and (not is_bowled(third) or box.points == two + bonus)
 }
 
 fn is_total_right(total: Size) -> Bool {
