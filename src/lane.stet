@@ -4,15 +4,17 @@ must only panic explicitly
 
 part proofs/lane
 
-import ./ball { Ball, Entry, Problem }
+import ./ball { Ball, Entry }
 import ./batch { Batch }
 import ./conveyors { Conveyors }
+import ./counting { plus, too_long }
 import ./cycles { Outcome, Rest }
 import ./deck { Rack }
 import ./game { frame_count }
 import ./kinds { Kind, last_ball }
-import ./machine { ticks_per_second }
+import ./machine
 import ./model { Account, Model, Scene }
+import ./numbering { Numbering }
 import ./position { Position }
 import ./spots { Spots }
 import ./throw { Throw, entry_bit }
@@ -67,8 +69,6 @@ pub spec fn Play.account(self) -> Account {
 
 pub spec fn accounts(plays: [Play]) -> [Account] { plays.map(play => play.account()) }
 
-pub type BadLine { pub number: Int, pub problem: Problem }
-
 // All that the balls so far mean for the ones to come.
 data State {
   turn: Turn = 0,
@@ -84,13 +84,13 @@ pub type Lane {
   state: State = State {},
   pub readonly finished_games: Size = 0,
   pub readonly balls: Size = 0,
-  fouls: Size = 0,
+  pub readonly fouls: Size = 0,
   pub readonly calls_for_help: Size = 0,
-  ticks: Int = 0,
-  // How many of this batch's throws and entries it has played, and how many lines came before it.
+  pub readonly ticks: Int = 0,
+  // How many of this batch's throws and entries it has played.
   pub readonly played: Size = 0,
   entries_played: Size = 0,
-  earlier_lines: Size = 0,
+  numbering: Numbering = Numbering.new(),
 }
   // The scoreboard and the deck agree, and the machine is at rest.
   claim @state.is_sound()
@@ -100,6 +100,10 @@ pub fn Lane.new() -> Lane {
   claim result.model() == Model.new()
 
   Lane {}
+}
+
+pub fn Lane.finished_frames(self) -> Int {
+  @finished_games * frame_count + turns.positions[@state.turn].frame
 }
 
 // What the lane stands for.
@@ -119,10 +123,6 @@ pub spec fn Lane.model(self) -> Model {
 pub spec fn Lane.is_in(self, lines: Batch) -> Bool {
   @played <= lines.throws().size and @entries_played == lines.entries_before(@played)
 }
-
-inline fn plus(count: Size, more: Size) -> Size { Size.of(count + more) else too_long() }
-
-fn too_long() -> never { panic("the input is too long to count") }
 
 // Plays the batch's throws up to the index `end`, and notes the balls that jam. It stops before a
 // ball that can't have happened, and `finish` then says why.
@@ -421,7 +421,7 @@ fn Lane.skip(edit self, guess: Guess, edit jammed: List<Play>) {
     fouls: plus(@fouls, end.fouls),
     calls_for_help: plus(@calls_for_help, end.calls_for_help),
     ticks: @ticks.checked_add(end.ticks) else too_long(),
-    earlier_lines: @earlier_lines,
+    numbering: @numbering,
   }
 }
 
@@ -433,29 +433,11 @@ pub fn Lane.finish(edit self, lines: Batch) {
   claim succeeds == (old @played == lines.throws().size and lines.problem is none)
 
   if @played < lines.throws().size {
-    _ = @play_one(lines) catch problem { fail @blame(lines, problem) }
+    _ = @play_one(lines) catch problem { fail @numbering.blame(lines, @played, problem) }
     never
   }
 
-  if lines.problem is some(problem) { fail @blame(lines, problem) }
+  if lines.problem is some(problem) { fail @numbering.blame(lines, @played, problem) }
   (@played, @entries_played) = (0, 0)
-  @earlier_lines = plus(@earlier_lines, lines.newlines)
-}
-
-fn Lane.blame(self, lines: Batch, take problem: Problem) -> BadLine {
-  BadLine { number: @earlier_lines + lines.lines_before(@played) + 1, problem }
-}
-
-pub fn Lane.summary(self) -> Text {
-  games = @finished_games.with_noun("game", "games")
-  frames = (@finished_games * frame_count + turns.positions[@state.turn].frame).with_noun(
-    "frame",
-    "frames",
-  )
-  balls = @balls.with_noun("ball", "balls")
-  fouls = if @fouls > 0 { ", {@fouls.with_noun("foul", "fouls")}" } else { "" }
-  calls = @calls_for_help.with_noun("call", "calls")
-  seconds = @ticks / ticks_per_second
-  time = "{seconds / 3600}:{(seconds / 60 % 60).zero_pad(2)}:{(seconds % 60).zero_pad(2)}"
-  "{games}, {frames}, {balls}{fouls}, {calls} for help. The machine ran for {time}.\n"
+  @numbering.move_past(lines)
 }

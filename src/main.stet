@@ -7,7 +7,7 @@ import ./bowler { Bowler, Percent }
 import ./chart
 import ./gallery { Medium }
 import ./input { Input }
-import ./lane { BadLine }
+import ./numbering { BadLine }
 import ./output { print }
 import ./picture
 import ./tally

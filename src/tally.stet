@@ -9,6 +9,7 @@ import ./output { print }
 import ./page { Page }
 import ./picture
 import ./sheet { Card }
+import ./summary
 
 // What's printed before the summary.
 pub type Detail = nothing | sheets | jams
@@ -49,5 +50,5 @@ fn Tally.print_ending(edit self) {
   @card.add_unfinished(edit @page)
   print(@page.bytes())
   if @detail == :jams and @lane.calls_for_help > 0 { print("{picture.key}\n") }
-  print(@lane.summary())
+  print(summary.of(@lane))
 }
