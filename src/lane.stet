@@ -2,7 +2,7 @@
 // the table of turns and one through the table of cycles.
 must only panic explicitly
 
-part proofs/lane
+part lane/play, lane/faultless, lane/guess, proofs/lane
 
 import ./ball { Ball, Entry }
 import ./batch { Batch }
@@ -20,55 +20,6 @@ import ./spots { Spots }
 import ./throw { Throw, entry_bit }
 import ./turns { Move, Turn }
 
-// A ball, and all that's needed to show its cycle.
-pub type Play {
-  // These two count from 1.
-  pub readonly number: Size,
-  pub readonly game: Size,
-  pub readonly turn: Turn,
-  pub readonly rest: Rest,
-  pub readonly kind: Kind,
-  pub readonly ball: Ball,
-  // The pins that the ball left standing.
-  pub readonly left: Spots,
-  // Those that were nudged by this ball or the one before, whether or not they've fallen since.
-  pub readonly nudged: Spots,
-  // The bin's slots that the last load before this ball left full. Only a foul's leaves any.
-  pub readonly kept: Spots,
-  pub readonly ticks: u8,
-  pub readonly calls_for_help: Size,
-}
-  // The ball is a possible one, and its Rest and Kind pick a cycle that has its pins.
-  claim @ball.is_possible(@left | @ball.knocked) and @left & @ball.knocked == 0
-  claim cycles.can_come(@rest, @kind, @ball.upside_down.count_ones())
-    and @left.count_ones() + @ball.knocked.count_ones() == cycles.standing_in(@rest)
-    and (@kind == last_ball or @kind == first_kind(@ball))
-  claim if @kind == kinds.gutter { @nudged == 0 }
-  claim @ticks
-    == cycles.outcome(@rest, @kind, @ball.early_cam, @ball.upside_down.count_ones()).ticks
-  claim @calls_for_help == machine.stops_for(@ball, @kind == last_ball)
-
-// What a Play stands for.
-pub spec fn Play.account(self) -> Account {
-  Account {
-    number: @number,
-    game: @game,
-    position: position_at(@turn),
-    conveyors: conveyors_at(@rest, @kept),
-    ball: @ball,
-    is_last_at_rack: if @kind == kinds.gutter {
-      position_at(@turn).is_last_at_rack(0)
-    } else {
-      @kind == last_ball
-    },
-    left: Rack { pins: @left, nudged: @nudged & @left },
-    ticks: @ticks,
-    calls_for_help: @calls_for_help,
-  }
-}
-
-pub spec fn accounts(plays: [Play]) -> [Account] { plays.map(play => play.account()) }
-
 // All that the balls so far mean for the ones to come.
 data State {
   turn: Turn = 0,
@@ -79,6 +30,10 @@ data State {
   // The bin's slots that the last load left full.
   kept: Spots = 0,
 }
+
+inline fn State.is_first_at_rack(self) -> Bool { turns.positions[@turn].first is none }
+
+inline fn State.is_rack_untouched(self) -> Bool { @down | @nudged == 0 }
 
 pub type Lane {
   state: State = State {},
@@ -181,72 +136,6 @@ pub simd fn Lane.play_some(edit self, lines: Batch, most: Size) -> List<Play> {
   plays
 }
 
-// Stops at a throw that has an entry, that names a pin that's down, or that's a / on a first ball.
-// It doesn't start at a first ball if a foul's empty slots have lasted through a gutter ball, since
-// they may last longer still.
-fn Lane.play_faultless(edit self, lines: Batch, end: Size) {
-  proved require @is_in(lines), @played <= end <= lines.throws().size
-  claim @is_in(lines) and old @played <= @played <= end
-
-  spec start = (old self).model()
-  claim @model().until(lines, end) == start.until(lines, end)
-  claim @model().jams_until(lines, end) == start.jams_until(lines, end)
-
-  if @state.kept != 0 and @state.is_first_at_rack() { return }
-  throws = lines.throws()[@played..end]
-
-  // Locals stay in registers.
-  var turn: Turn = @state.turn, rest: Rest = @state.rest, refused = @state.down | entry_bit
-  var games = 0, ticks = 0, at = 0
-  spec var state = @state
-  spec var now = start
-  while at < throws.size {
-    // This keeps overflow guards out of the loop.
-    invariant 0 <= games <= at and 0 <= ticks <= 255 * at
-    invariant at <= throws.size and @entries_played == lines.entries_before(@played + at)
-    invariant refused == state.down | entry_bit and (turn, rest) == (state.turn, state.rest)
-    invariant state.is_sound() and (at == 0 or (state.nudged == 0 and state.kept == 0))
-    invariant state.kept == 0 or position_at(turn).first is not none
-    invariant now == Model {
-      scene: state.scene(),
-      played: @played + at,
-      balls: @balls + at,
-      fouls: @fouls,
-      finished_games: @finished_games + games,
-      calls_for_help: @calls_for_help,
-      ticks: @ticks + ticks,
-    }
-
-    invariant now.until(lines, end) == start.until(lines, end)
-    invariant now.jams_until(lines, end) == start.jams_until(lines, end)
-
-    next = throws[at]
-    proof lines.throw_agrees_with_entry(@played + at)
-    if next.bits & refused != 0 { break }
-    move = turns.move(turn, next.hit())
-    proof plain_throw_is_possible(state, next)
-    proof tables_follow_the_scene(state, next.entry())
-    if move.is_misplaced_spare { break }
-    spec ball = next.entry().ball_at(state.standing())
-    prove now.next_ball(lines, end) == ball and now.scene.calls_for(ball) == 0
-    spec now = now.after(ball)
-    spec state = state.after(next.entry())
-    outcome = cycles.outcome(rest, move.ordinary_kind, false, 0)
-    games += Int(move.ends_game)
-    ticks += outcome.ticks
-    refused = (next.bits & move.stays_down) | entry_bit
-    turn = move.next
-    rest = outcome.rest
-    at += 1
-  }
-
-  if at > 0 { @state = State { turn, rest, down: refused & spots.all } }
-  @played += at
-  @balls = plus(@balls, at)
-  @finished_games = plus(@finished_games, games)
-  @ticks = @ticks.checked_add(ticks) else too_long()
-}
-
 // Plays the batch's next throw. If that can't have happened, it fails and changes nothing.
 inline fn Lane.play_one(edit self, lines: Batch) -> Play {
   proved require @is_in(lines), @played < lines.throws().size
@@ -290,10 +179,6 @@ inline fn Lane.play_one(edit self, lines: Batch) -> Play {
   play
 }
 
-inline fn State.is_first_at_rack(self) -> Bool { turns.positions[@turn].first is none }
-
-inline fn State.is_rack_untouched(self) -> Bool { @down | @nudged == 0 }
-
 inline fn Lane.describe(self, ball: Ball, kind: Kind, ticks: u8) -> Play {
   proved require ball.is_possible(@state.standing()), @state.has_cycle(ball, kind, ticks)
   claim result.account() == @model().account(ball)
@@ -316,112 +201,6 @@ inline fn Lane.describe(self, ball: Ball, kind: Kind, ticks: u8) -> Play {
     kept: @state.kept,
     ticks,
     calls_for_help: ball.upside_down.count_ones() + table_jams * Int(kind != last_ball),
-  }
-}
-
-// A batch that's been played before the ones ahead of it have, so that cores can share the work.
-// `start` is how the run-up left the lane. `end` has played as much of the rest as it could, and
-// counts only that.
-pub type Guess { start: State, end: Lane, jammed: List<Play> }
-
-pub spec fn Guess.is_of(self, lines: Batch) -> Bool {
-  start = Model { scene: @start.scene(), played: run_up }
-  end = lines.throws().size
-  run_up <= end
-    and @end.is_in(lines)
-    and @end.model() == start.until(lines, end)
-    and accounts(@jammed) == start.jams_until(lines, end)
-}
-
-// A lane that starts in the wrong frame soon meets a ball that can't have happened, and conveyors
-// that start in the wrong places soon fall into step. This many balls are usually enough for both.
-pub const run_up = 256
-
-const most_balls_in_a_game = 21
-
-pub fn Guess.of(lines: Batch) -> Guess? {
-  claim if result is some(made) { made.is_of(lines) }
-  claim terminates
-
-  throws = lines.throws()
-  if throws.size <= run_up { return none }
-
-  var jammed = List<Play>()
-  for played in 0..most_balls_in_a_game {
-    var start = Lane { played, entries_played: throws[..played].count(next => next.has_entry()) }
-    start.play(lines, run_up, edit jammed)
-    jammed.clear()
-    if start.played < run_up { continue }
-
-    var end = Lane {
-      state: start.state,
-      played: start.played,
-      entries_played: start.entries_played,
-    }
-
-    end.play(lines, throws.size, edit jammed)
-    return Guess { start: start.state, end, jammed }
-  }
-
-  none
-}
-
-// Like `play` for a whole batch. If the run-up leaves the lane as the guess had it, the rest of the
-// guess must be right too. A wrong one only costs time.
-pub fn Lane.play_all(edit self, lines: Batch, guess: Guess?, edit jammed: List<Play>) {
-  require @played == 0
-  proved require if guess is some(made) { made.is_of(lines) }
-  claim @is_in(lines)
-  claim terminates
-
-  // These are the claims of `play`, which say nothing of the guess.
-  spec start = (old self).model()
-  claim @model() == start.until(lines, lines.throws().size)
-  claim accounts(jammed) == accounts(old jammed) + start.jams_until(lines, lines.throws().size)
-
-  spec end = lines.throws().size
-  if guess is some(made) {
-    @play(lines, run_up, edit jammed)
-    proof model.runs_join(start, lines, run_up, end)
-    if @played == run_up and @state == made.start {
-      proof model.counts_carry_over(
-        Model { scene: @state.scene(), played: run_up },
-        @model(),
-        lines,
-        end,
-      )
-      @skip(made, edit jammed)
-      return
-    }
-  }
-
-  @play(lines, lines.throws().size, edit jammed)
-}
-
-fn Lane.skip(edit self, guess: Guess, edit jammed: List<Play>) {
-  spec earlier = (old self).model()
-  claim @model() == guess.end.model().counted_from(earlier)
-  claim @entries_played == guess.end.entries_played
-  claim accounts(jammed)
-    == accounts(old jammed) + model.numbered_from(accounts(guess.jammed), earlier)
-
-  for at, play in guess.jammed {
-    invariant accounts(jammed)
-      == accounts(old jammed) + model.numbered_from(accounts(guess.jammed[..at]), earlier)
-
-    (number, game) = (plus(@balls, play.number), plus(@finished_games, play.game))
-    jammed.push(Play { ..play, number, game })
-  }
-
-  end = guess.end
-  self = Lane {
-    ..end,
-    finished_games: plus(@finished_games, end.finished_games),
-    balls: plus(@balls, end.balls),
-    fouls: plus(@fouls, end.fouls),
-    calls_for_help: plus(@calls_for_help, end.calls_for_help),
-    ticks: @ticks.checked_add(end.ticks) else too_long(),
-    numbering: @numbering,
   }
 }
 
