@@ -3,6 +3,9 @@ must only panic explicitly
 
 pub const frame_count = 10
 
+// The longest game has two balls in each frame, and a bonus ball.
+pub const most_balls = 2 * frame_count + 1
+
 pub type Count = Int where 0 <= it <= 10
 type FrameIndex = Int where 0 <= it <= frame_count
 

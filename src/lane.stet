@@ -10,14 +10,14 @@ import ./conveyors { Conveyors }
 import ./counting { plus, too_long }
 import ./cycles { Outcome, Rest }
 import ./deck { Rack }
-import ./game { frame_count }
+import ./game { frame_count, most_balls }
 import ./kinds { Kind, last_ball }
 import ./machine
 import ./model { Account, Model, Scene }
 import ./numbering { Numbering }
 import ./position { Position }
 import ./spots { Spots }
-import ./throw { Throw, entry_bit }
+import ./throw { Throw }
 import ./turns { Move, Turn }
 
 // All that the balls so far mean for the ones to come.
@@ -153,14 +153,15 @@ inline fn Lane.play_one(edit self, lines: Batch) -> Play {
   proof lines.throw_agrees_with_entry(@played)
   next = lines.throws()[@played]
   entry = if next.has_entry() { lines.entries[@entries_played] } else { next.entry() }
-  ball = entry.bowled_at(spots.all & ~@state.down, @state.is_first_at_rack())
+  standing = spots.all & ~@state.down
+  ball = entry.bowled_at(standing, @state.is_first_at_rack())
 
   proof tables_follow_the_scene(@state, entry)
   prove start.next_ball(lines, start.played + 1) == ball
   move = turns.move(@state.turn, next.hit())
   kind = kinds.of_ball(ball, move.is_last_at_rack, @state.is_rack_untouched())
   end = cycles.outcome(@state.rest, kind, ball.early_cam, ball.upside_down.count_ones())
-  play = @describe(ball, kind, end.ticks)
+  play = @describe(ball, standing & ~ball.knocked, kind, end.ticks)
   @state = State {
     turn: move.next,
     rest: end.rest,
@@ -179,16 +180,16 @@ inline fn Lane.play_one(edit self, lines: Batch) -> Play {
   play
 }
 
-inline fn Lane.describe(self, ball: Ball, kind: Kind, ticks: u8) -> Play {
+inline fn Lane.describe(self, ball: Ball, left: Spots, kind: Kind, ticks: u8) -> Play {
+  proved require left == @state.standing() & ~ball.knocked
   proved require ball.is_possible(@state.standing()), @state.has_cycle(ball, kind, ticks)
   claim result.account() == @model().account(ball)
 
   proof spots.removing_lowers_count(@state.standing(), ball.knocked)
   table_jams = Int(ball.off_spot != 0) + Int(ball.slip != 0) + Int(ball.early_cam)
   prove table_jams * Int(kind != last_ball) == if kind == last_ball { 0 } else { table_jams }
-  prove @state.scene().left_by(ball).pins == spots.all & ~@state.down & ~ball.knocked
-  prove @state.scene().left_by(ball).nudged
-    == (ball.nudged | @state.nudged) & (spots.all & ~@state.down & ~ball.knocked)
+  prove @state.scene().left_by(ball).pins == left
+  prove @state.scene().left_by(ball).nudged == (ball.nudged | @state.nudged) & left
   Play {
     number: plus(@balls, 1),
     game: plus(@finished_games, 1),
@@ -196,7 +197,7 @@ inline fn Lane.describe(self, ball: Ball, kind: Kind, ticks: u8) -> Play {
     rest: @state.rest,
     kind,
     ball,
-    left: spots.all & ~@state.down & ~ball.knocked,
+    left,
     nudged: ball.nudged | @state.nudged,
     kept: @state.kept,
     ticks,

@@ -3,7 +3,7 @@
 part proofs/sheet
 
 import masks
-import ./game { frame_count }
+import ./game { frame_count, most_balls }
 import ./hits { foul, is_bowled, is_strike, takes_all, unbowled }
 import ./page { Page, numeral, phrase, put, put_number, put_text }
 import ./rules { tenth }
@@ -11,7 +11,6 @@ import ./throw { Throw }
 
 // How many hits are looked at, from a game's first.
 const window = 32
-const most_balls = 21
 
 const heading = "|  1  |  2  |  3  |  4  |  5  |  6  |  7  |  8  |  9  |   10  |\n"
 const empty_row = "|     |     |     |     |     |     |     |     |     |       |\n"

@@ -52,6 +52,11 @@ pub proof fn gutter_hits_as_a_miss(is_foul: Bool) {
 
 pub inline fn Throw.has_entry(self) -> Bool { @bits & entry_bit != 0 }
 
+// The flag and the pins are in the same word, so one test finds either.
+pub inline fn Throw.has_entry_or_names(self, pins: Spots) -> Bool {
+  @bits & (entry_bit | pins) != 0
+}
+
 pub inline fn Throw.is_unfinished(self) -> Bool { @bits & (entry_bit | linked_bit) != 0 }
 
 pub inline fn Throw.hit(self) -> Hit { Hit(@bits >> hit_shift) }

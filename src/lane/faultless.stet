@@ -17,7 +17,7 @@ fn Lane.play_faultless(edit self, lines: Batch, end: Size) {
   throws = lines.throws()[@played..end]
 
   // Locals stay in registers.
-  var turn: Turn = @state.turn, rest: Rest = @state.rest, refused = @state.down | entry_bit
+  var turn: Turn = @state.turn, rest: Rest = @state.rest, down: Spots = @state.down
   var games = 0, ticks = 0, at = 0
   spec var state = @state
   spec var now = start
@@ -25,7 +25,7 @@ fn Lane.play_faultless(edit self, lines: Batch, end: Size) {
     // This keeps overflow guards out of the loop.
     invariant 0 <= games <= at and 0 <= ticks <= 255 * at
     invariant at <= throws.size and @entries_played == lines.entries_before(@played + at)
-    invariant refused == state.down | entry_bit and (turn, rest) == (state.turn, state.rest)
+    invariant (turn, rest, down) == (state.turn, state.rest, state.down)
     invariant state.is_sound() and (at == 0 or (state.nudged == 0 and state.kept == 0))
     invariant state.kept == 0 or position_at(turn).first is not none
     invariant now == Model {
@@ -43,7 +43,7 @@ fn Lane.play_faultless(edit self, lines: Batch, end: Size) {
 
     next = throws[at]
     proof lines.throw_agrees_with_entry(@played + at)
-    if next.bits & refused != 0 { break }
+    if next.has_entry_or_names(down) { break }
     move = turns.move(turn, next.hit())
     proof plain_throw_is_possible(state, next)
     proof tables_follow_the_scene(state, next.entry())
@@ -55,13 +55,13 @@ fn Lane.play_faultless(edit self, lines: Batch, end: Size) {
     outcome = cycles.outcome(rest, move.ordinary_kind, false, 0)
     games += Int(move.ends_game)
     ticks += outcome.ticks
-    refused = (next.bits & move.stays_down) | entry_bit
+    down = next.bits & move.stays_down
     turn = move.next
     rest = outcome.rest
     at += 1
   }
 
-  if at > 0 { @state = State { turn, rest, down: refused & spots.all } }
+  if at > 0 { @state = State { turn, rest, down } }
   @played += at
   @balls = plus(@balls, at)
   @finished_games = plus(@finished_games, games)

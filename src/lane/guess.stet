@@ -18,8 +18,6 @@ pub spec fn Guess.is_of(self, lines: Batch) -> Bool {
 // that start in the wrong places soon fall into step. This many balls are usually enough for both.
 pub const run_up = 256
 
-const most_balls_in_a_game = 21
-
 pub fn Guess.of(lines: Batch) -> Guess? {
   claim if result is some(made) { made.is_of(lines) }
   claim terminates
@@ -28,7 +26,7 @@ pub fn Guess.of(lines: Batch) -> Guess? {
   if throws.size <= run_up { return none }
 
   var jammed = List<Play>()
-  for played in 0..most_balls_in_a_game {
+  for played in 0..most_balls {
     var start = Lane { played, entries_played: throws[..played].count(next => next.has_entry()) }
     start.play(lines, run_up, edit jammed)
     jammed.clear()

@@ -155,7 +155,7 @@ proof fn ball_is_like_its_sample(
 }
 
 proof fn plain_throw_is_possible(state: State, next: Throw) {
-  require state.is_sound(), next.bits & (state.down | entry_bit) == 0
+  require state.is_sound(), not next.has_entry_or_names(state.down)
   require if not next.has_entry() { next == throw.of_entry(next.entry()) }
   claim not next.has_entry() and state.allows(next.entry())
   claim state.after(next.entry()).down == next.bits & state.move(next.entry()).stays_down
