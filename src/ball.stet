@@ -84,36 +84,58 @@ pub type Fall = named | all | spare
 // What a line says, before it's known which pins are standing.
 pub data Entry { ball: Ball = Ball {}, fall: Fall = :named }
 
+// The words that say what fell. Any other has to be a fault or a foul.
+type Mark = pin | all | spare | miss | gutter
+
+inline fn mark_of(word: [u8]) -> Mark? {
+  if word.all(byte => byte.is_digit()) { return :pin }
+  match word {
+    "X" | "x" => :all
+    "/" => :spare
+    "-" => :miss
+    "gutter" => :gutter
+    else => none
+  }
+}
+
+// What's wrong with a line that has both. Only pin numbers go together.
+table clash(earlier: Mark, later: Mark) -> Problem? {
+  :pin    | :pin    => none
+  :gutter | _       => :mixed_gutter
+  _       | :gutter => :mixed_gutter
+  _       | _       => :mixed
+}
+
 // Returns none for a blank line or a comment.
 pub fn Entry.read(line: [u8]) -> Entry? {
   if line.trim().find('\r') is not none { fail Problem.inner_return }
 
   (content, _) = line.cut('#')
-  var entry = Entry {}, has_words = false, has_numbers = false, has_symbol = false
+  var entry = Entry {}, has_words = false, last_mark: Mark? = none
   for word in content.words() {
     has_words = true
-    if word == "gutter" { entry.ball.gutter = true }
-    if word == "X" or word == "x" or word == "/" or word == "-" or word == "gutter" {
-      if has_symbol or has_numbers { fail entry.mixed() }
-      if word == "X" or word == "x" { entry.fall = :all }
-      if word == "/" { entry.fall = :spare }
-      has_symbol = true
-    } else if word.all(byte => byte.is_digit()) {
-      if has_symbol { fail entry.mixed() }
-      add_pin(edit entry.ball.knocked, word)
-      has_numbers = true
+    if mark_of(word) is some(mark) {
+      if last_mark is some(earlier) and clash(earlier, mark) is some(problem) { fail problem }
+      entry.add_mark(mark, word)
+      last_mark = mark
     } else {
       entry.ball.add_fault_or_foul(word)
     }
   }
 
   if not has_words { return none }
-  if not has_symbol and not has_numbers { fail Problem.only_faults }
+  if last_mark is none { fail Problem.only_faults }
   entry
 }
 
-fn Entry.mixed(self) -> Problem {
-  if @ball.gutter { :mixed_gutter } else { :mixed }
+inline fn Entry.add_mark(edit self, mark: Mark, word: [u8]) {
+  match mark {
+    :pin => add_pin(edit @ball.knocked, word)
+    :all => @fall = :all
+    :spare => @fall = :spare
+    :miss => {}
+    :gutter => @ball.gutter = true
+  }
 }
 
 pub inline fn Entry.ball_at(self, standing: Spots) -> Ball {
@@ -174,7 +196,7 @@ fn Ball.check(self, standing: Spots) {
   if spots.first(@upside_down & ~@knocked) is some(spot) { fail Problem.not_knocked_over(spot) }
 }
 
-// Writes the ball as a line of input.
+// Writes the ball as a line of input. If the ball isn't possible, nor is the line.
 pub fn Ball.line(self) -> Text {
   var line = match @knocked {
     0 => if @gutter { "gutter" } else { "-" }
@@ -182,6 +204,8 @@ pub fn Ball.line(self) -> Text {
     else => spots.join(@knocked, " ")
   }
 
+  // No gutter ball knocks a pin over. Without the word, this one's line would be read back as a
+  // different ball, where it has to be refused.
   if @gutter and @knocked != 0 { line.add(" gutter") }
   if @nudged != 0 { line.add(" nudged:{spots.join(@nudged, ",")}") }
   if @off_spot != 0 { line.add(" off-spot:{spots.join(@off_spot, ",")}") }
