@@ -155,13 +155,20 @@ pub fn Entry.bowled_at(self, standing: Spots, is_first_at_rack: Bool) -> Ball {
 }
 
 pub fn Ball.add_fault_or_foul(edit self, word: [u8]) {
+  match word {
+    "early-cam" => @early_cam = true
+    "foul" => @foul = true
+    else => @add_fault_of_pins(word)
+  }
+}
+
+// Such as slip:7,10.
+fn Ball.add_fault_of_pins(edit self, word: [u8]) {
   match word.cut(':') {
     ("nudged", some(list)) => add_pins(edit @nudged, list)
     ("off-spot", some(list)) => add_pins(edit @off_spot, list)
     ("slip", some(list)) => add_pins(edit @slip, list)
     ("upside-down", some(list)) => add_pins(edit @upside_down, list)
-    ("early-cam", none) => @early_cam = true
-    ("foul", none) => @foul = true
     else => fail Problem.unknown_word(word.utf8_lossy())
   }
 }

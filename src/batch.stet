@@ -246,17 +246,35 @@ fn drop_blanks(edit slots: [Throw], first: Size, end: Size) -> Size {
   kept
 }
 
-// What follows the skimmed words is nearly always one fault, a foul or a carriage return. If
-// comments aren't skipped, the padding's comes here too, as an empty line.
+// Reads a line that has more to it than was skimmed. If comments aren't skipped, the one that pads
+// the last section comes here too, as an empty line.
 inline fn finish(line: [u8], skimmed: Throw) -> Entry? {
   var entry = skimmed.entry()
-  named = entry.ball.knocked
-  if (named == 0 and entry.fall == :named) or line[0] == ' ' { return Entry.read(line) }
+  if skimmed_size(line, entry) is some(size) and add_usual_ending(edit entry, line[size..]) {
+    return entry
+  }
 
-  size = if named == 0 { 1 } else { 2 * named.count_ones() - 1 + Int(spots.has(named, 10)) }
-  rest = line[size..].strip_suffix("\r") else line[size..]
-  if rest.is_empty() { return entry }
-  word = rest.strip_prefix(" ") else return Entry.read(line)
-  entry.ball.add_fault_or_foul(word) catch _ { return Entry.read(line) }
-  entry
+  Entry.read(line)
+}
+
+// What follows the skimmed words is nearly always one fault, a foul or a carriage return. This
+// returns false for anything else, good or bad.
+inline fn add_usual_ending(edit entry: Entry, ending: [u8]) -> Bool {
+  rest = ending.strip_suffix("\r") else ending
+  if rest.is_empty() { return true }
+  word = rest.strip_prefix(" ") else return false
+  entry.ball.add_fault_or_foul(word) catch _ { return false }
+  true
+}
+
+// How many of the line's first bytes were skimmed, if what they said shows that. It doesn't if they
+// said nothing, as a - and an unknown word both do, or if a space may have been stepped over.
+inline fn skimmed_size(line: [u8], skimmed: Entry) -> Size? {
+  named = skimmed.ball.knocked
+  if (named == 0 and skimmed.fall == :named) or line[0] == ' ' { return none }
+
+  // An X or a / is one byte. Only pin 10 has two digits, and there's just one space between pins.
+  digits = named.count_ones() + Int(spots.has(named, 10))
+  spaces = named.count_ones() - 1
+  if named == 0 { 1 } else { digits + spaces }
 }
