@@ -1,4 +1,5 @@
-// One line of input, which says what one ball did.
+// One line of input, which says what one ball did. `Entry.read` reads the line, and
+// `Entry.bowled_at` makes a Ball of it once the standing pins are known.
 must only panic explicitly
 
 import ./spots { Spot, Spots }
@@ -68,13 +69,6 @@ pub Problem is Shown {
       :in_two_places(spot) => "pin {spot} can't be both nudged and off-spot"
     }
   }
-}
-
-// Reads a ball that's bowled at the `standing` pins. Returns none for a blank line or a comment.
-pub fn Ball.parse(line: [u8], standing: Spots, is_first_at_rack: Bool = false) -> Ball? {
-  claim if succeeds and result is some(ball) { ball.is_possible(standing) }
-
-  (try Entry.read(line)).bowled_at(standing, is_first_at_rack)
 }
 
 // Which pins fell: those that the line names, or all that were standing. X says that of either

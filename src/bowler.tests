@@ -1,4 +1,5 @@
 import ./plain/lane { Lane }
+import ./plain/reader
 
 test "every game is whole, and every ball is possible" (
   seed: Int,
@@ -8,8 +9,8 @@ test "every game is whole, and every ball is possible" (
   var bowler = Bowler.new(seed, faults, fouls), lane = Lane.new()
   for line in bowler.bowl_game().lines() {
     expect lane.finished_games == 0
-    ball =
-      Ball.parse(line, lane.standing(), not lane.game.is_second_at_rack) else panic("a blank line")
+    ball = reader.parse(line, lane.standing(), not lane.game.is_second_at_rack)
+      else panic("a blank line")
     _ = lane.play(ball, _ => {})
   }
 

@@ -6,6 +6,7 @@ import ./explanation
 import ./film
 import ./lane { Lane }
 import ./picture
+import ./reader
 import ./sheet
 import ./story
 
@@ -21,7 +22,7 @@ pub table Command | words: Str {
 pub fn run(command: Command, input: Str, wanted: Int? = none) -> CommandResult {
   var lane = Lane.new(), stdout = ""
   for at, line in input.lines() {
-    parsed = Ball.parse(line, lane.standing(), not lane.game.is_second_at_rack) catch problem {
+    parsed = reader.parse(line, lane.standing(), not lane.game.is_second_at_rack) catch problem {
       return CommandResult { exit_code: 1, stdout, stderr: "pinsetter: line {at + 1}: {problem}\n" }
     }
 

@@ -1,10 +1,11 @@
 import ../ball { Ball }
 import ./lane { Lane }
+import ./reader
 
 // Returns the lines of a first ball's explanations that start with this word.
 fn lines_of(line: Str, word: Str) -> List<Text> {
   var lane = Lane.new()
-  ball = Ball.parse(line, spots.all) else panic("no ball")
+  ball = reader.parse(line, spots.all, is_first_at_rack: true) else panic("no ball")
   text = of_cycle(film.record(edit lane, ball))
   text.lines().filter(each => each.contains(word)).map(each => "{each.trim()}")
 }
