@@ -7,7 +7,7 @@ import ./input { Input }
 import ./lane { Lane, Play }
 import ./output { print }
 import ./page { Page }
-import ./spares { Shelf, Spares }
+import ./page_pool { Shelf, PagePool }
 import ./story
 
 // A page comes to about 300 kB. Smaller ones are slower to write to a file.
@@ -22,19 +22,19 @@ type Source { input: Input, lines: Batch, lane: Lane }
 // Shows every ball of the input.
 pub fn show_all(take input: Input, medium: Medium) {
   source = Source { input, lines: Batch.new(), lane: Lane.new() }
-  with Spares = Shelf.new() {
+  with PagePool = Shelf.new() {
     crew.fold(
       source,
       (edit from) => from.next_plays(medium.balls_per_page),
       plays => {
-        var loan = spares.borrow()
+        var loan = page_pool.borrow()
         draw(edit loan.page, plays, medium)
         loan
       },
       (),
       (edit _, take loan) => {
         print(loan.page.bytes())
-        Spares.take_back(loan)
+        PagePool.take_back(loan)
       },
     )
   }

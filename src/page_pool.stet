@@ -1,5 +1,5 @@
-// Pages that have been printed, kept for the cores that wrote them. A core fills its own page much
-// faster than a new one or another core's, since it has that in its cache.
+// Lends pages to the cores, and keeps each for the core that last wrote it. A core fills its own
+// page much faster than a new one or another core's, since it has that in its cache.
 import tasks
 import ./page { Page }
 
@@ -17,12 +17,12 @@ pub fn Shelf.lend(edit self, core: Int) -> Page {
 
 pub fn Shelf.take_back(edit self, take loan: Loan) { @loans.push(loan) }
 
-pub locked port Spares = Shelf { lend, take_back }
+pub locked port PagePool = Shelf { lend, take_back }
 
 // Returns an empty page.
 pub fn borrow() -> Loan {
   core = tasks.current_unit().core()
-  var page = Spares.lend(core)
+  var page = PagePool.lend(core)
   page.clear()
   Loan { core, page }
 }
