@@ -35,15 +35,6 @@ pub fn join(spots: Spots, separator: Str) -> Text {
   numbers(spots).map(spot => "{spot}").join(separator)
 }
 
-pub fn describe(spots: Spots) -> Text {
-  match spots.count_ones() {
-    0 => "no pins"
-    1 => "pin {join(spots, " ")}"
-    10 => "all ten pins"
-    else => "pins {join(spots, " ")}"
-  }
-}
-
 pub proof fn removing_lowers_count(spots: Spots, gone: Spots) {
   require gone & ~spots == 0
   claim (spots & ~gone).count_ones() == spots.count_ones() - gone.count_ones() by bits

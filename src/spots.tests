@@ -3,10 +3,3 @@ test "a mask has just the spots that it was made of" (numbers: List<Spot>, spot:
 }
 
 expect of([1, 2, 3, 4, 5, 6, 7, 8, 9, 10]) == all
-
-test describe {
-  0           => "no pins"
-  of([5])     => "pin 5"
-  of([10, 7]) => "pins 7 10"
-  all         => "all ten pins"
-}

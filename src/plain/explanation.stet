@@ -1,9 +1,9 @@
 // What a mechanic needs to know about a jam: what stopped the machine, why, and what to do.
+import ./captions { describe }
 import ./film { Film }
 import ../machine { Jam, Machine }
 import ./picture
 import ../shafts { degrees_per_notch }
-import ../spots
 
 data Explanation { symptom: Text, cause: Text, danger: Str, repair: Str }
 
@@ -40,13 +40,13 @@ fn explain(jam: Jam, now: Machine) -> Explanation {
   match jam {
     :off_spot => Explanation {
       symptom: "The table stopped at {table_angle} degrees, before it got to the bottom.",
-      cause: "The ball slid {spots.describe(now.deck.off_spot)} out of the grippers' reach.",
+      cause: "The ball slid {describe(now.deck.off_spot)} out of the grippers' reach.",
       danger: "The table would have driven down on a pin's head.",
       repair: "Stand each such pin on its spot, and restart.",
     }
     :dropped_pin => Explanation {
-      symptom: "The table gripped {spots.describe(gripped)}, and now holds {spots.describe(held)}.",
-      cause: "The grippers let go of {spots.describe(gripped & ~held)}.",
+      symptom: "The table gripped {describe(gripped)}, and now holds {describe(held)}.",
+      cause: "The grippers let go of {describe(gripped & ~held)}.",
       danger: "The sweep would have taken a pin that the bowler left standing.",
       repair: "Hang each dropped pin in its gripper as it was, and restart.",
     }

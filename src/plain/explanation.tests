@@ -1,6 +1,7 @@
 import ../ball { Ball }
 import ./lane { Lane }
 import ./reader
+import ../spots
 
 // Returns the lines of a first ball's explanations that start with this word.
 fn lines_of(line: Str, word: Str) -> List<Text> {

@@ -1,8 +1,8 @@
 // A recording of one ball's cycle, for the reports to read.
 import ../ball { Ball }
+import ./captions { describe }
 import ./lane { Lane }
 import ../machine { Machine, ticks_per_second }
-import ../spots
 
 // `shots` has the machine after each tick. The first is at time 0, when it has just felt the ball.
 pub data Film { title: Text, shots: List<Machine> }
@@ -11,7 +11,7 @@ pub data Film { title: Text, shots: List<Machine> }
 pub fn record(edit lane: Lane, ball: Ball) -> Film {
   place = "game {lane.finished_games + 1}, frame {lane.game.current + 1}"
   ending = if ball.foul { ", and is a foul" } else { "" }
-  title = "Ball {lane.balls + 1} ({place}) knocks over {spots.describe(ball.knocked)}{ending}"
+  title = "Ball {lane.balls + 1} ({place}) knocks over {describe(ball.knocked)}{ending}"
   var shots = List<Machine>()
   _ = lane.play(ball, now => shots.push(now))
   Film { title, shots }
