@@ -15,6 +15,10 @@ pub const ticks_per_second = 5
 const settle_ticks = 2 * ticks_per_second
 const gutter_ticks = 2 * ticks_per_second
 
+// What the claims hold a gutter ball's cycle to: the tick that feels the ball, and then 2.0 s. It
+// isn't worked out from `gutter_ticks`, so that a slip there can't change the claims too.
+const promised_gutter_ticks = 11
+
 // The table's notch when it meets the head of a pin that's missed its gripper, and when it first
 // takes the weight of the pins that it has gripped.
 const head_notch = 9
@@ -202,10 +206,11 @@ pub fn Machine.cycle(edit self, ball: Ball, is_last_ball: Bool, watch: fn(Machin
   claim if not ball.has_fault() { result.calls_for_help == 0 }
   claim result.calls_for_help == stops_for(ball, is_last_ball)
 
-  // A gutter ball never calls for help. At a full rack it takes 2.0 s, after the tick that feels
-  // it.
+  // A gutter ball never calls for help, and at a full rack it's only sent back.
   claim if ball.gutter { result.calls_for_help == 0 }
-  claim if ball.gutter and (old @deck.standing) == Rack { pins: spots.all } { result.ticks == 11 }
+  claim if ball.gutter and (old @deck.standing) == Rack { pins: spots.all } {
+    result.ticks == promised_gutter_ticks
+  }
 
   // Cycles that have the same gist take as long, and leave the conveyors alike. This is what lets a
   // small table stand for all of them.
@@ -220,7 +225,10 @@ pub fn Machine.cycle(edit self, ball: Ball, is_last_ball: Bool, watch: fn(Machin
     invariant calls >= 0 and calls + @all_stops_to_come() == stops_for(ball, is_last_ball)
     invariant ticks >= 0 and ticks + @work_left() < most_work
     invariant @clockwork().finish(ticks) == timing(old @conveyors, gist)
-    invariant if is_only_returned(ball, left) { ticks + @gutter_ticks_left() == 11 }
+    invariant if is_only_returned(ball, left) {
+      ticks + @gutter_ticks_left() == promised_gutter_ticks
+    }
+
     decreases @work_left()
 
     spec before = @clockwork()
