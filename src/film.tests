@@ -2,6 +2,10 @@ import ./ball { Ball }
 import ./cycles { Rest }
 import ./kinds { Kind }
 import ./machine { Machine }
+import ./samples
+
+// A last ball's reel was recorded with every pin falling. This leaves some for the sweep.
+const last_ball_aim = spots.of([1, 3, 5, 7, 9, 10])
 
 fn expect_shot(film: Film, tick: Tick, now: Machine) {
   pose = film.script.poses[tick]
@@ -21,15 +25,8 @@ fn expect_shot(film: Film, tick: Tick, now: Machine) {
   expect racks.nudged & racks.held == now.deck.held.nudged
 }
 
-fn expect_film(rest: Rest, kind: Kind, ball: Ball) {
-  var machine = copy cycles.rests[rest]
-  expect_film_of(edit machine, rest, 0, kind, ball)
-}
-
-fn expect_film_of(edit machine: Machine, rest: Rest, kept: Spots, kind: Kind, ball: Ball) {
-  var shots = List<Machine>()
-  report = machine.cycle(ball, kind == last_ball, now => shots.push(now))
-  play = lane.sample_play(rest, kind, ball, report, kept)
+fn expect_film(edit machine: Machine, rest: Rest, kind: Kind, ball: Ball, kept: Spots = 0) {
+  (play, shots) = samples.record(edit machine, rest, kind, ball, kept)
   film = Film.new(play)
   var jams = List<(Tick, Jam)>(), stops = List<(Tick, Jam)>()
   for tick, now in shots {
@@ -45,35 +42,28 @@ fn expect_film_of(edit machine: Machine, rest: Rest, kept: Spots, kind: Kind, ba
 
 test "every reel shows what the machine does at every tick, with and without each fault" {
   set_time_limit(120s)
-  for rest, start in cycles.rests {
-    standing = start.deck.standing.pins
-    for kind in cycles.kinds_after(start) {
-      for early_cam in [false, true] {
-        most = cycles.sample_ball(start, kind, early_cam)
-        expect_film(Rest(rest), kind, Ball { ..most, upside_down: most.knocked })
+  samples.each_case(case => {
+    recorded = cycles.sample_ball(case.machine(), case.kind, case.is_cam_early).knocked
+    knocked = if case.kind == last_ball { case.standing() & last_ball_aim } else { recorded }
+    balls = [
+      case.ball(recorded, upside_down: recorded),
+      case.ball(knocked),
+      case.ball(knocked, disturbs: true),
+    ]
 
-        knocked = if kind == last_ball { standing & 0b11_0101_0101 } else { most.knocked }
-        left = standing & ~knocked
-        ball = Ball { ..most, knocked }
-        expect_film(Rest(rest), kind, ball)
-        if ball.gutter { continue }  // It can't have faults.
-        expect_film(Rest(rest), kind, Ball {
-          ..ball,
-          nudged: left & 0x0ff,
-          off_spot: left & 0x200,
-          slip: left & 0x2aa,
-        })
-      }
+    for ball in balls {
+      var machine = case.machine()
+      expect_film(edit machine, case.rest, case.kind, ball)
     }
-  }
+  })
 }
 
 fn expect_foul_and_next(rest: Rest, knocked: Spots) {
   var machine = copy cycles.rests[rest]
   kind = kinds.of_foul(knocked.count_ones())
-  expect_film_of(edit machine, rest, 0, kind, Ball { knocked, foul: true })
+  expect_film(edit machine, rest, kind, Ball { knocked, foul: true })
   next = cycles.outcome(rest, kind, false, 0).rest
-  expect_film_of(edit machine, next, spots.all & ~knocked, last_ball, Ball { knocked })
+  expect_film(edit machine, next, last_ball, Ball { knocked }, kept: spots.all & ~knocked)
 }
 
 test "whichever pins a foul takes, its film and the next ball's have the machine's empty slots" {
