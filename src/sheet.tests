@@ -3,28 +3,36 @@ import ./hits { all_standing }
 import ./plain/sheet as plain
 import ./spots
 
-// If `names_all`, a ball that takes every standing pin is written by their numbers, and not as X.
-// Otherwise a second ball that's aimed at ten is a /. One with no aim is a foul, and takes them
-// all.
-fn expect_plain_sheets(aims: [Count?], names_all: Bool) {
-  var played = Game.new(), card = Card.new()
-  for aim in aims {
-    if played.is_over() { break }
-    count = min(aim else 10, played.standing)
-    is_x = count == played.standing and not names_all
-    var throws: List<Throw> = [
-      if aim is none {
-        throw.foul
-      } else if is_x and played.is_second_at_rack and aim == 10 {
-        throw.spare
-      } else if is_x {
-        throw.takes_all
-      } else {
-        throw.of_pins(spots.all >> (10 - count))
-      },
-    ]
+// A bowler takes that many pins, or as many as are standing. A foul takes them all.
+type Aim = up_to(Count) | foul
 
-    _ = played.roll(count, aim is none)
+// How a ball that takes every standing pin is written. Where a / isn't allowed, X stands in for it.
+type Spelling = numbers | x | slash
+
+fn throw_of(count: Count, spelling: Spelling, played: Game) -> Throw {
+  if count < played.standing or spelling == :numbers {
+    return throw.of_pins(spots.all >> (10 - count))
+  }
+
+  if spelling == :slash and played.is_second_at_rack { throw.spare } else { throw.takes_all }
+}
+
+fn expect_plain_sheets(aims: [Aim], spellings: [Spelling]) {
+  var played = Game.new(), card = Card.new()
+  for at, aim in aims {
+    if played.is_over() { break }
+    var throws = List<Throw>()
+    match aim {
+      :up_to(most) => {
+        count = min(most, played.standing)
+        throws.push(throw_of(count, spellings[at], played))
+        _ = played.roll(count)
+      }
+      :foul => {
+        throws.push(throw.foul)
+        _ = played.roll(played.standing, is_foul: true)
+      }
+    }
 
     // The next game's first ball mustn't count as a bonus.
     if played.is_over() { throws.push(throw.takes_all) }
@@ -40,18 +48,29 @@ fn expect_plain_sheets(aims: [Count?], names_all: Bool) {
   }
 }
 
-test "a game has the plain version's sheet after every ball" (aims: [Count; 21], names_all: Bool) {
-  expect_plain_sheets(aims.map(aim => some(aim)), names_all)
+test "a game has the plain version's sheet after every ball" (
+  counts: [Count; most_balls],
+  spellings: [Spelling; most_balls],
+) {
+  expect_plain_sheets(counts.map(count => Aim.up_to(count)), spellings)
 }
 
-test "a game with fouls has the plain version's sheets" (aims: [Count?; 21], names_all: Bool) {
-  expect_plain_sheets(aims, names_all)
+test "a game with fouls has the plain version's sheets" (
+  aims: [Aim; most_balls],
+  spellings: [Spelling; most_balls],
+) {
+  expect_plain_sheets(aims, spellings)
 }
 
 test "every tenth frame has the plain version's sheet" {
-  names_all = each(false, true)
-  for ending in 0..12 * 12 * 12 {
-    aims = List.filled(9, 10) + [ending % 12, ending / 12 % 12, ending / 144]
-    expect_plain_sheets(aims.map(aim => Count.of(aim)), names_all)
+  spellings = List.filled(12, each(Spelling.all))
+  aims = List.filled_by(11, count => Aim.up_to(count)) + [Aim.foul]
+  nine_strikes = List.filled(9, Aim.up_to(10))
+  for first in aims {
+    for second in aims {
+      for third in aims {
+        expect_plain_sheets(nine_strikes + [first, second, third], spellings)
+      }
+    }
   }
 }
