@@ -5,6 +5,7 @@ import ../inputs
 import ../main { expect_plain_answers, lesson, with_tool }
 import ../plain/commands
 
+const foul_miss_chart: Str = embed "../golden/foul_miss_chart.txt"
 const inner_return = "a carriage return can't end a line: use line feeds"
 
 // Ends a few of the lines in other ways. Only the first three run a line into the next.
@@ -28,6 +29,36 @@ test "the input may start with a byte-order mark, and end without a newline" wit
 test "a line can be longer than a read, and lines are counted across reads" with scenarios {
   input = "1 #{"-".repeat(300_000)}\n{" ".repeat(70_000)}2\n{"\n# 1\n".repeat(9000)}3\n3\n"
   with_tool(() => expect_plain_answers(input))
+}
+
+test "a bad line's number counts blank lines and comments, and earlier sheets stay" with scenarios {
+  input = "-\n".repeat(20) + "1 2\n\n# a comment counts as a line\n2 3\n"
+  stdout = """
+    Game 1: 0
+    |  1  |  2  |  3  |  4  |  5  |  6  |  7  |  8  |  9  |   10  |
+    | - - | - - | - - | - - | - - | - - | - - | - - | - - | - -   |
+    |   0 |   0 |   0 |   0 |   0 |   0 |   0 |   0 |   0 |     0 |
+
+
+    """
+
+  with_tool(() => {
+    expect run_command("score", input: input) == CommandResult {
+      exit_code: 1,
+      stdout,
+      stderr: "pinsetter: line 24: pin 2 is already down\n",
+    }
+  })
+}
+
+test "a bad line is found even after the ball that's asked for" with scenarios {
+  with_tool(() => {
+    expect run_command("chart --ball 1", input: "- foul\n7\n7 X\n") == CommandResult {
+      exit_code: 1,
+      stdout: foul_miss_chart,
+      stderr: "pinsetter: line 3: X, / and - can't be mixed with each other or with pin numbers\n",
+    }
+  })
 }
 
 test "lines that end in carriage returns alone are refused" with scenarios {

@@ -4,6 +4,9 @@ import ../main { with_tool }
 
 const waiting_story: Str = embed "../golden/waiting_story.txt"
 const last_ball_story: Str = embed "../golden/last_ball_story.txt"
+const bonus_ball_story: Str = embed "../golden/bonus_ball_story.txt"
+const waiting_chart: Str = embed "../golden/waiting_chart.txt"
+const every_fault_jams: Str = embed "../golden/every_fault_jams.txt"
 
 test "chart draws every ball, or the one that's asked for" with scenarios {
   with_tool(() => {
@@ -18,6 +21,13 @@ test "chart draws every ball, or the one that's asked for" with scenarios {
   })
 }
 
+test "a chart goes on until the last upside-down pin has wedged" with scenarios {
+  with_tool(() => {
+    expect run_command("chart -b 3", input: "7\n-\nX upside-down:1,2,3\n")
+      == CommandResult { stdout: waiting_chart }
+  })
+}
+
 test "watch draws each step of a cycle" with scenarios {
   with_tool(() => {
     lines = run_command("watch perfect -b 2").stdout.lines().map(line => "{line}")
@@ -25,6 +35,15 @@ test "watch draws each step of a cycle" with scenarios {
     expect lines.filter(line => line.contains(" s, ")).map(line => "{line.cut(':').0}").join("; ")
       == "0.0 s, guard; 0.8 s, settle; 2.8 s, reach; 5.2 s, lift; 6.4 s, rake; 7.8 s, back; "
         + "9.2 s, load; 9.4 s, set; 11.8 s, rise; 13.0 s, park; 14.2 s, ready"
+  })
+}
+
+test "watch shows a game's last ball being cleared, and knows of no ball after it" with scenarios {
+  with_tool(() => {
+    expect run_command("watch -b 12", input: "X\n".repeat(11) + "1 2 3 nudged:7\n7 10\n")
+      == CommandResult { stdout: bonus_ball_story }
+    expect run_command("watch --ball 13", input: "X\n".repeat(12))
+      == CommandResult { exit_code: 2, stderr: "pinsetter: there's no ball 13: the input has 12\n" }
   })
 }
 
@@ -76,6 +95,13 @@ test "jams explains only the balls that jammed, and watch shows the stop too" wi
     expect output.count("Ball ") == 1 and output.contains("3 balls, 1 call for help")
     expect run_command("watch", input: input).stdout.count("STOPPED") == 1
     expect run_command("jams perfect") == run_command("score -q perfect")
+  })
+}
+
+test "jams explains each of a ball's faults in turn" with scenarios {
+  input = "1 2 3 4 5 6 8 off-spot:7 slip:9,10 early-cam upside-down:1,8\n/\n"
+  with_tool(() => {
+    expect run_command("jams", input: input) == CommandResult { stdout: every_fault_jams }
   })
 }
 
