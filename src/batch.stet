@@ -181,7 +181,6 @@ inline fn Batch.finish_lines(edit self, text: [u8], offset: Size, count: Size, s
     invariant first <= end <= first + count and (end == first + count or end < at)
     invariant are_read(@slots, min(at, end), has_blanks)
       and have_entries(@slots[..min(at, end)], @entries)
-    invariant every i in 0..first { @slots[i] != no_ball }
 
     spec var done = min(at, end)
     throws = @slots[at..at + 64]
@@ -192,7 +191,6 @@ inline fn Batch.finish_lines(edit self, text: [u8], offset: Size, count: Size, s
         and (end == first + count or end < at)
       invariant are_read(@slots, done, has_blanks) and have_entries(@slots[..done], @entries)
       invariant every i in 0..first { @slots[i] != no_ball }
-      invariant at + 64 <= @slots.size
       invariant every k in 0..64 {
         has_bit(unfinished, k) == (at + k >= done and @slots[at + k].is_unfinished())
       }

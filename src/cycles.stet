@@ -93,7 +93,6 @@ pub proof fn table_is_right(rest: Rest, kind: Kind, is_cam_early: Bool, upside_d
   claim is_right(rest, kind, is_cam_early, upside_down)
 
   prove check.has_passed
-  prove is_rest_right(rest)
   prove is_kind_right(rest, kind)
   prove upside_down <= standing_in(rest) <= 10
   prove is_count_right(rest, kind, upside_down)

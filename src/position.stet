@@ -49,7 +49,10 @@ pub proof fn follows_the_rules(hits: [u8], ball: Int) {
   claim now.ends_game(count) == (ball + 1 == rules.game_size(hits))
   claim now.is_last_at_rack(count) == rules.is_last_at_rack(hits, ball)
 
+  // The two agree on the frame and the rack, which leaves only the end of the game.
   keeps_track(hits, ball)
+
+  // No earlier frame can end it: the tenth starts no sooner than this frame, or than the next.
   rules.frames_come_in_order(hits, now.frame, tenth)
   if now.frame < tenth { rules.frames_come_in_order(hits, now.frame + 1, tenth) }
 }
