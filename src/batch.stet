@@ -178,7 +178,6 @@ inline fn Batch.finish_lines(edit self, text: [u8], offset: Size, count: Size, s
   first = @size
   var end = first + count, has_blanks = false
   for at in first..first + count by 64 {
-    invariant first <= end <= first + count and (end == first + count or end < at)
     invariant are_read(@slots, min(at, end), has_blanks)
       and have_entries(@slots[..min(at, end)], @entries)
 

@@ -52,8 +52,10 @@ pub proof fn follows_the_rules(hits: [u8], ball: Int) {
   // The two agree on the frame and the rack, which leaves only the end of the game.
   keeps_track(hits, ball)
 
-  // No earlier frame can end it: the tenth starts no sooner than this frame, or than the next.
+  // The game can't end before its tenth frame, which starts no sooner than this one.
   rules.frames_come_in_order(hits, now.frame, tenth)
+
+  // If this isn't the tenth, all of its balls come before the tenth's first.
   if now.frame < tenth { rules.frames_come_in_order(hits, now.frame + 1, tenth) }
 }
 

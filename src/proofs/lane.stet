@@ -95,7 +95,6 @@ proof fn tables_follow_the_scene(state: State, entry: Entry) {
   claim state.has_cycle(ball, kind, state.outcome(entry).ticks)
   claim ball.foul or ball.gutter or kind == move.ordinary_kind
 
-  prove ball.nudged & ball.knocked == 0
   prove next.nudged & next.down == 0
   spots.removing_lowers_count(state.standing(), ball.knocked)
   spots.removing_lowers_count(spots.all, ball.knocked)
