@@ -27,7 +27,8 @@ pub table Routine | reaches: Bool | lifts_pins: Bool | loads: Bool {
 // cycles can be looked up by it. Only this module knows which index is which.
 pub type Kind { pub readonly index: u8 } where index < kind_count
 
-// A respot's index is how many pins fell, and a top-up's is that much above `last_ball`'s.
+// Ten respots come first, by how many pins fell. The nine top-ups come between `last_ball` and
+// `gutter`, in the same way.
 const strike = Kind { index: 10 }
 pub const last_ball = Kind { index: 11 }
 pub const gutter = Kind { index: 21 }

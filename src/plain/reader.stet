@@ -1,4 +1,6 @@
 // Reads one line at a time, at a rack whose pins are known. The commands read a whole batch first.
+must only panic explicitly
+
 import ../ball { Ball, Entry }
 import ../spots { Spots }
 
